@@ -1,0 +1,39 @@
+// What the rules of pronunciation say about a word.
+
+pub type Article = a | an
+
+// Why a word takes its article.
+pub type Reason =
+  | vowel_sound      // apple
+  | consonant_sound  // pear
+  | silent_h         // hour
+  | you_sound        // unicorn
+  | w_sound          // one
+  | unknown          // Nothing is known about how it's spoken.
+
+pub Reason is Shown {
+  fn text(self) -> Text {
+    match self {
+      :vowel_sound => "it starts with a vowel sound"
+      :consonant_sound => "it starts with a consonant sound"
+      :silent_h => "its h is silent"
+      :you_sound => "it starts with the sound of \"you\""
+      :w_sound => "it starts with a w sound"
+      :unknown => "how it's spoken isn't known"
+    }
+  }
+}
+
+// A reading isn't certain if it's a guess, or if careful speakers use both articles.
+pub data Reading { article: Article, reason: Reason, is_certain: Bool = true }
+
+pub fn Reading.uncertain(take self) -> Reading { Reading { ..self, is_certain: false } }
+
+pub fn unknown() -> Reading { Reading { article: :a, reason: :unknown, is_certain: false } }
+
+// Makes a set from a list of words that are separated by whitespace.
+pub fn word_set(words: Str) -> Set<Text> {
+  var set = Set<Text>()
+  for word in words.words() { set.add(word) }
+  set
+}

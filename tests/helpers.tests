@@ -1,0 +1,19 @@
+import article { Article }
+
+// Returns those of the words that don't get the article, so that a failure lists them all.
+pub fn not_given(expected: Article, words: Str) -> List<Text> {
+  words.words().filter(word => article.choose(word)?.article != expected).map(word => "{word}")
+}
+
+pub fn uncertain_among(words: Str) -> List<Text> {
+  words.words().filter(word => article.choose(word)?.is_certain != true).map(word => "{word}")
+}
+
+pub fn certain_among(words: Str) -> List<Text> {
+  words.words().filter(word => article.choose(word)?.is_certain != false).map(word => "{word}")
+}
+
+pub fn explain(phrase: Str) -> Text {
+  choice = article.choose(phrase) else return "no word"
+  "{choice}"
+}
