@@ -9,6 +9,7 @@ pub type Reason =
   | silent_h         // hour
   | you_sound        // unicorn
   | w_sound          // one
+  | numeral(Text)    // 18,000, with the first word of its spoken form
   | unknown          // Nothing is known about how it's spoken.
 
 pub Reason is Shown {
@@ -19,6 +20,7 @@ pub Reason is Shown {
       :silent_h => "its h is silent"
       :you_sound => "it starts with the sound of \"you\""
       :w_sound => "it starts with a w sound"
+      :numeral(first) => "the number is spoken starting with \"{first}\""
       :unknown => "how it's spoken isn't known"
     }
   }

@@ -1,11 +1,15 @@
 // Decides how a word is spoken, by handing it to the rules for its kind.
 
 import unicode
+import ./numerals
 import ./reading { Reading, unknown }
 import ./words
 
 pub fn read_aloud(word: Str) -> Reading {
   plain = plain_spelling(word)
+  (digits, _) = unicode.split_prefix_where(plain, c => c is '0'..='9')
+  if not digits.is_empty() { return numerals.read_numeral(digits) }
+
   (letters, _) = unicode.split_prefix_where(plain, c => c is 'a'..='z' | 'A'..='Z')
   if letters.is_empty() { return unknown() }
   reading = words.read_word(letters.lower_ascii())
