@@ -4,13 +4,15 @@ pub type Article = a | an
 
 // Why a word takes its article.
 pub type Reason =
-  | vowel_sound      // apple
-  | consonant_sound  // pear
-  | silent_h         // hour
-  | you_sound        // unicorn
-  | w_sound          // one
-  | numeral(Text)    // 18,000, with the first word of its spoken form
-  | unknown          // Nothing is known about how it's spoken.
+  | vowel_sound       // apple
+  | consonant_sound   // pear
+  | silent_h          // hour
+  | you_sound         // unicorn
+  | w_sound           // one
+  | letter(Text)      // FAQ, with the name of its first letter
+  | capitals_as_word  // NASA
+  | numeral(Text)     // 18,000, with the first word of its spoken form
+  | unknown           // Nothing is known about how it's spoken.
 
 pub Reason is Shown {
   fn text(self) -> Text {
@@ -20,6 +22,8 @@ pub Reason is Shown {
       :silent_h => "its h is silent"
       :you_sound => "it starts with the sound of \"you\""
       :w_sound => "it starts with a w sound"
+      :letter(name) => "its first letter is spoken by name, as \"{name}\""
+      :capitals_as_word => "its capitals are read as a word"
       :numeral(first) => "the number is spoken starting with \"{first}\""
       :unknown => "how it's spoken isn't known"
     }

@@ -1,9 +1,9 @@
 // Decides how a word is spoken, by handing it to the rules for its kind.
 
 import unicode
+import ./acronyms
 import ./numerals
 import ./reading { Reading, unknown }
-import ./words
 
 pub fn read_aloud(word: Str) -> Reading {
   plain = plain_spelling(word)
@@ -12,7 +12,7 @@ pub fn read_aloud(word: Str) -> Reading {
 
   (letters, _) = unicode.split_prefix_where(plain, c => c is 'a'..='z' | 'A'..='Z')
   if letters.is_empty() { return unknown() }
-  reading = words.read_word(letters.lower_ascii())
+  reading = acronyms.read_letters(letters)
 
   // An accent shows that a u isn't the English "you", as in "Übermensch".
   is_foreign_u = reading.reason is :you_sound and letters[0] is 'u' | 'U' and has_accent_first(word)

@@ -7,7 +7,7 @@ import ./reading { Article, Reading, Reason }
 table Sound | article: Article | stems: Str {
   silent_h  | :an              | "heir honest honor honour hors. hour"
   you       | :a               | """
-    eu ewa ewe ewi ewry ugric uigh ukr unanimi unanimo unary uni unidim unidir unimod unimol
+    eu ewa ewe ewi ewry ugric uigh ukr unanimi unanimo unary unesco uni unidim unidir unimod unimol
     uniramo uninuc upsilon
     """
   w         | :a               | "oax once. one oua oui"

@@ -1,0 +1,42 @@
+import ./helpers { certain_among, explain, not_given, uncertain_among }
+
+test "a single letter goes by its name" {
+  expect not_given(:an, "A E F H I L M N O R S X a e f h i l m n o r s x") == []
+  expect not_given(:a, "B C D G J K P Q T U V W Y Z b c d g j k p q t u v w y z") == []
+  expect not_given(:an, "X-ray f-stop n-gram S3 F1 M.D. R&D o'clock H2O x86") == []
+  expect not_given(:a, "U-turn U.S. u8 T-shirt Y2K") == []
+}
+
+test "an initialism goes by its first letter's name" {
+  an_words = "FAQ FBI HTML MRI NHS LED MIT SUV RSVP NAACP NCAA ROTC SMTP XML EU HIV ATM MP3 MBA"
+  a_words = "UFO URL USB UK UN US USDA UCLA UNHCR USSR UUID UTF-8 CEO BBC YMCA"
+  expect not_given(:an, an_words) == [] and not_given(:a, a_words) == []
+  expect uncertain_among(an_words) == [] and uncertain_among(a_words) == []
+}
+
+test "capitals that make a word are read as one" {
+  a_words = "NASA NATO FIFA SWAT RAM SIM LAN SCSI NOAA UNESCO UNIX USER EURO ONE HUGE STRONG FILES"
+  an_words = "HOUR HONEST UNDO UPDATE URGENT UMBRELLA UNKNOWN ERROR OPEC"
+  expect not_given(:an, an_words) == [] and not_given(:a, a_words) == []
+  expect uncertain_among(an_words) == [] and uncertain_among(a_words) == []
+}
+
+test "mixed case goes by its first part" {
+  expect not_given(:an, "FAQs LEDs mRNA XMLParser HTTPServer RTree MSc SoC xUnit HourGlass") == []
+  expect not_given(:a, "URLs uTorrent PhD NoSQL MacBook McDonald Mr. Mrs. St. UserId") == []
+}
+
+test "initialisms are found in lower case too" {
+  expect not_given(:an, "faq html ssh mp3 nth xml rsync lsd nginx") == []
+  expect not_given(:a, "usb url ui uuid pdf led sat fjord schnitzel svelte Nguyen") == []
+}
+
+test "a term that's read both ways, or that's a guess, is marked as uncertain" {
+  expect certain_among("SQL SQLite SAT SOP src rsync Nguyen ft") == []
+  expect uncertain_among("sat rip pdf DOS IOU") == []
+}
+
+test "the reasoning names the letter" {
+  expect explain("FAQ") == `"an" before "FAQ": its first letter is spoken by name, as "eff"`
+  expect explain("NASA probe") == `"a" before "NASA": its capitals are read as a word`
+}
