@@ -12,6 +12,7 @@ pub type Reason =
   | letter(Text)      // FAQ, with the name of its first letter
   | capitals_as_word  // NASA
   | numeral(Text)     // 18,000, with the first word of its spoken form
+  | symbol(Text)      // &, with the first word of its name
   | unknown           // Nothing is known about how it's spoken.
 
 pub Reason is Shown {
@@ -25,6 +26,7 @@ pub Reason is Shown {
       :letter(name) => "its first letter is spoken by name, as \"{name}\""
       :capitals_as_word => "its capitals are read as a word"
       :numeral(first) => "the number is spoken starting with \"{first}\""
+      :symbol(name) => "the symbol is spoken starting with \"{name}\""
       :unknown => "how it's spoken isn't known"
     }
   }

@@ -4,9 +4,39 @@ import unicode
 import ./acronyms
 import ./numerals
 import ./reading { Reading, unknown }
+import ./symbols
 
 pub fn read_aloud(word: Str) -> Reading {
+  (marks, rest) = unicode.split_prefix_where(word, c => not is_letter_or_number(c))
+  first_mark = first_char(marks) else return read_letters_or_digits(word)
+  after_marks = first_char(rest) else return symbols.read_symbol(first_mark)
+  if not unicode.is_letter(after_marks) {
+    for mark in marks.chars {
+      if symbols.read_before_numeral(mark) is some(reading) { return reading }
+    }
+
+    return read_letters_or_digits(rest)
+  }
+
+  // A symbol that's joined to a word is often silent, as in "$name", ".exe" or "--all".
+  if first_mark is '@' | '#' | '&' | '.' | '/' | '%' {
+    return symbols.read_symbol(first_mark).uncertain()
+  }
+
+  read_letters_or_digits(rest).uncertain()
+}
+
+pub fn is_letter_or_number(c: Char) -> Bool {
+  unicode.is_letter(c) or unicode.category(c) is :decimal_number | :letter_number | :other_number
+}
+
+fn first_char(text: Str) -> Char? { text.first_chars(1).char_list().first() }
+
+fn read_letters_or_digits(word: Str) -> Reading {
   plain = plain_spelling(word)
+  (greek, _) = unicode.split_prefix_where(plain, c => unicode.script(c) is :greek)
+  if greek.char_list() is [letter] { return symbols.read_greek(letter) }
+
   (digits, _) = unicode.split_prefix_where(plain, c => c is '0'..='9')
   if not digits.is_empty() { return numerals.read_numeral(digits) }
 
