@@ -2,6 +2,7 @@
 
 pub module
 
+import ./prose/next_word { next_word }
 import ./speech/reading
 import ./speech/speech
 
@@ -23,11 +24,13 @@ pub Choice is Shown {
   }
 }
 
-// Chooses the article that goes before a phrase. Returns none if the phrase has no word.
+// Chooses the article that goes before a phrase, looking past quotes and markup. Returns none if
+// the phrase has no word.
 pub fn choose(phrase: Str) -> Choice? {
-  word = try phrase.words().first()
-  heard = speech.read_aloud(word)
-  Choice { article: heard.article, word, reason: heard.reason, is_certain: heard.is_certain }
+  next = try next_word(phrase, 0)
+  heard = speech.read_aloud(next.word)
+  is_certain = heard.is_certain and next.is_clear
+  Choice { article: heard.article, word: next.word, reason: heard.reason, is_certain }
 }
 
 // Puts the article before a phrase, as in "an hour". Returns none if the phrase has no word.

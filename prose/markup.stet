@@ -1,0 +1,147 @@
+// Splits text into characters and HTML tags. Anything that isn't well-formed markup is read as the
+// characters that it's made of.
+
+import html
+import unicode
+import ../speech/reading { word_set }
+
+pub data Tag {
+  name: Text,  // In lower case.
+  is_closing: Bool,
+  is_bare: Bool,  // It's just a name in angle brackets, like <b>.
+}
+
+pub type Kind =
+  | character(Char)  // A reference such as &amp; counts as its character.
+  | tag(Tag)
+  | invisible  // A comment, a terminal's color code, or a character such as a soft hyphen.
+
+pub data Piece { kind: Kind, end: Size }
+
+const name_bytes = ascii_set_where(c => c is 'a'..='z' | 'A'..='Z' | '0'..='9' | '-' | ':' | '_')
+const reference_bytes = ascii_set_where(c => c is 'a'..='z' | 'A'..='Z' | '0'..='9' | '#')
+const color_bytes = ascii_set("0123456789;")
+
+const styling_tags = word_set("""
+  a abbr b big cite code del dfn em font i ins kbd mark q s samp small span strong tt u var wbr
+  """)
+
+const block_tags = word_set("""
+  article aside blockquote body button caption dd details div dl dt figcaption figure footer form
+  h1 h2 h3 h4 h5 h6 head header hr html label li main nav ol option p pre script section style
+  summary table tbody td textarea th thead title tr ul
+  """)
+
+// Whether it only changes how words look, and so can be in the middle of a word.
+pub fn Tag.is_styling(self) -> Bool { styling_tags.has(@name) }
+
+// Whether the words on its two sides belong to different sentences.
+pub fn Tag.is_block(self) -> Bool { block_tags.has(@name) }
+
+pub fn is_quote(c: Char) -> Bool {
+  c is '"' | '\'' | '`' | '„' | '‚' | '「' | '『' | '」' | '』'
+    or unicode.category(c) is :initial_punctuation | :final_punctuation
+}
+
+pub fn is_opening_mark(c: Char) -> Bool { is_quote(c) or c is '(' | '[' | '¿' | '¡' }
+
+pub fn is_emphasis(c: Char) -> Bool { c is '*' | '_' | '~' }
+
+// Returns the piece that starts at a position, which has to be where a character starts.
+pub fn piece_at(text: Str, at: Size) -> Piece {
+  require at < text.size
+  claim at < result.end <= text.size
+
+  rest = text[at..]
+  special = match rest[0] {
+    '<' => comment(rest) else tag(rest)
+    '&' => reference(rest)
+    0x1b => color_code(rest)
+    else => none
+  }
+
+  piece = special else plain_character(rest)
+  Piece { kind: piece.kind, end: at + piece.end }
+}
+
+fn plain_character(text: Str) -> Piece {
+  (c, size) = text.bytes.decode_char(0) else panic("a text that isn't empty has a character")
+  Piece { kind: kind_of(c), end: size }
+}
+
+fn kind_of(c: Char) -> Kind {
+  if Int(c) > 127 and unicode.is_default_ignorable(c) { :invisible } else { :character(c) }
+}
+
+// A comment that's never closed runs to the end, as it does in a browser.
+fn comment(text: Str) -> Piece? {
+  if not text.starts_with("<!--") { return none }
+  end = if text.bytes.find_bytes("-->") is some(close) { close + 3 } else { text.size }
+  Piece { kind: :invisible, end }
+}
+
+fn color_code(text: Str) -> Piece? {
+  if text.get(1) != '[' { return none }
+  last = text.bytes.skip(2, color_bytes)
+  if text.get(last) == 'm' { Piece { kind: :invisible, end: last + 1 } } else { none }
+}
+
+fn reference(text: Str) -> Piece? {
+  last = text.bytes.skip(1, reference_bytes)
+  if text.get(last) != ';' { return none }
+  [c] = html.unescape(text[..last + 1]).char_list() else return none
+  Piece { kind: kind_of(c), end: last + 1 }
+}
+
+fn tag(text: Str) -> Piece? {
+  is_closing = text.get(1) == '/'
+  name_start = if is_closing { 2 } else { 1 }
+  if not (try text.get(name_start)).is_letter() { return none }
+  name_end = text.bytes.skip(name_start, name_bytes)
+  end = try tag_end(text, name_end)
+  name = text[name_start..name_end].lower_ascii()
+  Piece {
+    kind: :tag(Tag { name, is_closing, is_bare: not is_closing and end == name_end + 1 }),
+    end,
+  }
+}
+
+// Giving up at a second < or a stray quote keeps "x <y" from hiding the text after it, and keeps a
+// text full of unclosed tags from being read over and over.
+fn tag_end(text: Str, name_end: Size) -> Size? {
+  claim if result is some(end) { name_end < end <= text.size }
+
+  var quote: u8? = none, previous: u8 = ' '
+  for at in name_end..text.size {
+    byte = text[at]
+    if quote is some(open) {
+      if byte == open { quote = none }
+    } else if byte == '>' {
+      return at + 1
+    } else if byte is '"' | '\'' and previous == '=' {
+      quote = byte
+    } else if byte is '<' | '"' | '\'' {
+      return none
+    }
+
+    if not byte.is_space() { previous = byte }
+  }
+
+  none
+}
+
+// Whether a tag is being talked about, as in "a <div> element", or stands for something, as in
+// "a <name> here". `after` is the text that follows it.
+pub fn Tag.is_mentioned(self, after: Str) -> Bool {
+  if not @is_bare { return false }
+  if [" element", " tag"].any(noun => after.starts_with(noun)) and not @is_closed_next(after) {
+    return true
+  }
+
+  not (@is_styling() or @is_block() or @name == "br" or @is_closed_next(after))
+}
+
+fn Tag.is_closed_next(self, after: Str) -> Bool {
+  next = after[after.bytes.find_or_end('<')..]
+  next.first_bytes(@name.size + 3).equals_no_case_ascii("</{@name}>")
+}

@@ -1,0 +1,117 @@
+// Finds the next word that would be spoken, looking past quotes and markup.
+
+import unicode
+import ../speech/speech { is_letter_or_number }
+import ./markup { is_emphasis, is_opening_mark, is_quote, piece_at }
+
+pub data NextWord {
+  word: Text,  // Without its markup, and with references such as &eacute; decoded.
+  end: Size,
+  is_quoted: Bool,
+  // False if the word may not be what's spoken next, as when a picture or a new paragraph comes
+  // first.
+  is_clear: Bool,
+}
+
+pub fn next_word(text: Str, from: Size) -> NextWord? {
+  var at = from, line_breaks = 0, is_opened = false, is_quoted = false, is_clear = true
+  while at < text.size {
+    piece = piece_at(text, at)
+    var end = piece.end
+    match piece.kind {
+      :invisible => {}
+      :tag(tag) => {
+        if tag.is_mentioned(text[end..]) {
+          return NextWord { word: tag.name, end, is_quoted: true, is_clear: false }
+        }
+
+        if tag.name is "code" | "kbd" | "q" | "samp" | "tt" { is_quoted = true }
+        if not tag.is_styling() and not tag.is_bare or tag.is_block() { is_clear = false }
+      }
+      :character(c) if c.is_space() => {
+        if c == '\n' { line_breaks += 1 }
+
+        // After an opening mark, a space suggests that the marks are the subject, as in
+        // `an "" key`.
+        if line_breaks > 1 or is_opened and c is ' ' | '\n' { is_clear = false }
+      }
+      :character('>') if line_breaks > 0 => {}  // A quotation in Markdown goes on.
+      :character('!') if text.get(end) == '[' => is_clear = false  // A picture in Markdown.
+      :character(c) if is_opening_mark(c) => {
+        is_opened = true
+        if is_quote(c) { is_quoted = true }
+      }
+      :character(_) => {
+        end = at + emphasis_size(text[at..])
+        if end == at {
+          (word, word_end) = read_word(text, at)
+          is_whole = not is_cut_short(text[word_end..])
+          return NextWord { word, end: word_end, is_quoted, is_clear: is_clear and is_whole }
+        }
+      }
+    }
+
+    at = end
+  }
+
+  none
+}
+
+// The size of the marks that open "**bold**" or "_'this'_". It's 0 where they're a symbol instead,
+// as in "* sign", "*.txt" and "~8".
+fn emphasis_size(text: Str) -> Size {
+  claim result <= text.size
+
+  if text.starts_with("~") and not text.starts_with("~~") { return 0 }
+  (marks, rest) = unicode.split_prefix_where(text, c => is_emphasis(c) or is_opening_mark(c))
+  (first, _) = rest.bytes.decode_char(0) else return 0
+  is_word = is_letter_or_number(first)
+    or first is '<' | '\u{1b}' | '&' | '#' | '@' | '-' | '+'
+    or unicode.category(first) is :currency_symbol
+
+  if is_word { marks.size } else { 0 }
+}
+
+// Reads any leading symbols, and then letters and digits with the single marks that join them, as
+// in "-$1,800" and "o'clock". Returns the word and where it ends.
+fn read_word(text: Str, start: Size) -> (Text, Size) {
+  var word = "", end = start, at = start, has_letters = false, joiner: Char? = none
+  while at < text.size {
+    piece = piece_at(text, at)
+    match piece.kind {
+      :invisible => {}
+      :tag(tag) => if not tag.is_styling() { break }
+      :character(c)
+          if is_letter_or_number(c) or unicode.category(c) is :nonspacing_mark | :spacing_mark => {
+        if joiner.take() is some(mark) { word.push_char(mark) }
+        word.push_char(c)
+        end = piece.end
+        has_letters = true
+      }
+      :character(c) if not has_letters => {
+        if c.is_space() or is_quote(c) or at > start and c is ')' | ']' { break }
+        word.push_char(c)
+        end = piece.end
+      }
+      :character('*') if text.get(at + 1) == '*' or text[..at].ends_with("*") => {}  // "**h**our"
+      :character(c) => {
+        if joiner is not none or not is_joiner(c) { break }
+        joiner = c
+      }
+    }
+
+    at = piece.end
+  }
+
+  (word, end)
+}
+
+fn is_joiner(c: Char) -> Bool {
+  c is '-' | '‐' | '‑' | '.' | ',' | '\'' | '’' | '/' | ':' | '_' | '&'
+}
+
+// Whether what was read is only a part or a name of what's spoken, as in "[h]ouse", "(s)he" and
+// "[[page|label]]". `after` is the text that follows it.
+fn is_cut_short(after: Str) -> Bool {
+  after.starts_with("|") or after.bytes is [')' | ']', next, ..] and next.is_letter()
+}

@@ -1,0 +1,64 @@
+import article
+import ./helpers { explain }
+
+table Wrapper    | before: Str                  | after: Str {
+  quotes         | `"`                          | `"`
+  single_quotes  | "'"                          | "'"
+  curly_quotes   | "“"                          | "”"
+  guillemets     | "«"                          | "»"
+  escaped_quotes | "&quot;"                     | "&quot;"
+  parentheses    | "("                          | ")"
+  italics        | "_"                          | "_"
+  bold           | "**"                         | "**"
+  struck         | "~~"                         | "~~"
+  code           | "`"                          | "`"
+  link           | "["                          | "](http://example.com/x)"
+  tag            | "<EM>"                       | "</EM>"
+  anchor         | `<a href="x" title='a > b'>` | "</a>"
+  comment        | "<!-- egg -->"               | ""
+  color          | "\u{1b}[1;31m"               | "\u{1b}[0m"
+}
+
+test "quotes and markup around a word don't change its article" (wrappers: List<Wrapper>) {
+  for word in "hour unicorn FAQ NASA 18,000 180 $8 -8 élan X-ray apple pear".words() {
+    var phrase: Text = word
+    for wrapper in wrappers { phrase = "{wrapper.before}{phrase}{wrapper.after}" }
+    expect article.choose(phrase) == article.choose(word)
+  }
+}
+
+fn word_of(phrase: Str) -> Text? { article.choose(phrase)?.word }
+
+test "markup inside a word is dropped" {
+  expect word_of(each("<b>h</b>our", "**h**our", "h\u{ad}our", "&#104;our", "&nbsp;hour."))
+    == "hour"
+  expect word_of("&eacute;clair") == "éclair"
+  expect word_of("<b>1</b>8,000, or so") == "18,000"
+  expect word_of("1<sup>8</sup>") == "1"
+}
+
+test "a mark that wraps no word is a symbol" {
+  expect word_of(each("* sign", `"*" sign`, "`*`", "(*)")) == "*"
+  expect word_of("&amp; sign") == "&"
+  expect word_of("< sign") == "<"
+  expect word_of("*.txt file") == "*.txt"
+}
+
+test "a tag that's talked about is read by its name" {
+  expect word_of("<div> element") == "div"
+  expect word_of("<input> field") == "input"
+  expect word_of("<b> element</b>") == "element"
+  expect word_of("<term>apple</term>") == "apple"
+}
+
+test "the choice is uncertain if something else may be spoken first" {
+  phrase = each(`<img src="x"> apple`, "![apple](x)", `"" apple`, "[h]ouse", "(s)he", "\{name}")
+  expect article.choose(phrase)?.is_certain == false
+}
+
+expect explain(each(`""`, "<b></b>", "<!-- hour", "( ")) == "no word"
+expect article.with_article("<em>honest</em> try") == "an <em>honest</em> try"
+
+test "any text has a word that isn't empty, or has none" (text: Text) { expect word_of(text) != "" }
+
+expect word_of("_\u{1b}[1mhour\u{1b}[0m_") == "hour"
