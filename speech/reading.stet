@@ -4,16 +4,18 @@ pub type Article = a | an
 
 // Why a word takes its article.
 pub type Reason =
-  | vowel_sound       // apple
-  | consonant_sound   // pear
-  | silent_h          // hour
-  | you_sound         // unicorn
-  | w_sound           // one
-  | letter(Text)      // FAQ, with the name of its first letter
-  | capitals_as_word  // NASA
-  | numeral(Text)     // 18,000, with the first word of its spoken form
-  | symbol(Text)      // &, with the first word of its name
-  | unknown           // Nothing is known about how it's spoken.
+  | vowel_sound         // apple
+  | consonant_sound     // pear
+  | silent_h            // hour
+  | you_sound           // unicorn
+  | w_sound             // one
+  | letter(Text)        // FAQ, with the name of its first letter
+  | capitals_as_word    // NASA
+  | numeral(Text)       // 18,000, with the first word of its spoken form
+  | symbol(Text)        // &, with the first word of its name
+  | table_prefix(Text)  // The caller's table has this prefix.
+  | table_word          // The caller's table has the whole word.
+  | unknown             // Nothing is known about how it's spoken.
 
 pub Reason is Shown {
   fn text(self) -> Text {
@@ -27,6 +29,8 @@ pub Reason is Shown {
       :capitals_as_word => "its capitals are read as a word"
       :numeral(first) => "the number is spoken starting with \"{first}\""
       :symbol(name) => "the symbol is spoken starting with \"{name}\""
+      :table_prefix(prefix) => "the table has the prefix \"{prefix}\""
+      :table_word => "the table has this word"
       :unknown => "how it's spoken isn't known"
     }
   }

@@ -1,0 +1,66 @@
+// Proposes the prefixes for a table.
+
+import unicode
+import ../speech/reading { Article }
+import ../speech/speech
+import ./prefix_table { Entry }
+
+// A prefix in a tree of the examples' letters. A node always comes after its parent.
+type Node {
+  parent: Size?,
+  prefix: Str,
+  // How many entries are saved at and below here if this prefix takes "an" and not "a".
+  saving: Int = 0,
+}
+
+// Returns the prefixes of a table with the fewest entries.
+pub fn fewest(examples: Map<Text, Article>) -> List<Entry> {
+  var nodes = letter_tree(examples)
+
+  // One entry can switch a whole branch, so a branch never saves its parent more than one.
+  for at in reverse 0..nodes.size {
+    if nodes[at].parent is some(parent) { nodes[parent].saving += nodes[at].saving.sign() }
+  }
+
+  var entries = List<Entry>(), articles = List<Article>()
+  for node in nodes {
+    inherited = node.parent.map(parent => articles[parent])
+    article: Article = match node.saving.sign() {
+      1 => :an
+      -1 => :a
+      else => inherited else speech.read_aloud("{node.prefix}a").article  // A tie: as in a word.
+    }
+
+    if inherited != article { entries.push(Entry { start: node.prefix, article }) }
+    articles.push(article)
+  }
+
+  entries
+}
+
+fn letter_tree(examples: Map<Text, Article>) -> List<Node> {
+  var nodes = List<Node>(), children = Map<(Size?, Char), Size>()
+  for word, article in examples {
+    if not starts_with_letter(word) { continue }
+    var parent: Size? = none
+    for (at, c) in unicode.char_indices(word) {
+      node = children.get_or_insert((parent, c), nodes.size)
+      if node == nodes.size {
+        nodes.push(Node { parent, prefix: word[..at + c.utf8_size()] })
+      }
+
+      parent = node
+    }
+
+    if parent is some(last) {
+      nodes[last].saving += if article is :an { 1 } else { -1 }
+    }
+  }
+
+  nodes
+}
+
+// Only such words get prefixes, since no prefix can tell "18" from "180" for every length.
+fn starts_with_letter(word: Str) -> Bool {
+  word.bytes.decode_char(0) is some((first, _)) and unicode.is_letter(first)
+}
