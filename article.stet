@@ -61,3 +61,17 @@ pub fn condense(examples: [Example]) -> PrefixTable fails ExampleError {
   articles = example_list.by_word(examples)
   prefix_table.fit(propose.fewest(articles), articles)
 }
+
+// Makes a table for a few words that you say your own way. "an herb" covers "herbs" and "herbal"
+// too, but leaves "house" to the built-in rules.
+pub fn house_style(examples: [Example]) -> PrefixTable fails ExampleError {
+  claim if fails { not example_list.are_consistent(examples) }
+  claim if succeeds {
+    every example in examples {
+      if choose(example.phrase, result) returns choice { choice?.article == example.article }
+    }
+  }
+
+  articles = example_list.by_word(examples)
+  prefix_table.fit(propose.stems(articles), articles)
+}

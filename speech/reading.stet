@@ -41,6 +41,8 @@ pub data Reading { article: Article, reason: Reason, is_certain: Bool = true }
 
 pub fn Reading.uncertain(take self) -> Reading { Reading { ..self, is_certain: false } }
 
+pub fn Reading.is_surely(self, article: Article) -> Bool { @is_certain and @article == article }
+
 pub fn unknown() -> Reading { Reading { article: :a, reason: :unknown, is_certain: false } }
 
 // Makes a set from a list of words that are separated by whitespace.

@@ -1,10 +1,13 @@
 // A table of prefixes and whole words, which is asked before the built-in rules.
 
+import json { Json }
 import ../speech/reading { Article, Reading }
 import ../speech/speech
 
 // One line of a table. It covers every word that starts with `start`, or only that whole word.
 pub data Entry { start: Text, article: Article, is_whole_word: Bool = false }
+
+pub Entry is Json
 
 pub type PrefixTable { prefixes: Prefixes, whole_words: Map<Text, Article> }
 
@@ -52,11 +55,11 @@ fn Prefixes.read(self, word: Str) -> Reading {
   speech.read_aloud(word)
 }
 
-// Makes a table from some prefixes, and adds a whole word for each example that they get wrong. So
-// whatever proposes the prefixes affects only the table's size and reach.
+// Makes a table from some prefixes, and adds a whole word for each example that they get wrong or
+// leave in doubt. So whatever proposes the prefixes affects only the table's size and reach.
 pub fn fit(prefixes: [Entry], examples: Map<Text, Article>) -> PrefixTable {
   claim every word, article in examples {
-    if read_with(result, word) returns reading { reading.article == article }
+    if read_with(result, word) returns reading { reading.is_surely(article) }
   }
 
   proposed = PrefixTable(prefixes).prefixes
@@ -66,10 +69,10 @@ pub fn fit(prefixes: [Entry], examples: Map<Text, Article>) -> PrefixTable {
     invariant every done, given in examples {
       _rest.has(done)
         or whole_words.has(done)
-        or if proposed.read(done) returns reading { reading.article == given }
+        or if proposed.read(done) returns reading { reading.is_surely(given) }
     }
 
-    if proposed.read(word).article != article { whole_words[word] = article }
+    if not proposed.read(word).is_surely(article) { whole_words[word] = article }
   }
 
   PrefixTable { prefixes: proposed, whole_words }

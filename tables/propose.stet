@@ -38,6 +38,30 @@ pub fn fewest(examples: Map<Text, Article>) -> List<Entry> {
   entries
 }
 
+// Returns prefixes that reach only the examples' own words and longer ones that start with them.
+pub fn stems(examples: Map<Text, Article>) -> List<Entry> {
+  // In sorted order, the stems that a word starts with are on top of the stack.
+  var entries = List<Entry>(), enclosing = List<Entry>()
+  for (start, article) in examples
+      .map((word, article) => (stem_of(word), article))
+      .sorted_by(pair => pair.0[..]) {
+    while enclosing.last() is some(outer) and not start.starts_with(outer.start) {
+      _ = enclosing.pop()
+    }
+
+    if enclosing.last()?.article == article { continue }
+    entries.push(Entry { start, article })
+    enclosing.push(Entry { start, article })
+  }
+
+  entries
+}
+
+// A numeral or a very short word starts too many unrelated words, so it covers only its compounds.
+fn stem_of(word: Str) -> Text {
+  if starts_with_letter(word) and word.char_count() > 2 { word } else { "{word}-" }
+}
+
 fn letter_tree(examples: Map<Text, Article>) -> List<Node> {
   var nodes = List<Node>(), children = Map<(Size?, Char), Size>()
   for word, article in examples {

@@ -1,4 +1,7 @@
-import article { Article, Entry, Example, PrefixTable, choose, condense, parse_examples }
+import article {
+  Article, Entry, Example, PrefixTable, choose, condense, house_style, parse_examples,
+}
+import json
 
 fn listing(table: PrefixTable) -> Text {
   table.entries()
@@ -53,11 +56,12 @@ test "every example gets its own article back" (drawn: List<Example>) {
     seen.add(word)
   }
 
-  table = condense(examples)
-  reloaded = PrefixTable(table.entries())
-  for example in examples {
-    expect choose(example.phrase, table)?.article == example.article
-    expect choose(example.phrase, reloaded) == choose(example.phrase, table)
+  for table in [condense(examples), house_style(examples)] {
+    reloaded = PrefixTable(json.decode<List<Entry>>(json.encode(table.entries())))
+    for example in examples {
+      expect choose(example.phrase, table)?.article == example.article
+      expect choose(example.phrase, reloaded) == choose(example.phrase, table)
+    }
   }
 }
 
@@ -90,3 +94,23 @@ test "a table can be written by hand" {
   expect article.with_article("historic day", table) == "an historic day"
   expect article.with_article("history", table) == "a history"
 }
+
+test "a house style reaches its own words and their endings, and no others" {
+  table = house_style(examples_of("an herbal, an herb, a herbivore, a SQL, an historic"))
+  expect listing(table) == "a SQL-, an herb-, a herbivore-, an historic-"
+  expect choose(each("herbs", "historical", "SMS", "hour"), table)?.article == :an
+  expect choose(each("house", "history", "herbivores", "SQL-based"), table)?.article == :a
+}
+
+test "in a house style, a numeral or a short word reaches only its compounds" {
+  table = house_style(examples_of("a 1800, a MS"))
+  expect choose(each("1800", "1800-page", "MS", "MS-DOS"), table)?.article == :a
+  expect choose(each("18000", "MSc"), table)?.article == :an
+}
+
+test "an example settles a word that the built-in rules are unsure of" {
+  expect choose("1800", house_style(examples_of("an 1800")))?.is_certain == true
+}
+
+expect json.encode(house_style(examples_of("an herb")).entries())
+  == `[{"start":"herb","article":"an","is_whole_word":false}]`
