@@ -2,6 +2,8 @@
 
 pub module
 
+import ./choice as choosing { choice_for }
+import ./correction { swap_articles, with_changes, without_n }
 import ./prose/next_word { next_word }
 import ./speech/reading
 import ./tables/examples as example_list
@@ -10,39 +12,38 @@ import ./tables/propose
 
 pub type Article = reading.Article
 pub type Reason = reading.Reason
+pub type Choice = choosing.Choice
+pub type Correction = correction.Correction
+pub type Change = correction.Change
+pub type Kept = correction.Kept
+pub type Doubt = correction.Doubt
 pub type Example = example_list.Example
 pub type ExampleError = example_list.ExampleError
 pub type PrefixTable = prefix_table.PrefixTable
 pub type Entry = prefix_table.Entry
 
-// The article for a phrase, and the reasoning behind it.
-pub data Choice {
-  article: Article,
-  word: Text,  // The word that decided it.
-  reason: Reason,
-  is_certain: Bool,  // False for a guess, and where careful speakers use both articles.
-}
-
-pub Choice is Shown {
-  fn text(self) -> Text {
-    doubt = if @is_certain { "" } else { " (uncertain)" }
-    "\"{@article.name}\" before \"{@word}\": {@reason}{doubt}"
-  }
-}
-
 // Chooses the article that goes before a phrase, looking past quotes and markup. Returns none if
 // the phrase has no word. A table overrules the built-in rules for the words that it covers.
 pub fn choose(phrase: Str, table: PrefixTable = PrefixTable()) -> Choice? {
-  next = try next_word(phrase, 0)
-  heard = prefix_table.read_with(table, next.word)
-  is_certain = heard.is_certain and next.is_clear
-  Choice { article: heard.article, word: next.word, reason: heard.reason, is_certain }
+  choice_for(try next_word(phrase, 0), table)
 }
 
 // Puts the article before a phrase, as in "an hour". Returns none if the phrase has no word.
 pub fn with_article(phrase: Str, table: PrefixTable = PrefixTable()) -> Text? {
   choice = try choose(phrase, table)
   "{choice.article.name} {phrase}"
+}
+
+// Corrects the articles in plain text, Markdown or HTML. It leaves labels and code alone, and any
+// article whose choice isn't certain.
+pub fn correct(text: Str, table: PrefixTable = PrefixTable()) -> Correction {
+  claim swap_articles(text.bytes, result.changes)
+  claim result.text.bytes == with_changes(text.bytes, result.changes, text.size)
+
+  // Whatever is taken for an article, nothing but an n is ever added or lost.
+  claim without_n(result.text.bytes) == without_n(text.bytes)
+
+  correction.correct(text, table)
 }
 
 // Reads one example from each line, such as "an hour". Blank lines are skipped.

@@ -73,11 +73,15 @@ fn kind_of(c: Char) -> Kind {
   if Int(c) > 127 and unicode.is_default_ignorable(c) { :invisible } else { :character(c) }
 }
 
-// A comment that's never closed runs to the end, as it does in a browser.
+// The search stops at the next comment, so that unclosed ones aren't each read to the end.
 fn comment(text: Str) -> Piece? {
   if not text.starts_with("<!--") { return none }
-  end = if text.bytes.find_bytes("-->") is some(close) { close + 3 } else { text.size }
-  Piece { kind: :invisible, end }
+  for at in 4..text.size {
+    if text.bytes[at..].starts_with("-->") { return Piece { kind: :invisible, end: at + 3 } }
+    if text.bytes[at..].starts_with("<!--") { break }
+  }
+
+  none
 }
 
 fn color_code(text: Str) -> Piece? {

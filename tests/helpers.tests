@@ -17,3 +17,10 @@ pub fn explain(phrase: Str) -> Text {
   choice = article.choose(phrase) else return "no word"
   "{choice}"
 }
+
+pub fn corrected(text: Str) -> Text { article.correct(text).text }
+
+// Returns what correction makes of those lines that it changes.
+pub fn changed_among(lines: Str) -> List<Text> {
+  lines.lines().filter(line => corrected(line) != line).map(line => corrected(line))
+}

@@ -56,9 +56,10 @@ test "the choice is uncertain if something else may be spoken first" {
   expect article.choose(phrase)?.is_certain == false
 }
 
-expect explain(each(`""`, "<b></b>", "<!-- hour", "( ")) == "no word"
+expect explain(each(`""`, "<b></b>", "<!-- hour -->", "( ")) == "no word"
 expect article.with_article("<em>honest</em> try") == "an <em>honest</em> try"
 
 test "any text has a word that isn't empty, or has none" (text: Text) { expect word_of(text) != "" }
 
 expect word_of("_\u{1b}[1mhour\u{1b}[0m_") == "hour"
+expect word_of("<!-- hour") == "<!--"

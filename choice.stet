@@ -1,0 +1,26 @@
+// Chooses the article for a word that's been found in a phrase or a text.
+
+import ./prose/next_word { NextWord }
+import ./speech/reading { Article, Reason }
+import ./tables/prefix_table { PrefixTable, read_with }
+
+// The article for a phrase, and the reasoning behind it.
+pub data Choice {
+  article: Article,
+  word: Text,  // The word that decided it.
+  reason: Reason,
+  is_certain: Bool,  // False for a guess, and where careful speakers use both articles.
+}
+
+pub Choice is Shown {
+  fn text(self) -> Text {
+    doubt = if @is_certain { "" } else { " (uncertain)" }
+    "\"{@article.name}\" before \"{@word}\": {@reason}{doubt}"
+  }
+}
+
+pub fn choice_for(next: NextWord, table: PrefixTable) -> Choice {
+  heard = read_with(table, next.word)
+  is_certain = heard.is_certain and next.is_clear
+  Choice { article: heard.article, word: next.word, reason: heard.reason, is_certain }
+}

@@ -1,0 +1,106 @@
+// Finds each "a" and "an" in a text that's a word of its own and is outside code and tags.
+
+import ../speech/reading { Article }
+import ./code
+import ./markup { is_emphasis, is_opening_mark, piece_at }
+
+pub table Spelling | written: Str | article: Article {
+  a                | "a"          | :a
+  capital_a        | "A"          | :a
+  an               | "an"         | :an
+  capital_an       | "An"         | :an
+  shouted_an       | "AN"         | :an
+}
+
+pub data Candidate {
+  at: Size,
+  spelling: Spelling,
+  gap_at: Size,  // Where the space after it starts, which is past any markup that it closes.
+}
+
+// The text has this word here, with no ASCII letter or digit on either side of it.
+pub spec fn has_word_at(text: [u8], word: [u8], at: Int) -> Bool {
+  appears_at(text, word, at)
+    and not is_word_byte(text, at - 1)
+    and not is_word_byte(text, at + word.size)
+}
+
+spec fn is_word_byte(text: [u8], at: Int) -> Bool {
+  0 <= at < text.size and text[at] is 'a'..='z' | 'A'..='Z' | '0'..='9'
+}
+
+pub fn find(text: Str) -> List<Candidate> {
+  claim every found in result {
+    has_word_at(text.bytes, found.spelling.written.bytes, found.at)
+  }
+
+  // `is_joined` says that a letter here would be part of something longer, as in "Q&A" or "f(a".
+  var candidates = List<Candidate>(), at = 0, is_joined = false
+  while at < text.size {
+    if code.markdown_end(text, at) is some(end) {
+      at = end
+      is_joined = true
+      continue
+    }
+
+    if not is_joined
+        and spelling_at(text, at) is some(spelling)
+        and gap_after(text, at, spelling) is some(gap_at) {
+      candidates.push(Candidate { at, spelling, gap_at })
+    }
+
+    piece = piece_at(text, at)
+    at = piece.end
+    match piece.kind {
+      :invisible => {}
+      :tag(tag) => {
+        if not tag.is_styling() { is_joined = tag.name is "sub" | "sup" }
+        at = code.element_end(text, tag, at) else at
+      }
+      :character(c) if c.is_space() or c is '"' | '“' | '—' | '…' => is_joined = false
+      :character(c) => if not is_opening_mark(c) and not is_emphasis(c) { is_joined = true }
+    }
+  }
+
+  candidates
+}
+
+fn spelling_at(text: Str, at: Size) -> Spelling? {
+  require at < text.size
+  claim if result is some(found) { has_word_at(text.bytes, found.written.bytes, at) }
+
+  if text[at] is not 'a' | 'A' or at > 0 and is_alphanumeric(text[at - 1]) { return none }
+  for spelling in Spelling.all {
+    end = at + spelling.written.size
+    if text.bytes[at..].starts_with(spelling.written)
+        and not (text.get(end) is some(next) and is_alphanumeric(next)) {
+      return spelling
+    }
+  }
+
+  none
+}
+
+fn is_alphanumeric(byte: u8) -> Bool { byte.is_letter() or byte.is_digit() }
+
+// An article is followed by a space, unlike the letters of "(a)", "A-list" and "A*". It may be in
+// bold, but a lone letter in italics is a variable.
+fn gap_after(text: Str, start: Size, spelling: Spelling) -> Size? {
+  var at = start + spelling.written.size
+  if ["**", "__"].any(bold => text[..start].ends_with(bold) and text[at..].starts_with(bold)) {
+    at += 2
+  }
+
+  while at < text.size {
+    piece = piece_at(text, at)
+    match piece.kind {
+      :invisible => {}
+      :tag(tag) => if not (tag.is_closing and tag.is_styling() and tag.name != "i") { return none }
+      :character(c) => return if c.is_space() { at } else { none }
+    }
+
+    at = piece.end
+  }
+
+  none
+}
