@@ -1,8 +1,9 @@
 // Corrects the articles in a text.
 
 import ./choice { Choice, choice_for }
-import ./prose/candidates { Spelling, has_word_at }
-import ./prose/next_word { next_word }
+import ./prose/candidates { Candidate, Spelling, has_word_at }
+import ./prose/labels { is_label, is_shouted }
+import ./prose/next_word { NextWord, next_word }
 import ./tables/prefix_table { PrefixTable }
 
 pub data Correction {
@@ -17,6 +18,7 @@ pub data Kept { at: Size, written: Text, doubt: Doubt, choice: Choice }
 
 // Why an "a" or an "an" was left as it was.
 pub type Doubt =
+  | label          // It may be a label or a variable, as in "vitamin A is".
   | pronunciation  // The next word might be spoken so that it's right.
 
 // Each change swaps an article that's a word of its own for the one that was chosen.
@@ -60,12 +62,15 @@ pub fn correct(text: Str, table: PrefixTable) -> Correction {
 
     at = candidate.at
     from = candidate.spelling.written
-    if not choice.is_certain {
-      kept.push(Kept { at, written: from, doubt: :pronunciation, choice })
+    if doubt_about(text, candidate, next, choice) is some(doubt) {
+      kept.push(Kept { at, written: from, doubt, choice })
       continue
     }
 
-    to = opposite(candidate.spelling).written
+    to = opposite(
+      candidate.spelling,
+      is_shouted(text, candidate, next, choice.reason is :letter(_)),
+    ).written
     spec before = corrected.bytes
     spec earlier = changes
     corrected.add(text[copied..at])
@@ -84,9 +89,20 @@ pub fn correct(text: Str, table: PrefixTable) -> Correction {
   Correction { text: corrected, changes, kept }
 }
 
-table opposite(spelling: Spelling) -> Spelling {
-  :a                         => :an
-  :capital_a                 => :capital_an
-  :an                        => :a
-  :capital_an or :shouted_an => :capital_a
+fn doubt_about(text: Str, candidate: Candidate, next: NextWord, choice: Choice) -> Doubt? {
+  if is_label(text, candidate, next) {
+    :label
+  } else if choice.is_certain {
+    none
+  } else {
+    :pronunciation
+  }
+}
+
+table opposite(spelling: Spelling, is_in_capitals: Bool) -> Spelling {
+  :a                         | _     => :an
+  :capital_a                 | false => :capital_an
+  :capital_a                 | true  => :shouted_an
+  :an                        | _     => :a
+  :capital_an or :shouted_an | _     => :capital_a
 }

@@ -2,6 +2,7 @@
 
 import ../speech/reading { Article }
 import ./code
+import ./context { Context }
 import ./markup { is_emphasis, is_opening_mark, piece_at }
 
 pub table Spelling | written: Str | article: Article {
@@ -15,6 +16,7 @@ pub table Spelling | written: Str | article: Article {
 pub data Candidate {
   at: Size,
   spelling: Spelling,
+  before: Context,
   gap_at: Size,  // Where the space after it starts, which is past any markup that it closes.
 }
 
@@ -35,9 +37,10 @@ pub fn find(text: Str) -> List<Candidate> {
   }
 
   // `is_joined` says that a letter here would be part of something longer, as in "Q&A" or "f(a".
-  var candidates = List<Candidate>(), at = 0, is_joined = false
+  var candidates = List<Candidate>(), before = Context(), at = 0, is_joined = false
   while at < text.size {
     if code.markdown_end(text, at) is some(end) {
+      if text[at..end].has('\n') { before.widen(:paragraph) } else { before.pass_code() }
       at = end
       is_joined = true
       continue
@@ -46,20 +49,33 @@ pub fn find(text: Str) -> List<Candidate> {
     if not is_joined
         and spelling_at(text, at) is some(spelling)
         and gap_after(text, at, spelling) is some(gap_at) {
-      candidates.push(Candidate { at, spelling, gap_at })
+      candidates.push(Candidate { at, spelling, before, gap_at })
     }
 
     piece = piece_at(text, at)
-    at = piece.end
+    var end = piece.end
     match piece.kind {
       :invisible => {}
       :tag(tag) => {
         if not tag.is_styling() { is_joined = tag.name is "sub" | "sup" }
-        at = code.element_end(text, tag, at) else at
+        if tag.is_block() { before.widen(:paragraph) }
+        if tag.name == "br" { before.widen(:lead_in) }
+        if code.element_end(text, tag, end) is some(code_end) {
+          before.pass_code()
+          end = code_end
+        }
       }
-      :character(c) if c.is_space() or c is '"' | '“' | '—' | '…' => is_joined = false
-      :character(c) => if not is_opening_mark(c) and not is_emphasis(c) { is_joined = true }
+      :character(c) => {
+        before.pass_character(c, at, end)
+        if c.is_space() or c is '"' | '“' | '—' | '…' {
+          is_joined = false
+        } else if not is_opening_mark(c) and not is_emphasis(c) {
+          is_joined = true
+        }
+      }
     }
+
+    at = end
   }
 
   candidates

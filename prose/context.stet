@@ -1,0 +1,61 @@
+// Tracks what comes before a place in a text, which helps to tell an article from a label.
+
+import ../speech/speech { is_letter_or_number }
+
+// What separates a place from the word before it. A later case outranks an earlier one.
+pub type Gap =
+  | space
+  | comma    // Or any other mark after which a sentence simply goes on.
+  | lead_in  // A colon, a dash, a quote or a new line, after which a sentence may start.
+  | full_stop
+  | paragraph  // Or the start of the text.
+
+pub type Context {
+  pub readonly gap: Gap = :paragraph,
+  word_start: Size = 0,
+  word_end: Size = 0,
+  is_in_word: Bool = false,
+  is_line_blank: Bool = true,
+}
+
+pub fn Context.new() -> Context { Context {} }
+
+// The latest run of letters and digits in this paragraph.
+pub fn Context.word(self, text: Str) -> Str {
+  if @gap is :paragraph { text[..0] } else { text[@word_start..@word_end] }
+}
+
+pub fn Context.pass_character(edit self, c: Char, start: Size, end: Size) {
+  if is_letter_or_number(c) {
+    word_start = if @is_in_word { @word_start } else { start }
+    self = Context {
+      gap: :space,
+      word_start,
+      word_end: end,
+      is_in_word: true,
+      is_line_blank: false,
+    }
+
+    return
+  }
+
+  @widen(if c == '\n' and @is_line_blank { :paragraph } else { gap_of(c) })
+  @is_line_blank = c == '\n' or @is_line_blank and c.is_space()
+}
+
+// Code stands in a sentence as a word does, but says nothing about what follows it.
+pub fn Context.pass_code(edit self) { self = Context { gap: :space, is_line_blank: false } }
+
+pub fn Context.widen(edit self, gap: Gap) {
+  @is_in_word = false
+  if Int(gap) > Int(@gap) { @gap = gap }
+}
+
+fn gap_of(c: Char) -> Gap {
+  match c {
+    '.' | '!' | '?' | '…' => :full_stop
+    '\n' | ':' | '-' | '–' | '—' | '|' | '"' | '\'' | '“' | '‘' | '«' | '[' | ']' | ')' => :lead_in
+    '*' | '_' => :space
+    else => if c.is_space() { :space } else { :comma }
+  }
+}

@@ -1,0 +1,135 @@
+// Tells an article from a label, a name or a variable that's spelled like one. A missed correction
+// does less harm than "vitamin An", so a doubtful one counts as a label.
+
+import ../speech/reading { word_set }
+import ../speech/speech { is_letter_or_number }
+import ./candidates { Candidate }
+import ./next_word { NextWord, next_word }
+
+// An article doesn't come before these, but a label often does, as in "a and b".
+const words_after_labels = word_set("""
+  a about across after again against alone along already also although always among an and are
+  aren't around as at be because before but by else equals for from if in instead into is isn't it
+  its itself of on only onto or over than that the to under unless until up upon versus vs was when
+  which with
+  """)
+
+// These make a noun of the word or the symbol before them, as in "an if statement" and "an & sign".
+const naming_nouns = word_set("""
+  block branch button character child clause condition expression gate key keyword loop mark
+  operator sign statement switch symbol
+  """)
+
+// An "a" right after one of these is a label, whatever follows it.
+const words_before_labels = word_set("chlorophyll hepatitis influenza lowercase the vitamin")
+
+// These are often followed by a label, but sometimes by an article, as in "plan an outing".
+const labeled_nouns = word_set("""
+  annex answer appendix block case category choice class clause column exhibit figure form gate
+  grade group item letter level list matrix model node option panel paragraph parameter part party
+  phase plan point row schedule section series set side step table team type unit value variable
+  vector version vitamins zone
+  """)
+
+const abbreviations = word_set("dr fig mr mrs ms vol vs")
+
+// A clause starts after these, so an "a" there may be its subject.
+const conjunctions = word_set("and because if or since so that then unless until when where while")
+
+// In a title, a capital A after one of these is still an article.
+const words_before_articles = word_set("""
+  about add am are as at be become build buy by choose create find for from get had has have in
+  into is like make need not of on such take to use was were what with without write
+  """)
+
+// `next` is the word that follows the candidate.
+pub fn is_label(text: Str, candidate: Candidate, next: NextWord) -> Bool {
+  following = next_word(text, next.end)?.word else ""
+  if cannot_follow_article(next, following) { return true }
+
+  previous = candidate.before.word(text).lower_ascii()
+  match candidate.spelling {
+    :an => false
+    :a => is_small_label(candidate, previous, next, following)
+    :capital_a => is_capital_label(text, candidate, next)
+      or is_verb(next, following)
+      or is_paired(next, following)
+    :capital_an | :shouted_an => is_capital_label(text, candidate, next)
+  }
+}
+
+fn cannot_follow_article(next: NextWord, following: Str) -> Bool {
+  if next.is_quoted or naming_nouns.has(following.lower_ascii()) { return false }
+
+  // It's an operator, as in "a = 1", or it starts the next line of a comment or a list.
+  if not next.word.char_list().any(is_letter_or_number) { return true }
+
+  // "IT" and "A" are words like any other, unless the text around them is in capitals too.
+  // "An" counts as capitals there, since it may be an "A" that has been corrected.
+  if is_capitals(next.word) and not (is_capitals(following) or following == "An") { return false }
+  words_after_labels.has(next.word.lower_ascii().replace("’", "'"))
+}
+
+fn is_small_label(candidate: Candidate, previous: Str, next: NextWord, following: Str) -> Bool {
+  if is_paired(next, following) { return true }
+  if candidate.before.gap is not :space { return false }
+  words_before_labels.has(previous)
+    or previous == "let" and next.word == "equal"
+    or (labeled_nouns.has(previous) or conjunctions.has(previous)) and is_verb(next, following)
+}
+
+fn is_capital_label(text: Str, candidate: Candidate, next: NextWord) -> Bool {
+  written = candidate.before.word(text)
+  previous = written.lower_ascii()
+  match candidate.before.gap {
+    :paragraph => false
+    :full_stop => abbreviations.has(previous)
+    :lead_in => words_before_labels.has(previous)
+      or labeled_nouns.has(previous)
+      or previous is "a" | "an" | "and" | "or"
+    :comma => true
+    :space => not (words_before_articles.has(previous)
+      and starts_with_capital(written)
+      and next.word.bytes is [first, ..]
+      and first is not 'a'..='z')
+  }
+}
+
+// Whether it looks like the verb of "A owes money" or "A opened the door".
+fn is_verb(next: NextWord, following: Str) -> Bool {
+  word = next.word
+  if next.is_quoted or not word.bytes.all(byte => byte is 'a'..='z') { return false }
+  if word.ends_with("ed") {
+    return following is "a" | "an" | "the" | "his" | "her" | "its" | "their"
+  }
+
+  word.size > 2
+    and word.ends_with("s")
+    and not ["as", "ics", "is", "os", "ss", "us"].any(ending => word.ends_with(ending))
+}
+
+// Whether it's the first of several letters, as in "A outran B" and "a e i o u".
+fn is_paired(next: NextWord, following: Str) -> Bool {
+  following is "b" | "B" or is_one_letter(next.word) and is_one_letter(following)
+}
+
+// An "a" doesn't count, since correcting it would then change the verdict on its neighbor.
+fn is_one_letter(word: Str) -> Bool { word.bytes is ['b'..='z' | 'B'..='Z'] }
+
+fn starts_with_capital(word: Str) -> Bool { word.get(0) is some('A'..='Z') }
+
+fn is_capitals(word: Str) -> Bool { starts_with_capital(word) and word == word.upper_ascii() }
+
+// Whether a capital A is in a sentence that's all in capitals, and so should become "AN".
+// An acronym doesn't show that, as in "A FBI agent".
+pub fn is_shouted(text: Str, candidate: Candidate, next: NextWord, is_acronym: Bool) -> Bool {
+  if next.word != next.word.upper_ascii() { return false }
+  if candidate.before.gap is :space { return is_capitals(candidate.before.word(text)) }
+
+  following = next_word(text, next.end)?.word else ""
+  if following.bytes.any(byte => byte.is_letter()) {
+    is_capitals(following)
+  } else {
+    is_capitals(next.word) and not is_acronym
+  }
+}
