@@ -8,7 +8,7 @@ import ./next_word { NextWord, next_word }
 
 // An article doesn't come before these, but a label often does, as in "a and b".
 const words_after_labels = word_set("""
-  a about across after again against alone along already also although always among an and are
+  a about across after again against alone along already also although always among an and any are
   aren't around as at be because before but by else equals for from if in instead into is isn't it
   its itself of on only onto or over than that the to under unless until up upon versus vs was when
   which with
@@ -26,9 +26,9 @@ const words_before_labels = word_set("chlorophyll hepatitis influenza lowercase 
 // These are often followed by a label, but sometimes by an article, as in "plan an outing".
 const labeled_nouns = word_set("""
   annex answer appendix block case category choice class clause column exhibit figure form gate
-  grade group item letter level list matrix model node option panel paragraph parameter part party
-  phase plan point row schedule section series set side step table team type unit value variable
-  vector version vitamins zone
+  grade group item letter level list matrix model node option package panel paragraph parameter part
+  party phase plan point row schedule section series set side step table team type unit value
+  variable vector version vitamins zone
   """)
 
 const abbreviations = word_set("dr fig mr mrs ms vol vs")
@@ -38,8 +38,8 @@ const conjunctions = word_set("and because if or since so that then unless until
 
 // In a title, a capital A after one of these is still an article.
 const words_before_articles = word_set("""
-  about add am are as at be become build buy by choose create find for from get had has have in
-  into is like make need not of on such take to use was were what with without write
+  about add am are as at be become build buy by choose create find for from get had has have in into
+  is like make need not of on such take to use was were what with without write
   """)
 
 // `next` is the word that follows the candidate.

@@ -15,6 +15,7 @@ pub data NextWord {
 
 pub fn next_word(text: Str, from: Size) -> NextWord? {
   var at = from, line_breaks = 0, is_opened = false, is_quoted = false, is_clear = true
+  var emphasis: u8? = none
   while at < text.size {
     piece = piece_at(text, at)
     var end = piece.end
@@ -45,9 +46,12 @@ pub fn next_word(text: Str, from: Size) -> NextWord? {
         end = at + emphasis_size(text[at..])
         if end == at {
           (word, word_end) = read_word(text, at)
-          is_whole = not is_cut_short(text[word_end..])
-          return NextWord { word, end: word_end, is_quoted, is_clear: is_clear and is_whole }
+          if is_cut_short(text[word_end..]) { is_clear = false }
+          if emphasis is some(mark) and not is_closed(text, at, word_end, mark) { is_clear = false }
+          return NextWord { word, end: word_end, is_quoted, is_clear }
         }
+
+        emphasis = text[at]
       }
     }
 
@@ -70,6 +74,15 @@ fn emphasis_size(text: Str) -> Size {
     or unicode.category(first) is :currency_symbol
 
   if is_word { marks.size } else { 0 }
+}
+
+// Whether emphasis that was opened before a word is closed. If not, its mark may be spoken, as in
+// "*pointer" and "_private".
+fn is_closed(text: Str, word_start: Size, word_end: Size, mark: u8) -> Bool {
+  from = if mark == '_' { word_end } else { word_start }  // An underscore can be part of a name.
+  close = from + (text.bytes[from..].find(mark) else return false)
+  is_before_word = text.get(close + 1) is some(next) and (next.is_letter() or next.is_digit())
+  not text[close - 1].is_space() and not is_before_word
 }
 
 // Reads any leading symbols, and then letters and digits with the single marks that join them, as

@@ -31,16 +31,18 @@ const capital_words = word_set("""
   """)
 
 // Some people spell these out, and others say a word, such as "sequel".
-const disputed = word_set("lol rip sat sha sql")
+const disputed = word_set("lol rip sat sha sql up urn")
 
 // These stand for a word, or start one, as in "Mr. Jones" and "McDonald".
-const shortened_words = word_set("fr ft lt mc mr mrs ms mt sgt sr st hmm shh")
+const shortened_words = word_set("fr ft hz lt mbps mc mr mrs ms mt sgt sr st hmm shh")
 
 // The groups of consonants that an English word can start and end with.
 const openings = word_set("""
   f fj fl fr h l m n r rh s sc sch schl schm schn schw scl scr sh shr sht sk sl sm sn sp sph spl spr
   sq st str sw
   """)
+
+const u_openings = ["ube", "ud", "ug", "uh", "ul", "um", "un", "up", "ur", "ush", "ut", "uz"]
 
 // These start a word here and there, but otherwise suggest an abbreviation.
 const odd_starts = ["llama", "mnemo", "sri", "svelt"]
@@ -59,12 +61,10 @@ pub fn read_letters(letters: Str) -> Reading {
   lower = part.lower_ascii()
   if part.size == 1 { return spelled_out(lower) }
 
-  // In "SoC" and "MoU", the small letter is an initial too.
-  if part.size == 2
-      and letters.trim_suffix("s").size == 3
-      and is_capital(letters[0])
-      and is_capital(letters[2]) {
-    return spelled_out(lower)
+  // In "SoC" and "NaN", the small letter is an initial too.
+  if letters.trim_suffix("s").bytes is ['A'..='Z', 'a'..='z', 'A'..='Z'] {
+    initials = letters[..3].lower_ascii()
+    return if capital_words.has(initials) { read_capitals(initials) } else { spelled_out(lower) }
   }
 
   is_capitals = part == part.upper_ascii()
@@ -107,11 +107,18 @@ fn read_capitals(lower: Str) -> Reading {
   as_word = Reading { ..word, reason: :capitals_as_word }
   if capital_initialisms.has(lower) { return spelled }
   if capital_words.has(lower) { return as_word }
-  if not can_be_word(lower) { return spelled }
+  is_moot = spelled.article == word.article
+  if not can_be_word(lower) {
+    // A long one that starts well may be a word and an acronym, as in "STARTTLS".
+    is_compound = lower.size > 5 and has_english_opening(lower)
+    return if is_compound { Reading { ..as_word, is_certain: is_moot } } else { spelled }
+  }
+
   if lower.size > 3 { return as_word }
 
   // Short ones are usually spelled out, but there's no telling "SAP" from "SOP".
-  Reading { ..spelled, is_certain: spelled.article == word.article }
+  may_be_word = lower.size == 3 or lower is "he" | "hi" | "me" | "my" | "no" | "so"
+  Reading { ..spelled, is_certain: is_moot or not may_be_word }
 }
 
 fn read_lower_case(lower: Str, is_name: Bool) -> Reading {
@@ -123,6 +130,11 @@ fn read_lower_case(lower: Str, is_name: Bool) -> Reading {
 
   // "lsd" is spelled out, but "src" is "source".
   if not lower.bytes.any(is_vowel_or_y) { return Reading { ..spelled, is_certain: is_moot } }
+
+  // "uchar" and "ustar" start with the letter's name, unlike any English word of their shape.
+  if not is_moot and lower[0] == 'u' and not u_openings.any(start => lower.starts_with(start)) {
+    return spelled.uncertain()
+  }
 
   // An odd start is usually a name, as in "Nguyen", or else a letter and a word, as in "rsync".
   if is_moot or is_vowel(lower[0]) or lower[0] is 'x' | 'y' or has_english_opening(lower) {

@@ -5,6 +5,7 @@ import ./acronyms
 import ./numerals
 import ./reading { Reading, unknown }
 import ./symbols
+import ./words
 
 pub fn read_aloud(word: Str) -> Reading {
   (marks, rest) = unicode.split_prefix_where(word, c => not is_letter_or_number(c))
@@ -33,20 +34,40 @@ pub fn is_letter_or_number(c: Char) -> Bool {
 fn first_char(text: Str) -> Char? { text.first_chars(1).char_list().first() }
 
 fn read_letters_or_digits(word: Str) -> Reading {
+  // The digits are taken first, since the plain spelling of "1½" starts with "11".
+  digits = leading_digits(word)
+  if not digits.is_empty() { return numerals.read_numeral(digits) }
+
   plain = plain_spelling(word)
   (greek, _) = unicode.split_prefix_where(plain, c => unicode.script(c) is :greek)
   if greek.char_list() is [letter] { return symbols.read_greek(letter) }
 
-  (digits, _) = unicode.split_prefix_where(plain, c => c is '0'..='9')
-  if not digits.is_empty() { return numerals.read_numeral(digits) }
+  numerator = leading_digits(plain)
+  if not numerator.is_empty() { return numerals.read_numeral(numerator) }
 
-  (letters, _) = unicode.split_prefix_where(plain, c => c is 'a'..='z' | 'A'..='Z')
+  (letters, rest) = unicode.split_prefix_where(plain, c => c is 'a'..='z' | 'A'..='Z')
   if letters.is_empty() { return unknown() }
+
+  // The letter of "s'more" and "L'Oréal" runs into the word, but that of "X'ed" doesn't.
+  (mark, ending) = unicode.split_prefix_where(rest, c => c is '\'' | '’')
+  if letters.size == 1 and not mark.is_empty() and ending.size > 2 {
+    as_word = words.read_word(letters.lower_ascii())
+    is_moot = as_word.article == acronyms.read_letters(letters).article
+    return Reading { ..as_word, is_certain: is_moot }
+  }
+
   reading = acronyms.read_letters(letters)
 
   // An accent shows that a u isn't the English "you", as in "Übermensch".
   is_foreign_u = reading.reason is :you_sound and letters[0] is 'u' | 'U' and has_accent_first(word)
   if is_foreign_u { Reading { article: :an, reason: :vowel_sound } } else { reading }
+}
+
+// Returns the digits that a word starts with, in ASCII whatever their script.
+fn leading_digits(word: Str) -> Text {
+  var digits = ""
+  for c in word.chars { digits.add_int(unicode.digit_value(c) else break) }
+  digits
 }
 
 // Drops accents, and writes ligatures and other forms of Latin letters in ASCII.

@@ -7,8 +7,8 @@ import ./reading { Article, Reading, Reason }
 table Sound | article: Article | stems: Str {
   silent_h  | :an              | "heir honest honor honour hors. hour"
   you       | :a               | """
-    eu ewa ewe ewi ewry ugric uigh ukr unanimi unanimo unary unesco uni unidim unidir unimod unimol
-    uniramo uninuc upsilon
+    eu ewa ewe ewi ewry ugric uigh uint ukr uname. unanimi unanimo unary unesco uni unidim unidir
+    unimod unimol uninuc uniramo upsilon ushort
     """
   w         | :a               | "oax once. one oua oui"
   consonant | :a               | "houri. houris. xh"

@@ -40,3 +40,8 @@ test "the reasoning names the letter" {
   expect explain("FAQ") == `"an" before "FAQ": its first letter is spoken by name, as "eff"`
   expect explain("NASA probe") == `"a" before "NASA": its capitals are read as a word`
 }
+
+test "two capitals are spelled out, unless they make a common word" {
+  expect not_given(:an, "MA HR LA") == [] and uncertain_among("MA HR LA") == []
+  expect certain_among("NO MY UP") == []
+}

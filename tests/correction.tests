@@ -72,3 +72,14 @@ test "a table settles what the rules would leave" {
   table = article.house_style(article.parse_examples("an herb\na SQL"))
   expect correct("a herb, an SQL query, an house", table).text == "an herb, a SQL query, a house"
 }
+
+test "right articles from real documentation stay" {
+  expect changed_among("""
+    a uint32, a UintType, a ushort, a Ucred, a ustar header, a NaN value, a SIGUSR1, a STARTTLS
+    typed as a *Outer, not a *ast.Ident
+    an _func struct
+    Package a exports a type, for [A any]
+    a 1½-inch nail, a 1⁸, a s'more, a L'Oréal ad, an o'clock, a *h*ouse
+    """)
+    == []
+}
