@@ -21,13 +21,16 @@ pub type Doubt =
   | label          // It may be a label or a variable, as in "vitamin A is".
   | pronunciation  // The next word might be spoken so that it's right.
 
-// Each change swaps an article that's a word of its own for the one that was chosen.
+// Each change swaps an article that's a word of its own for the one that was chosen, and keeps the
+// case of its a.
 pub spec fn swap_articles(text: [u8], changes: [Change]) -> Bool {
   every change in changes {
-    has_word_at(text, change.from.bytes, change.at) and match change.choice.article {
-      :a => change.from is "an" | "An" | "AN" and change.to is "a" | "A"
-      :an => change.from is "a" | "A" and change.to is "an" | "An" | "AN"
-    }
+    has_word_at(text, change.from.bytes, change.at)
+      and change.from.get(0) == change.to.get(0)
+      and match change.choice.article {
+        :a => change.from is "an" | "An" | "AN" and change.to is "a" | "A"
+        :an => change.from is "a" | "A" and change.to is "an" | "An" | "AN"
+      }
   }
 }
 
@@ -50,43 +53,66 @@ pub fn correct(text: Str, table: PrefixTable) -> Correction {
   claim result.text.bytes == with_changes(text.bytes, result.changes, text.size)
   claim without_n(result.text.bytes) == without_n(text.bytes)
 
-  var corrected = "", changes = List<Change>(), kept = List<Kept>(), copied: Size = 0
-  for candidate in candidates.find(text) {
-    invariant copied <= text.size and without_n(corrected.bytes) == without_n(text.bytes[..copied])
-    invariant copied == if changes.last() is some(last) { last.at + last.from.size } else { 0 }
-    invariant corrected.bytes == with_changes(text.bytes, changes, copied)
+  (changes, kept) = review(text, table)
+  Correction { text: apply(text, changes), changes, kept }
+}
 
-    next = next_word(text, candidate.gap_at) else continue
+fn review(text: Str, table: PrefixTable) -> (List<Change>, List<Kept>) {
+  claim swap_articles(text.bytes, result.0)
+
+  found = candidates.find(text)
+  var changes = List<Change>(), kept = List<Kept>()
+  for index, candidate in found {
+    // Only the next two words matter, and each candidate is a word. Looking no further keeps the
+    // work linear, even where one candidate's markup overlaps the next one's.
+    nearby = text[..found.get(index + 2)?.gap_at else text.size]
+    next = next_word(nearby, candidate.gap_at) else continue
     choice = choice_for(next, table)
     if choice.article == candidate.spelling.article { continue }
 
     at = candidate.at
-    from = candidate.spelling.written
-    if doubt_about(text, candidate, next, choice) is some(doubt) {
-      kept.push(Kept { at, written: from, doubt, choice })
-      continue
+    written = candidate.spelling.written
+    if doubt_about(nearby, candidate, next, choice) is some(doubt) {
+      kept.push(Kept { at, written, doubt, choice })
+    } else {
+      is_in_capitals = is_shouted(nearby, candidate, next, choice.reason is :letter(_))
+      to = opposite(candidate.spelling, is_in_capitals).written
+      changes.push(Change { at, from: written, to, choice })
     }
+  }
 
-    to = opposite(
-      candidate.spelling,
-      is_shouted(text, candidate, next, choice.reason is :letter(_)),
-    ).written
-    spec before = corrected.bytes
-    spec earlier = changes
-    corrected.add(text[copied..at])
-    corrected.add(to)
-    prove with_changes(text.bytes, changes, at) == before + text.bytes[copied..at]
-    prove without_n(to.bytes) == without_n(from.bytes)
-    prove text.bytes[..at + from.size] == text.bytes[..copied] + text.bytes[copied..at] + from.bytes
-    prove corrected.bytes == before + text.bytes[copied..at] + to.bytes
-    copied = at + from.size
-    changes.push(Change { at, from, to, choice })
-    prove changes[..changes.size - 1] == earlier
+  (changes, kept)
+}
+
+// The changes have to be in order.
+fn apply(text: Str, changes: [Change]) -> Text {
+  proved require swap_articles(text.bytes, changes)
+  claim result.bytes == with_changes(text.bytes, changes, text.size)
+  claim without_n(result.bytes) == without_n(text.bytes)
+
+  var corrected = "", copied: Size = 0
+  for index, change in changes {
+    invariant copied <= text.size
+    invariant copied
+      == if index > 0 { changes[index - 1].at + changes[index - 1].from.size } else { 0 }
+    invariant corrected.bytes == with_changes(text.bytes, changes[..index], copied)
+    invariant without_n(corrected.bytes) == without_n(text.bytes[..copied])
+
+    between = text[copied..change.at]
+    end = change.at + change.from.size
+    prove with_changes(text.bytes, changes[..index], change.at) == corrected.bytes + between.bytes
+    prove changes[..index + 1][..index] == changes[..index]
+    prove without_n(change.to.bytes) == without_n(change.from.bytes)
+    prove text.bytes[..end] == text.bytes[..copied] + between.bytes + change.from.bytes
+
+    corrected.add(between)
+    corrected.add(change.to)
+    copied = end
   }
 
   corrected.add(text[copied..])
   prove text.bytes == text.bytes[..copied] + text.bytes[copied..]
-  Correction { text: corrected, changes, kept }
+  corrected
 }
 
 fn doubt_about(text: Str, candidate: Candidate, next: NextWord, choice: Choice) -> Doubt? {

@@ -1,0 +1,90 @@
+// Runs the package on large and hostile input. Work that grew with the square of the size would
+// take hours here, so a generous time limit is enough to catch it.
+
+import article { Example }
+import random
+
+const size = 2_000_000
+
+fn timed(name: Str, work: fn() -> Bool) {
+  start = Clock.monotonic()
+  if not work() { panic("wrong answer for {name}") }
+  elapsed = Clock.monotonic() - start
+  Console.print("{name}: {elapsed}")
+  if elapsed > 30s { panic("{name} is too slow") }
+}
+
+fn filled(part: Str) -> Text { part.repeat(size / part.size) }
+
+fn check_prose() {
+  wrong = "It took a <b>hour</b> to find an unicorn, and vitamin A is `a extra`.\n"
+  right = "It took an <b>hour</b> to find a unicorn, and vitamin A is `a extra`.\n"
+  timed(
+    "20 MB of prose",
+    () => article.correct(wrong.repeat(300_000)).text == right.repeat(300_000),
+  )
+}
+
+fn check_hostile_text() {
+  parts = [
+    "a ",
+    "a <",
+    "a <b ",
+    "a <b>",
+    "a <x>",
+    `a <b x="`,
+    `a <b x='<b y="`,
+    "a <!--",
+    "a `<!--` ",
+    "a `",
+    "a ``x` ",
+    "a *",
+    "a *e ",
+    `a "_e `,
+    "a &",
+    "&amp",
+    "<code> tag ",
+    "a e-",
+    "*\"",
+    "8",
+    "A",
+    "\u{301}",
+    "~~ ",
+    "\n",
+    "a \u{1b}[1",
+    "`<b --><!--` a ",
+    "e`<b --><!--` a ",
+  ]
+
+  for at, part in parts {
+    text = "a {filled(part)}"
+    timed("hostile text {at}", () => article.correct(text).text.size >= text.size)
+  }
+}
+
+fn check_tables() {
+  var rng = random.new(1), examples = List<Example>()
+  for number in 0..300_000 {
+    var phrase = ""
+    for _ in 0..6 { phrase.push_char(Char('a' + u8(rng.below(26)))) }
+    examples.push(Example {
+      article: if rng.below(2) == 0 { :a } else { :an },
+      phrase: "{phrase}{number}",
+    })
+  }
+
+  examples.push(Example { article: :a, phrase: filled("e") })
+  examples.push(Example { article: :an, phrase: "{filled("e")}x" })
+  timed("two tables of 300,000 examples", () => {
+    tables = [article.condense(examples), article.house_style(examples)] catch _ { return false }
+    tables.all(table => examples.all(example => {
+      article.choose(example.phrase, table)?.article == example.article
+    }))
+  })
+}
+
+fn main() {
+  check_prose()
+  check_hostile_text()
+  check_tables()
+}
