@@ -12,3 +12,23 @@
 5. Quotes and markup around a word don't change its article.
 6. Correcting a corrected text changes nothing.
 7. No text crashes my program or stalls it.
+
+## Other rules that a user would notice
+Choosing
+- Four digits from 1100 to 1999 are read as a year ("an 1850s house"), but "1,850" is read in full. A leading 0 is "zero".
+- A currency is spoken after its amount ("an $8 fee"), and other signs before it ("a -8", "a #8").
+- A lone symbol goes by its name. One that's joined to a word (`@user`, `.exe`, `{name}`, `*pointer`) is uncertain.
+- Capitals are read as a word if there are four or more and they look like one. Three that could be a word are spelled out, and are uncertain unless they're on a built-in list.
+- A word in a script other than Latin, or an emoji, gets an uncertain "a". A lone Greek letter goes by its name.
+
+Correcting
+- An article is followed by whitespace, so "(a)", "A-list" and "a/an" are never changed. Nor is one whose next word is in another paragraph or block.
+- Code is what's in backticks, a fence, or a `code`, `kbd`, `math`, `pre`, `samp`, `script`, `style`, `tt` or `var` element. An unclosed fence or element runs to the end. Indented code isn't recognized. Tags, with their attributes, and comments are left alone too.
+- A capital "A" or "An" in the middle of a sentence is a label, except after a word such as "Is" or "Make" in a title.
+- An "a" or "A" is a label before a word such as "and" or "is", before an operator, or where the words around it suggest one ("option a offers", "A owes B"). Grammar isn't parsed, so a variable elsewhere can be taken for an article.
+- "A" becomes "AN" among capitals, and "An" otherwise.
+
+Tables
+- An example counts by its first word, with any hyphenated parts, and case matters: "US" isn't "us".
+- `condense` makes no prefix of a numeral or a symbol. It stores one as a whole word, and only if the built-in rules get it wrong or are unsure of it.
+- In a house style, a numeral, a symbol or a word of one or two letters covers only itself and its hyphenated compounds.
