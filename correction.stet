@@ -92,7 +92,6 @@ fn apply(text: Str, changes: [Change]) -> Text {
 
   var corrected = "", copied: Size = 0
   for index, change in changes {
-    invariant copied <= text.size
     invariant copied
       == if index > 0 { changes[index - 1].at + changes[index - 1].from.size } else { 0 }
     invariant corrected.bytes == with_changes(text.bytes, changes[..index], copied)
@@ -101,7 +100,6 @@ fn apply(text: Str, changes: [Change]) -> Text {
     between = text[copied..change.at]
     end = change.at + change.from.size
     prove with_changes(text.bytes, changes[..index], change.at) == corrected.bytes + between.bytes
-    prove changes[..index + 1][..index] == changes[..index]
     prove without_n(change.to.bytes) == without_n(change.from.bytes)
     prove text.bytes[..end] == text.bytes[..copied] + between.bytes + change.from.bytes
 

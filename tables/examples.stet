@@ -45,10 +45,6 @@ pub fn by_word(examples: [Example]) -> Map<Text, Article> fails ExampleError {
 
   var articles = Map<Text, Article>()
   for at, example in examples {
-    invariant every done in examples[..at] {
-      done.word() is some(word) and articles.get(word) == done.article
-    }
-
     invariant every word, article in articles {
       any done in examples[..at] { done.word() == word and done.article == article }
     }
