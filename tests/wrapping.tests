@@ -26,3 +26,70 @@ test "a sentence can still start on a new line" {
   expect corrected("# Results\nA error occurred.") == "# Results\nAn error occurred."
   expect corrected("Shopping\n- A apple\n- A egg") == "Shopping\n- An apple\n- An egg"
 }
+
+test "a sentence can start wherever a block starts or ends" {
+  before = each(
+    "Results\n\n",
+    "Results\r\n \r\n",
+    "> Results\n>\n> ",
+    "\u{feff}# Results\r\n",
+    "> - ## **Results**\n>   ",
+    "Results\n=======\n",
+    "Results\n___\n",
+    "Results\n## ",
+    "Results,\n  * ",
+    "Results\n+ ",
+    "Results\n• ",
+    "Results\n✅ ",
+    "Results\n12) ",
+    "<h1>Results</h1>\n",
+    "Results\n<p>",
+    "Results\n  <center>",
+    "<legend>Results</legend>\n",
+    "Results<br>\n",
+    "Results\\\n",
+    "Results:\n",
+  )
+
+  expect corrected("{before}A error occurred.") == "{before}An error occurred."
+}
+
+// None of these makes a heading or a list item of a line that it starts.
+const words = """
+  A A A An AN a a an **A** <b>A</b> (A "A Company Company, B; B 7 5% #5 & café “drug” **drug** _drug_
+  <em>drug</em> <term>drug</term> <b> </b> [drug](x) `drug` `one two` <code>x</code> vitamin option
+  Make IS it. Fig. said: egg Omelet ERROR pear offers
+  """.words()
+  .map(word => "{word}")
+
+const separators = [" ", "\n", "\r\n", "  \n", "\n  ", "\r\n\t", "\n> ", "\n>", "\r\n > > "]
+
+type Word = Int where 0 <= it < 45
+type Separator = Int where 0 <= it < 9
+
+expect words.size == 45 and separators.size == 9
+
+// Whether each article is changed or kept just as it would be with spaces between the words.
+fn is_judged_as_one_line(sentence: [(Word, Separator)]) -> Bool {
+  var wrapped = "", unwrapped = ""
+  for (word, separator) in sentence {
+    wrapped.add(words[word] + separators[separator])
+    unwrapped.add(words[word] + " ".repeat(separators[separator].size))
+  }
+
+  (actual, expected) = (correct("{wrapped}early."), correct("{unwrapped}early."))
+  actual.changes == expected.changes and actual.kept == expected.kept
+}
+
+test "wrapping a sentence changes no verdict" (sentence: List<(Word, Separator)>) {
+  expect is_judged_as_one_line(sentence)
+}
+
+test "a wrap between any two words changes no verdict" {
+  separator = each(0..9)
+  for first in 0..45 {
+    for second in 0..45 {
+      expect is_judged_as_one_line([(first, separator), (second, 0)])
+    }
+  }
+}
