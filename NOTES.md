@@ -8,7 +8,7 @@
 1. Every example that I build a prefix table from gets its own article back.
 2. A numeral gets the article of its spoken form: "an 18,000", but "a 180".
 3. Correction changes only articles. Every other byte of my text stays, and every change is reported.
-4. Correction leaves labels such as "vitamin A" alone, and my code and tags too.
+4. Correction leaves labels such as "vitamin A" alone, and my code and tags too. Wrapping a sentence onto another line never gets one of its labels changed.
 5. Quotes and markup around a word don't change its article.
 6. Correcting a corrected text changes nothing.
 7. No text crashes my program or stalls it.
@@ -25,6 +25,7 @@ Correcting
 - An article is followed by whitespace, so "(a)", "A-list" and "a/an" are never changed. Nor is one whose next word is in another paragraph or block.
 - Code is what's in backticks, a fence, or a `code`, `kbd`, `math`, `pre`, `samp`, `script`, `style`, `tt` or `var` element. An unclosed fence or element runs to the end. Indented code isn't recognized. Tags, with their attributes, and comments are left alone too.
 - A capital "A" or "An" in the middle of a sentence is a label, except after a word such as "Is" or "Make" in a title.
+- A line break counts as a space, along with the indentation and any ">" after it. That holds whatever the line ends in, so a label is safe after "B;" too. A sentence can still start after a blank line, a heading, a rule, a `<br>` or a line's final backslash, and at a new heading, list item or HTML block. A bullet or an emoji marks a list item too.
 - An "a" or "A" is a label before a word such as "and" or "is", before an operator, or where the words around it suggest one ("option a offers", "A owes B"). Grammar isn't parsed, so a variable elsewhere can be taken for an article.
 - "A" becomes "AN" among capitals, and "An" otherwise.
 

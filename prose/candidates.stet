@@ -3,6 +3,7 @@
 import ../speech/reading { Article }
 import ./code
 import ./context { Context }
+import ./lines
 import ./markup { is_emphasis, is_opening_mark, piece_at }
 
 pub table Spelling | written: Str | article: Article {
@@ -40,7 +41,13 @@ pub fn find(text: Str) -> List<Candidate> {
   var candidates = List<Candidate>(), before = Context(), at = 0, is_joined = false
   while at < text.size {
     if code.markdown_end(text, at) is some(end) {
-      if text[at..end].has('\n') { before.widen(:paragraph) } else { before.pass_code() }
+      is_fence = ["```", "~~~"].any(marks => text[at..].starts_with(marks))
+      if is_fence and text[at..end].has('\n') {
+        before.widen(:paragraph)
+      } else {
+        before.pass_code()
+      }
+
       at = end
       is_joined = true
       continue
@@ -64,6 +71,11 @@ pub fn find(text: Str) -> List<Candidate> {
           before.pass_code()
           end = code_end
         }
+      }
+      :character('\n') if lines.is_wrap(text, at) => {
+        end = text.bytes.skip(end, lines.margin)
+        before.pass_character(' ', at, end)
+        is_joined = false
       }
       :character(c) => {
         before.pass_character(c, at, end)

@@ -6,7 +6,7 @@ import ../speech/speech { is_letter_or_number }
 pub type Gap =
   | space
   | comma    // Or any other mark after which a sentence simply goes on.
-  | lead_in  // A colon, a dash, a quote or a new line, after which a sentence may start.
+  | lead_in  // A colon, a dash, a quote or a line break that's no wrap. A sentence may start.
   | full_stop
   | paragraph  // Or the start of the text.
 

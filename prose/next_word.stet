@@ -27,6 +27,7 @@ pub fn next_word(text: Str, from: Size) -> NextWord? {
         }
 
         if tag.name is "code" | "kbd" | "q" | "samp" | "tt" { is_quoted = true }
+        if tag.is_styling() { line_breaks = 0 }  // Its line isn't blank.
         if not tag.is_styling() and not tag.is_bare or tag.is_block() { is_clear = false }
       }
       :character(c) if c.is_space() => {

@@ -51,6 +51,8 @@ fn check_hostile_text() {
     "\u{301}",
     "~~ ",
     "\n",
+    "e\n> A ",
+    "\n<b x='",
     "a \u{1b}[1",
     "`<b --><!--` a ",
     "e`<b --><!--` a ",

@@ -53,7 +53,7 @@ test "a capital article is corrected where a sentence can start" {
   expect corrected("We have a plan. A expired key? Error: A item broke. He said, \"A owl.\"")
     == "We have a plan. An expired key? Error: An item broke. He said, \"An owl.\""
   expect corrected("# A egg\n- A owl\n1) A hour\nA address<li>A ant")
-    == "# An egg\n- An owl\n1) An hour\nAn address<li>An ant"
+    == "# An egg\n- An owl\n1) An hour\nA address<li>An ant"
 }
 
 test "titles and capitals keep their case" {

@@ -12,6 +12,15 @@ test "a label stays when the line wraps just before it" {
   expect corrected(text) == text
 }
 
+test "a label stays wherever else its sentence wraps" {
+  text = each("vitamin\na intake", "B lost;\nA even won.", "Pass `one\ntwo` A early.")
+  expect corrected(text) == text
+}
+
+test "a line that has only a tag isn't blank" {
+  expect corrected("a\n<b>\nold drug\n</b>\nA every day") == "an\n<b>\nold drug\n</b>\nA every day"
+}
+
 test "a label that starts a line is reported" {
   kept = correct("The shares go to Company\nA immediately.").kept
   expect kept.map(one => (one.at, one.doubt)) == [(25, :label)]
