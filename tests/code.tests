@@ -1,3 +1,4 @@
+import article
 import ./helpers { corrected }
 
 // Whether correction leaves this text alone, and still corrects a sentence after it.
@@ -14,4 +15,93 @@ test "backticks in a sentence open no fence" {
 
 test "an escaped tag hides nothing" {
   expect is_stepped_over("- allow \\<code> in header elements\n\n")
+}
+
+// Where a fenced block stands: what comes before its first line, and before each later one.
+table Place | first: Str | later: Str {
+  top       | ""         | ""
+  indented  | "\t    "   | "  "
+  quoted    | "> "       | "> "
+  bullet    | "- "       | "  "
+  numbered  | "12. "     | "    "
+  nested    | ">> 1) * " | ">>      "
+}
+
+type Mark = backtick | tilde
+type Extra = Int where 0 <= it <= 2
+
+// Prose with a mark that's left open, which the block below it might seem to close.
+const lead_ins = [
+  "", "Text", "Text\n", "One `", "Two ``", "Use ``` so", "Use ~~~ so", "``` x ` y", "```x```", "``",
+  "~~", "If x <y", "Set <b id='", "Open <!-- so", "Use \\<pre> so", "\\<code>", "\\<!--",
+]
+
+// None of these closes a block. M stands for its fence, m for one mark and O for the other fence.
+const contents = [
+  "a egg", "", "s = \"M\"", "M a egg", "M M", "- M", "M >", "mm", "O", "` a egg", "`` a egg",
+  "<code>", "</code> a egg", "<!--", "--> a egg", "'> a egg", "x > a egg", "<b", "\\",
+]
+
+type LeadIn = Int where 0 <= it < 17
+type Content = Int where 0 <= it < 19
+
+expect lead_ins.size == 17 and contents.size == 19
+
+data Block {
+  lead_in: LeadIn,
+  contents: List<Content>,
+  place: Place,
+  mark: Mark,
+  extra_opening: Extra = 0,
+  extra_closing: Extra = 0,
+}
+
+fn Block.marks(self, count: Size) -> Text {
+  (if @mark is :backtick { "`" } else { "~" }).repeat(count)
+}
+
+fn Block.unclosed(self) -> Text {
+  fence = @marks(3 + @extra_opening)
+  other = if @mark is :backtick { "~~~~~~" } else { "``````" }
+  var text = "{lead_ins[@lead_in]}\n{@place.first}{fence} a egg\n"
+  for content in @contents {
+    line = contents[content].replace("M", fence).replace("m", @marks(1)).replace("O", other)
+    text.add("{@place.later}{line}\n")
+  }
+
+  "{text}{@place.later}{fence[1..]}\n{@place.later}a egg\n"
+}
+
+fn Block.closed(self) -> Text {
+  "{@unclosed()}{@place.later}{@marks(3 + @extra_opening + @extra_closing)} \n"
+}
+
+test "fenced blocks stay, and the prose between them is corrected" (
+  blocks: List<Block>,
+  is_crlf: Bool,
+) {
+  page = blocks.map(block => "{block.closed()}It is @ egg.\n\n").join("")
+  text = if is_crlf { page.replace("\n", "\r\n") } else { page }
+  expect corrected(text.replace("@", "a")) == text.replace("@", "an")
+}
+
+test "nothing that's left open above a block is closed inside it" {
+  (place, mark) = (each(Place.all), each(Mark.all))
+  for lead_in in 0..17 {
+    for content in 0..19 {
+      expect is_stepped_over(Block { lead_in, contents: [content], place, mark }.closed())
+    }
+  }
+}
+
+test "an unclosed fence runs to the end" (block: Block) {
+  text = "{block.unclosed()}\nIt is a egg."
+  expect corrected(text) == text
+}
+
+test "no markup starts after a backslash" {
+  start = each("code>", "PRE>", "script src=x>", "var>", "b", "b id='", "/code", "!--")
+  end = each("", "</code>", "</pre>", ">", "'>", "-->")
+  expect corrected("Use \\<{start} for a egg {end}") == "Use \\<{start} for an egg {end}"
+  expect article.choose("\\<{start} egg {end}")?.word.starts_with("\\<") == true
 }
