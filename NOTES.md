@@ -23,7 +23,7 @@ Choosing
 
 Correcting
 - An article is followed by whitespace, so "(a)", "A-list" and "a/an" are never changed. Nor is one whose next word is in another paragraph or block.
-- Code is what's in backticks, a fence, or a `code`, `kbd`, `math`, `pre`, `samp`, `script`, `style`, `tt` or `var` element. An unclosed fence or element runs to the end. Indented code isn't recognized. Tags, with their attributes, and comments are left alone too.
+- Code is what's in backticks, a fence, or a `code`, `kbd`, `math`, `pre`, `samp`, `script`, `style`, `tt` or `var` element. An unclosed fence or element runs to the end. Indented code isn't recognized. Tags, with their attributes, and comments are left alone too. In prose, a "<" right after a backslash starts neither.
 - A capital "A" or "An" in the middle of a sentence is a label, except after a word such as "Is" or "Make" in a title.
 - A line break counts as a space, along with the indentation and any ">" after it. That holds whatever the line ends in, so a label is safe after "B;" too. A sentence can still start after a blank line, a heading, a rule, a `<br>` or a line's final backslash, and at a new heading, list item or HTML block. A bullet or an emoji marks a list item too.
 - An "a" or "A" is a label before a word such as "and" or "is", before an operator, or where the words around it suggest one ("option a offers", "A owes B"). Grammar isn't parsed, so a variable elsewhere can be taken for an article.

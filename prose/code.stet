@@ -1,9 +1,6 @@
 // Finds where code ends, in Markdown and in HTML, so that correction can step over it.
 
-import ../speech/reading { word_set }
 import ./markup { Tag }
-
-const code_tags = word_set("code kbd math pre samp script style tt var")
 
 // If a code span or a fenced block starts at this position, returns where it ends. Backticks that
 // nothing closes count as a span of their own.
@@ -48,7 +45,7 @@ fn span_end(text: Str, from: Size, size: Size) -> Size? {
 // If the tag that ends at `from` opens code, returns where its closing tag starts, or the end of
 // the text if there's none.
 pub fn element_end(text: Str, tag: Tag, from: Size) -> Size? {
-  if tag.is_closing or not code_tags.has(tag.name) or text[..from].ends_with("/>") { return none }
+  if tag.is_closing or not tag.is_code() or text[..from].ends_with("/>") { return none }
   if tag.is_mentioned(text[from..]) and text.get(from) == ' ' { return none }
 
   closing = "</{tag.name}"

@@ -32,11 +32,15 @@ const block_tags = word_set("""
   summary table tbody td textarea th thead title tr ul
   """)
 
+const code_tags = word_set("code kbd math pre samp script style tt var")
+
 // Whether it only changes how words look, and so can be in the middle of a word.
 pub fn Tag.is_styling(self) -> Bool { styling_tags.has(@name) }
 
 // Whether the words on its two sides belong to different sentences.
 pub fn Tag.is_block(self) -> Bool { block_tags.has(@name) }
+
+pub fn Tag.is_code(self) -> Bool { code_tags.has(@name) }
 
 pub fn is_quote(c: Char) -> Bool {
   c is '"' | '\'' | '`' | '„' | '‚' | '「' | '『' | '」' | '』'
@@ -54,7 +58,7 @@ pub fn piece_at(text: Str, at: Size) -> Piece {
 
   rest = text[at..]
   special = match rest[0] {
-    '<' => comment(rest) else tag(rest)
+    '<' if not is_escaped(text, at) => comment(rest) else tag(rest)
     '&' => reference(rest)
     0x1b => color_code(rest)
     else => none
@@ -62,6 +66,26 @@ pub fn piece_at(text: Str, at: Size) -> Piece {
 
   piece = special else plain_character(rest)
   Piece { kind: piece.kind, end: at + piece.end }
+}
+
+// A backslash escapes a < in prose, but not in code, as in "<code>C:\</code>".
+fn is_escaped(text: Str, at: Size) -> Bool {
+  text[..at].ends_with("\\") and not closes_code(text, at)
+}
+
+// Whether the tag at this position closes a code element that's open.
+fn closes_code(text: Str, at: Size) -> Bool {
+  :tag(closing) = (tag(text[at..]) else return false).kind else return false
+  if not (closing.is_closing and closing.is_code()) { return false }
+  for start in reverse 0..at {
+    if text[start] == '<'
+        and tag(text[start..])?.kind is some(:tag(earlier))
+        and earlier.name == closing.name {
+      return not earlier.is_closing and not text[..start].ends_with("\\")
+    }
+  }
+
+  false
 }
 
 fn plain_character(text: Str) -> Piece {

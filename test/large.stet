@@ -44,6 +44,8 @@ fn check_hostile_text() {
     "a &",
     "&amp",
     "<code> tag ",
+    `a \</code> `,
+    `\</pre>\</var>`,
     "a e-",
     "*\"",
     "8",

@@ -17,6 +17,11 @@ test "an escaped tag hides nothing" {
   expect is_stepped_over("- allow \\<code> in header elements\n\n")
 }
 
+test "a backslash at the end of a code element escapes nothing" {
+  expect is_stepped_over(each(`<code>a egg C:\</code> `, `<pre><b>a egg</b>\</PRE>`))
+  expect corrected(`an <code>\</code> character`) == `a <code>\</code> character`
+}
+
 // Where a fenced block stands: what comes before its first line, and before each later one.
 table Place | first: Str | later: Str {
   top       | ""         | ""
