@@ -12,6 +12,7 @@
 5. Quotes and markup around a word don't change its article.
 6. Correcting a corrected text changes nothing.
 7. No text crashes my program or stalls it.
+8. Nothing inside a fenced block is changed, whatever the block holds, and the prose after it is still corrected.
 
 ## Other rules that a user would notice
 Choosing
@@ -24,6 +25,9 @@ Choosing
 Correcting
 - An article is followed by whitespace, so "(a)", "A-list" and "a/an" are never changed. Nor is one whose next word is in another paragraph or block.
 - Code is what's in backticks, a fence, or a `code`, `kbd`, `math`, `pre`, `samp`, `script`, `style`, `tt` or `var` element. An unclosed fence or element runs to the end. Indented code isn't recognized. Tags, with their attributes, and comments are left alone too. In prose, a "<" right after a backslash starts neither.
+- A fence opens where three or more backticks or tildes start a line, after any indentation, ">" or list marker, unless it's of backticks and the line has more of them later. It closes at a line that has at least as many of the same mark, and nothing else but whitespace and leading ">".
+- Any other run of backticks opens a span if a run of the same length closes it in the same paragraph, and otherwise hides nothing. A blank line, a fence, a heading, a rule or a new list item ends a paragraph.
+- A comment or an element such as `pre` that starts its line is HTML, and no fence opens inside it. One that starts in a sentence can't be closed from inside a fenced block.
 - A capital "A" or "An" in the middle of a sentence is a label, except after a word such as "Is" or "Make" in a title.
 - A line break counts as a space, along with the indentation and any ">" after it. That holds whatever the line ends in, so a label is safe after "B;" too. A sentence can still start after a blank line, a heading, a rule, a `<br>` or a line's final backslash, and at a new heading, list item or HTML block. A bullet or an emoji marks a list item too.
 - An "a" or "A" is a label before a word such as "and" or "is", before an operator, or where the words around it suggest one ("option a offers", "A owes B"). Grammar isn't parsed, so a variable elsewhere can be taken for an article.

@@ -39,15 +39,16 @@ pub fn find(text: Str) -> List<Candidate> {
 
   // `is_joined` says that a letter here would be part of something longer, as in "Q&A" or "f(a".
   var candidates = List<Candidate>(), before = Context(), at = 0, is_joined = false
+  var spans = code.Spans()
   while at < text.size {
-    if code.markdown_end(text, at) is some(end) {
-      is_fence = ["```", "~~~"].any(marks => text[at..].starts_with(marks))
-      if is_fence and text[at..end].has('\n') {
-        before.widen(:paragraph)
-      } else {
-        before.pass_code()
-      }
+    if code.fence_end(text, at) is some(end) {
+      before.widen(:paragraph)
+      at = end
+      continue
+    }
 
+    if spans.end(text, at) is some(end) {
+      before.pass_code()
       at = end
       is_joined = true
       continue
@@ -59,7 +60,7 @@ pub fn find(text: Str) -> List<Candidate> {
       candidates.push(Candidate { at, spelling, before, gap_at })
     }
 
-    piece = piece_at(text, at)
+    piece = code.prose_piece_at(text, at)
     var end = piece.end
     match piece.kind {
       :invisible => {}
@@ -67,7 +68,7 @@ pub fn find(text: Str) -> List<Candidate> {
         if not tag.is_styling() { is_joined = tag.name is "sub" | "sup" }
         if tag.is_block() { before.widen(:paragraph) }
         if tag.name == "br" { before.widen(:lead_in) }
-        if code.element_end(text, tag, end) is some(code_end) {
+        if code.element_end(text, at, piece) is some(code_end) {
           before.pass_code()
           end = code_end
         }

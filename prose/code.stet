@@ -1,59 +1,104 @@
 // Finds where code ends, in Markdown and in HTML, so that correction can step over it.
 
-import ./markup { Tag }
+import ./lines { line_end }
+import ./markup { Piece, piece_at }
 
-// If a code span or a fenced block starts at this position, returns where it ends. Backticks that
-// nothing closes count as a span of their own.
-pub fn markdown_end(text: Str, at: Size) -> Size? {
-  require at < text.size
-
-  marks_end = match text[at] {
-    '`' => text.bytes.skip(at, "`")
-    '~' if text[at..].starts_with("~~~") and (at == 0 or text[at - 1].is_space()) =>
-      text.bytes.skip(at, "~")
-    else => return none
+// If this position starts a line that opens a fenced block, returns where its last line ends. A
+// fence that's never closed runs to the end of the text.
+pub fn fence_end(text: Str, at: Size) -> Size? {
+  if at > 0 and text[at - 1] != '\n' { return none }
+  var end = line_end(text, at)
+  fence = try lines.opening_fence(text[at..end])
+  while end < text.size {
+    start = end + 1
+    end = line_end(text, start)
+    if lines.closes_fence(text[start..end], fence) { break }
   }
 
-  marks = text[at..marks_end]
-  if marks.size < 3 { return span_end(text, marks_end, marks.size) else marks_end }
-
-  // A fence that's never closed runs to the end of the text.
-  close = text.bytes[marks_end..].find_bytes(marks) else return text.size
-  marks_end + close + marks.size
+  end
 }
 
-// A span is closed by as many backticks as opened it, in the same paragraph.
-fn span_end(text: Str, from: Size, size: Size) -> Size? {
-  var at = from, is_line_blank = false
-  while at < text.size {
-    if text[at] == '`' {
-      end = text.bytes.skip(at, "`")
-      if end - at == size { return end }
-      is_line_blank = false
-      at = end
-      continue
-    }
+// Knows where a paragraph's last run of backticks of each size starts, so that runs which nothing
+// closes don't each search the rest of it.
+pub type Spans { paragraph_end: Size = 0, last_runs: Map<Size, Size> = Map() }
 
-    if text[at] == '\n' and is_line_blank { return none }
-    is_line_blank = text[at] == '\n' or is_line_blank and text[at].is_space()
-    at += 1
+pub fn Spans.new() -> Spans { Spans {} }
+
+// If a code span starts at this position, returns where it ends. A span is closed by as many
+// backticks as opened it, in the same paragraph. Positions have to be asked about in order.
+pub fn Spans.end(edit self, text: Str, at: Size) -> Size? {
+  size = try run_size(text, at)
+  if at >= @paragraph_end {
+    self = Spans { paragraph_end: lines.paragraph_end(text, at) }
+    for start in at..@paragraph_end {
+      if run_size(text, start) is some(found) { @last_runs[found] = start }
+    }
+  }
+
+  last = @last_runs.get(size) else panic("each run in the paragraph has been seen")
+  for start in at + 1..last + 1 {
+    if run_size(text, start) == size { return start + size }
   }
 
   none
 }
 
-// If the tag that ends at `from` opens code, returns where its closing tag starts, or the end of
-// the text if there's none.
-pub fn element_end(text: Str, tag: Tag, from: Size) -> Size? {
+// The size of the run of backticks that starts at this position, if one does.
+fn run_size(text: Str, at: Size) -> Size? {
+  if text[at] != '`' or at > 0 and text[at - 1] == '`' { return none }
+  text.bytes.skip(at, "`") - at
+}
+
+// The piece at a position in prose. What would end inside a fenced block isn't a tag or a comment.
+pub fn prose_piece_at(text: Str, at: Size) -> Piece {
+  require at < text.size
+
+  piece = piece_at(text, at)
+  if text[at] == '<' and interrupting_fence(text, at, piece.end) is not none {
+    return Piece { kind: :character('<'), end: at + 1 }
+  }
+
+  piece
+}
+
+// If this piece, which starts at `at`, opens a code element, returns where its code ends. That's at
+// its closing tag, or at a fenced block which holds that tag, or else at the end of the text.
+pub fn element_end(text: Str, at: Size, piece: Piece) -> Size? {
+  :tag(tag) = piece.kind else return none
+  from = piece.end
   if tag.is_closing or not tag.is_code() or text[..from].ends_with("/>") { return none }
   if tag.is_mentioned(text[from..]) and text.get(from) == ' ' { return none }
 
   closing = "</{tag.name}"
-  for at in from..text.size {
-    if text[at] == '<' and text[at..].first_bytes(closing.size).equals_no_case_ascii(closing) {
-      return at
+  for end in from..text.size {
+    if text[end] == '<' and text[end..].first_bytes(closing.size).equals_no_case_ascii(closing) {
+      return interrupting_fence(text, at, end) else end
     }
   }
 
   text.size
+}
+
+// If the HTML from `start` to `end` would end inside a fenced block, returns where that starts.
+fn interrupting_fence(text: Str, start: Size, end: Size) -> Size? {
+  var at = line_end(text[..end], start)
+  if at == end or opens_html_block(text, start) { return none }
+  while at < end {
+    line_start = at + 1
+    block_end = fence_end(text, line_start)
+    at = block_end else line_end(text, line_start)
+    if block_end is not none and at >= end { return line_start }
+  }
+
+  none
+}
+
+// HTML that has no words before it on its line is meant as HTML, so a row of tildes in a <pre>
+// there opens no fence. In a sentence, it may be only a mention.
+fn opens_html_block(text: Str, at: Size) -> Bool {
+  before = lines.content(lines.line_around(text[..at], at)).trim_end()
+  if not (before.is_empty() or before.starts_with("<") and before.ends_with(">")) { return false }
+  piece = piece_at(text, at)
+  :tag(tag) = piece.kind else return true  // It's a comment.
+  tag.is_block() or text[piece.end..line_end(text, piece.end)].is_blank()
 }

@@ -22,24 +22,50 @@ pub fn is_wrap(text: Str, at: Size) -> Bool {
   share_paragraph(above, below)
     and not above.ends_with("\\")  // That's Markdown's <br>.
     and not ends_rare_block(above)
-    and not starts_with_rare_block(without_margin(below))
 }
 
 // The line that a position is in, without its line feed.
-fn line_around(text: Str, at: Size) -> Str {
+pub fn line_around(text: Str, at: Size) -> Str {
   start = text.bytes[..at].find_last('\n').map(feed => feed + 1) else 0
-  text[start..at + text.bytes[at..].find_or_end('\n')]
+  text[start..line_end(text, at)]
+}
+
+pub fn line_end(text: Str, at: Size) -> Size { at + text.bytes[at..].find_or_end('\n') }
+
+// The end of the paragraph, the heading or the list item that a position is in.
+pub fn paragraph_end(text: Str, at: Size) -> Size {
+  var end = line_end(text, at)
+  while end < text.size and share_paragraph(line_around(text, end), line_around(text, end + 1)) {
+    end = line_end(text, end + 1)
+  }
+
+  end
+}
+
+// The backticks or tildes with which a line opens a fenced block, if it does.
+pub fn opening_fence(line: Str) -> Str? {
+  rest = content(line)
+  if rest.starts_with("~~~") { return rest[..rest.bytes.skip(0, "~")] }
+  size = rest.bytes.skip(0, "`")
+  if size >= 3 and not rest[size..].has('`') { rest[..size] } else { none }
+}
+
+pub fn closes_fence(line: Str, fence: Str) -> Bool {
+  marks = line.trim_start_chars(margin).trim()
+  marks.starts_with(fence) and marks.bytes.all(mark => mark == fence[0])
 }
 
 // What a line has after its margin and any list markers.
-fn content(line: Str) -> Str {
+pub fn content(line: Str) -> Str {
   var rest = without_margin(line)
   while after_list_marker(rest) is some(item) { rest = without_margin(item) }
   rest
 }
 
 fn share_paragraph(above: Str, below: Str) -> Bool {
-  not (stands_alone(above) or stands_alone(below) or starts_item(below))
+  not (stands_alone(above) or stands_alone(below) or starts_item(above, below))
+    and opening_fence(below) is none
+    and not starts_with_block_tag(without_margin(below))
 }
 
 // Whether it's blank, a heading, a heading's underline or a rule.
@@ -49,11 +75,21 @@ fn stands_alone(line: Str) -> Bool {
     or rest.starts_with("#") and is_set_apart(rest.trim_start_chars("#"))
 }
 
-fn starts_item(line: Str) -> Bool {
+fn starts_item(above: Str, line: Str) -> Bool {
   rest = without_margin(line)
+
+  // A list starts at 1, so "2)" is an item below another or its indented text, but not below
+  // "f(1,".
+  if is_numbered(rest) and rest[..2] is not "1." | "1)" {
+    previous = without_margin(above)
+    return is_numbered(previous) or above.size - previous.size > line.size - rest.size
+  }
+
   (first, _) = rest.bytes.decode_char(0) else return false
   is_bullet(first) or after_list_marker(rest) is not none
 }
+
+fn is_numbered(text: Str) -> Bool { after_list_marker(text) is not none and text[0].is_digit() }
 
 // Plain text marks its items with dots, shapes and emoji.
 fn is_bullet(c: Char) -> Bool {
@@ -73,8 +109,10 @@ fn is_set_apart(after: Str) -> Bool { after.is_empty() or after[0].is_space() }
 // A file's first line may start with a byte order mark.
 fn without_margin(line: Str) -> Str { line.trim_prefix("\u{feff}").trim_start_chars(margin) }
 
-fn starts_with_rare_block(text: Str) -> Bool {
-  text.starts_with("<") and piece_at(text, 0).kind is :tag(tag) and rare_block_tags.has(tag.name)
+fn starts_with_block_tag(text: Str) -> Bool {
+  text.starts_with("<")
+    and piece_at(text, 0).kind is :tag(tag)
+    and (tag.is_block() or rare_block_tags.has(tag.name))
 }
 
 fn ends_rare_block(line: Str) -> Bool {

@@ -52,6 +52,12 @@ fn check_hostile_text() {
     "A",
     "\u{301}",
     "~~ ",
+    "~~~ e\n",
+    "```\n",
+    "> - ",
+    "- ` a\n",
+    "e <!--\n```\n-->\n```\n",
+    "e <code>\n```\n</code>\n```\n",
     "\n",
     "e\n> A ",
     "\n<b x='",
@@ -64,6 +70,14 @@ fn check_hostile_text() {
     text = "a {filled(part)}"
     timed("hostile text {at}", () => article.correct(text).text.size >= text.size)
   }
+}
+
+// No two runs have the same length, so nothing closes any of them.
+fn check_unclosed_spans() {
+  var text = ""
+  for length in 1..6_000 { text.add("a egg {"`".repeat(length)} ") }
+  text.add("e ".repeat(5 * size))
+  timed("6,000 unclosed spans", () => article.correct(text).text == text.replace("a egg", "an egg"))
 }
 
 fn check_tables() {
@@ -90,5 +104,6 @@ fn check_tables() {
 fn main() {
   check_prose()
   check_hostile_text()
+  check_unclosed_spans()
   check_tables()
 }

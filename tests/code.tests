@@ -13,6 +13,41 @@ test "backticks in a sentence open no fence" {
   expect corrected("Run ```a egg``` for a hour.") == "Run ```a egg``` for an hour."
 }
 
+test "a span is closed by a run of its own length, in its own paragraph" {
+  expect is_stepped_over(
+    each("So ````a egg ``` a egg\na egg```` ", "> `a egg\n> a egg` ", "`f(1,\n2) a egg` ")
+  )
+
+  gap = each("\n\n", "\n>\n> ", "\n# ", "\n- ", "\n1. ", "\n<p>", "\n~~~\n~~~\n")
+  expect corrected("``` x ` a egg{gap}`a egg` a egg") == "``` x ` an egg{gap}`a egg` an egg"
+}
+
+test "a stray backtick doesn't reach into the next item of a numbered list" {
+  item = each("1. one `", "1. one\n   more `")
+  expect is_stepped_over("{item}\n2. `a egg` ")
+}
+
+test "backticks that nothing closes hide nothing" {
+  expect corrected("So ```a egg`` or a owl`") == "So ```an egg`` or an owl`"
+}
+
+test "a fence's marks in a block of HTML open nothing" {
+  expect is_stepped_over(
+    each(
+      "<pre>\n~~~^^\na egg\n</pre>\n",
+      "<div><pre>a egg\n```\n</pre></div>",
+      "<code>\n```\n</code>\n",
+      "Text\n<!-- a egg\n```\n-->\n",
+      "Text <!-- a egg\n```\na egg\n```\na egg -->\n",
+    )
+  )
+}
+
+test "a code element can't end inside a fenced block" {
+  tag = each("code", "pre")
+  expect is_stepped_over("Use <{tag}> so:\n```\n<{tag}>x</{tag}> a egg\n```\n")
+}
+
 test "an escaped tag hides nothing" {
   expect is_stepped_over("- allow \\<code> in header elements\n\n")
 }
