@@ -1,4 +1,5 @@
-import ./helpers { certain_among, explain, not_given, uncertain_among }
+import article
+import ./helpers { certain_among, changed_among, corrected, explain, not_given, uncertain_among }
 
 test "a single letter goes by its name" {
   expect not_given(:an, "A E F H I L M N O R S X a e f h i l m n o r s x") == []
@@ -44,4 +45,23 @@ test "the reasoning names the letter" {
 test "two capitals are spelled out, unless they make a common word" {
   expect not_given(:an, "MA HR LA") == [] and uncertain_among("MA HR LA") == []
   expect certain_among("NO MY UP") == []
+}
+
+test "the writer's article stays before capitals that spelling can't settle" {
+  expect changed_among("""
+    We saw a REPL, a HIPAA violation, a SAML token, an NYSE listing and an SEIU member.
+    THIS IS A SIXTH WARNING
+    a MOPL, an MOPL, a NUSE, an NUSE
+    """)
+    == []
+}
+
+expect certain_among("MOPL NUSE") == []
+
+test "other capitals are corrected, and so are those that a list or a table covers" {
+  expect corrected("an NASA probe, a NAACP report, a HTML page, a LDAP server")
+    == "a NASA probe, an NAACP report, an HTML page, an LDAP server"
+
+  style = article.house_style(article.parse_examples("a MOPL"))
+  expect article.correct("an MOPL file", style).text == "a MOPL file"
 }
