@@ -43,6 +43,9 @@ pub fn correct(text: Str, table: PrefixTable = PrefixTable()) -> Correction {
   // Whatever is taken for an article, nothing but an n is ever added or lost.
   claim without_n(result.text.bytes) == without_n(text.bytes)
 
+  // Where a choice is uncertain, the writer's article stays.
+  claim every change in result.changes { change.choice.is_certain }
+
   correction.correct(text, table)
 }
 

@@ -52,6 +52,7 @@ pub fn correct(text: Str, table: PrefixTable) -> Correction {
   claim swap_articles(text.bytes, result.changes)
   claim result.text.bytes == with_changes(text.bytes, result.changes, text.size)
   claim without_n(result.text.bytes) == without_n(text.bytes)
+  claim every change in result.changes { change.choice.is_certain }
 
   (changes, kept) = review(text, table)
   Correction { text: apply(text, changes), changes, kept }
@@ -59,6 +60,7 @@ pub fn correct(text: Str, table: PrefixTable) -> Correction {
 
 fn review(text: Str, table: PrefixTable) -> (List<Change>, List<Kept>) {
   claim swap_articles(text.bytes, result.0)
+  claim every change in result.0 { change.choice.is_certain }
 
   found = candidates.find(text)
   var changes = List<Change>(), kept = List<Kept>()

@@ -65,3 +65,39 @@ test "other capitals are corrected, and so are those that a list or a table cove
   style = article.house_style(article.parse_examples("a MOPL"))
   expect article.correct("an MOPL file", style).text == "a MOPL file"
 }
+
+// Pairs of capitals that take one article when they're spelled out, and the other in a word.
+const two_way_starts = "F H L M N R S X".words()
+    .list()
+    .flat_map(first => "A E I O U Y".words().map(second => "{first}{second}"))
+  + "EU UA UE UI UO UU".words().map(start => "{start}")
+
+const alphabet = "ABCDEFGHIJKLMNOPQRSTUVWXYZ".char_list()
+
+type Start = Int where 0 <= it < 54
+type Letter = Int where 0 <= it < 26
+
+expect two_way_starts.size == 54
+
+test "four capitals that could go either way are certain only if they're known" {
+  var terms = ""
+  for start in two_way_starts {
+    for third in alphabet {
+      for fourth in alphabet { terms.add("{start}{third}{fourth} ") }
+    }
+  }
+
+  expect certain_among(terms).join(" ") == "FIFA HEIR HIIT HOUR NASA NATO NOAA UEFI UINT UUID"
+}
+
+test "either article stays before a longer made-up term" (
+  start: Start,
+  middle: List<Letter>,
+  last: Letter,
+) {
+  // No listed term has a P as its third letter.
+  term = "{two_way_starts[start]}P{middle.map(at => "{alphabet[at]}").join("")}{alphabet[last]}"
+  text =
+    "a {term}, an {term}, a {term}s-only rule, an {term}s-only rule, a {term}File, an {term}File"
+  expect corrected(text) == text
+}
