@@ -1,8 +1,7 @@
 # Notes
 
 ## Open questions about the spec
-- **What should happen where speakers differ,** as with "herb", "historic", "SQL" and "1800"? For now one article is chosen and marked as uncertain, and correction keeps whichever the writer used.
-- **How far should a prefix table reach beyond its examples?** The smallest table for "an herb" alone says that every h takes "an". For now `condense` makes that smallest table, for broad lists, and `house_style` makes one that reaches only its own words and their endings.
+None.
 
 ## Rules that must always hold
 1. Every example that I build a prefix table from gets its own article back.
@@ -13,13 +12,14 @@
 6. Correcting a corrected text changes nothing.
 7. No text crashes my program or stalls it.
 8. Nothing inside a fenced block is changed, whatever the block holds, and the prose after it is still corrected.
+9. Where a choice is uncertain, the article that I wrote stays.
 
 ## Other rules that a user would notice
 Choosing
 - Four digits from 1100 to 1999 are read as a year ("an 1850s house"), but "1,850" is read in full. A leading 0 is "zero".
 - A currency is spoken after its amount ("an $8 fee"), and other signs before it ("a -8", "a #8").
 - A lone symbol goes by its name. One that's joined to a word (`@user`, `.exe`, `{name}`, `*pointer`) is uncertain.
-- Capitals are read as a word if there are four or more and they look like one. Three that could be a word are spelled out, and are uncertain unless they're on a built-in list.
+- Capitals are read as a word if there are four or more and they look like one, though README.md says when that's uncertain. Three that could be a word are spelled out, and are uncertain unless they're on a built-in list.
 - A word in a script other than Latin, or an emoji, gets an uncertain "a". A lone Greek letter goes by its name.
 
 Correcting

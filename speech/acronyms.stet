@@ -20,13 +20,13 @@ const initialisms = word_set("""
 
 // These could be words, but in capitals they're spelled out.
 const capital_initialisms = word_set("""
-  foi hoa led mit mou nes raf roi sec seo sla soa uefi un ups us
+  foi hoa led mit mou naacp nes raf roi sec seo sla soa uefi un ups us
   """)
 
 // These are read as words, though they're short or oddly spelled.
 const capital_words = word_set("""
-  fan far fax few fit fix fun had hat her him his hit hot how hub hut lab lag lan law leg let lid
-  lie log lot low mac mad man map max men mix mob mod nan nap nat net new nil noaa nod
+  fan far fax few fifa fit fix fun had hat her him his hit hot how hub hut lab lag lan law leg let
+  lid lie log lot low mac mad man map max men mix mob mod nan nap nasa nat nato net new nil noaa nod
   non nor not now ram rat raw red rib rod rom row run sad set sim six son sub sum sun one scsi hiit
   """)
 
@@ -108,13 +108,19 @@ fn read_capitals(lower: Str) -> Reading {
   if capital_initialisms.has(lower) { return spelled }
   if capital_words.has(lower) { return as_word }
   is_moot = spelled.article == word.article
+
+  // Spelling can't show that "REPL" is a word and "SEIU" isn't.
+  is_guess = lower.size > 3 and is_vowel_or_y(lower[1]) and not is_moot
   if not can_be_word(lower) {
     // A long one that starts well may be a word and an acronym, as in "STARTTLS".
     is_compound = lower.size > 5 and has_english_opening(lower)
-    return if is_compound { Reading { ..as_word, is_certain: is_moot } } else { spelled }
+    if is_compound { return Reading { ..as_word, is_certain: is_moot } }
+    return if is_guess { spelled.uncertain() } else { spelled }
   }
 
-  if lower.size > 3 { return as_word }
+  if lower.size > 3 {
+    return if is_guess { as_word.uncertain() } else { as_word }
+  }
 
   // Short ones are usually spelled out, but there's no telling "SAP" from "SOP".
   may_be_word = lower.size == 3 or lower is "he" | "hi" | "me" | "my" | "no" | "so"
