@@ -145,3 +145,8 @@ test "no markup starts after a backslash" {
   expect corrected("Use \\<{start} for a egg {end}") == "Use \\<{start} for an egg {end}"
   expect article.choose("\\<{start} egg {end}")?.word.starts_with("\\<") == true
 }
+
+test "a fence's language isn't the next word of the sentence above it" {
+  text = "Make an\n{each(Place.all).first}{each("```", "~~~")}python\nobject"
+  expect corrected(text) == text
+}
