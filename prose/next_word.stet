@@ -2,6 +2,7 @@
 
 import unicode
 import ../speech/speech { is_letter_or_number }
+import ./lines
 import ./markup { is_emphasis, is_opening_mark, is_quote, piece_at }
 
 pub data NextWord {
@@ -32,6 +33,9 @@ pub fn next_word(text: Str, from: Size) -> NextWord? {
       }
       :character(c) if c.is_space() => {
         if c == '\n' { line_breaks += 1 }
+        if text[at] == '\n' and lines.opening_fence(lines.line_around(text, end)) is not none {
+          is_clear = false
+        }
 
         // After an opening mark, a space suggests that the marks are the subject, as in
         // `an "" key`.
