@@ -4,7 +4,9 @@ import ../speech/reading { Article }
 import ./code
 import ./context { Context }
 import ./lines
-import ./markup { is_emphasis, is_opening_mark, piece_at }
+import ./markup { Piece, is_emphasis, is_opening_mark, piece_at }
+
+const alphanumerics = ascii_set_where(is_alphanumeric)
 
 pub table Spelling | written: Str | article: Article {
   a                | "a"          | :a
@@ -41,7 +43,7 @@ pub fn find(text: Str) -> List<Candidate> {
   var candidates = List<Candidate>(), before = Context(), at = 0, is_joined = false
   var spans = code.Spans()
   while at < text.size {
-    if code.fence_end(text, at) is some(end) {
+    if (at == 0 or text[at - 1] == '\n') and code.fence_end(text, at) is some(end) {
       before.widen(:paragraph)
       at = end
       continue
@@ -60,7 +62,11 @@ pub fn find(text: Str) -> List<Candidate> {
       candidates.push(Candidate { at, spelling, before, gap_at })
     }
 
-    piece = code.prose_piece_at(text, at)
+    var piece = piece_at(text, at)
+    if code.runs_into_fence(text, at, piece) {
+      piece = Piece { kind: :character('<'), end: at + 1 }
+    }
+
     var end = piece.end
     match piece.kind {
       :invisible => {}
@@ -79,6 +85,8 @@ pub fn find(text: Str) -> List<Candidate> {
         is_joined = false
       }
       :character(c) => {
+        // Nothing starts inside a run of letters and digits, so it's passed in one step.
+        if is_alphanumeric(text[at]) { end = text.bytes.skip(at, alphanumerics) }
         before.pass_character(c, at, end)
         if c.is_space() or c is '"' | '“' | '—' | '…' {
           is_joined = false

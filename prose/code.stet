@@ -3,10 +3,9 @@
 import ./lines { line_end }
 import ./markup { Piece, piece_at }
 
-// If this position starts a line that opens a fenced block, returns where its last line ends. A
+// If the line that starts here opens a fenced block, returns where its last line ends. A
 // fence that's never closed runs to the end of the text.
 pub fn fence_end(text: Str, at: Size) -> Size? {
-  if at > 0 and text[at - 1] != '\n' { return none }
   var end = line_end(text, at)
   fence = try lines.opening_fence(text[at..end])
   while end < text.size {
@@ -49,16 +48,9 @@ fn run_size(text: Str, at: Size) -> Size? {
   text.bytes.skip(at, "`") - at
 }
 
-// The piece at a position in prose. What would end inside a fenced block isn't a tag or a comment.
-pub fn prose_piece_at(text: Str, at: Size) -> Piece {
-  require at < text.size
-
-  piece = piece_at(text, at)
-  if text[at] == '<' and interrupting_fence(text, at, piece.end) is not none {
-    return Piece { kind: :character('<'), end: at + 1 }
-  }
-
-  piece
+// Whether this piece, which starts at `at`, is a tag or a comment that would end in a fenced block.
+pub fn runs_into_fence(text: Str, at: Size, piece: Piece) -> Bool {
+  text[at] == '<' and interrupting_fence(text, at, piece.end) is not none
 }
 
 // If this piece, which starts at `at`, opens a code element, returns where its code ends. That's at
