@@ -62,11 +62,7 @@ pub fn find(text: Str) -> List<Candidate> {
       candidates.push(Candidate { at, spelling, before, gap_at })
     }
 
-    var piece = piece_at(text, at)
-    if code.runs_into_fence(text, at, piece) {
-      piece = Piece { kind: :character('<'), end: at + 1 }
-    }
-
+    piece = prose_piece_at(text, at)
     var end = piece.end
     match piece.kind {
       :invisible => {}
@@ -102,6 +98,15 @@ pub fn find(text: Str) -> List<Candidate> {
   candidates
 }
 
+// In prose, a tag or a comment that would end in a fenced block is only its characters.
+fn prose_piece_at(text: Str, at: Size) -> Piece {
+  require at < text.size
+
+  piece = piece_at(text, at)
+  if code.runs_into_fence(text, at, piece) { return Piece { kind: :character('<'), end: at + 1 } }
+  piece
+}
+
 fn spelling_at(text: Str, at: Size) -> Spelling? {
   require at < text.size
   claim if result is some(found) { has_word_at(text.bytes, found.written.bytes, at) }
@@ -129,7 +134,7 @@ fn gap_after(text: Str, start: Size, spelling: Spelling) -> Size? {
   }
 
   while at < text.size {
-    piece = piece_at(text, at)
+    piece = prose_piece_at(text, at)
     match piece.kind {
       :invisible => {}
       :tag(tag) => if not (tag.is_closing and tag.is_styling() and tag.name != "i") { return none }

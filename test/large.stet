@@ -64,6 +64,7 @@ fn check_hostile_text() {
     "a \u{1b}[1",
     "`<b --><!--` a ",
     "e`<b --><!--` a ",
+    "a</b \n```\n--><!--\n```\n",
   ]
 
   for at, part in parts {

@@ -150,3 +150,8 @@ test "a fence's language isn't the next word of the sentence above it" {
   text = "Make an\n{each(Place.all).first}{each("```", "~~~")}python\nobject"
   expect corrected(text) == text
 }
+
+test "markup right after an article can't be closed inside a fenced block" {
+  text = "It is a{each("<!--", "</b ")}\n```\n--> egg\n```\n"
+  expect corrected(text) == text
+}
