@@ -1,9 +1,9 @@
 // Corrects the articles in a text.
 
 import ./choice { Choice, choice_for }
-import ./prose/candidates { Candidate, Spelling, has_word_at }
+import ./prose/candidates { Spelling, has_word_at }
 import ./prose/labels { is_label, is_shouted }
-import ./prose/next_word { NextWord, next_word }
+import ./prose/next_word { markup_runs_past, next_word }
 import ./tables/prefix_table { PrefixTable }
 
 pub data Correction {
@@ -65,19 +65,22 @@ fn review(text: Str, table: PrefixTable) -> (List<Change>, List<Kept>) {
   found = candidates.find(text)
   var changes = List<Change>(), kept = List<Kept>()
   for index, candidate in found {
-    // Only the next two words matter, and each candidate is a word. Looking no further keeps the
-    // work linear, even where one candidate's markup overlaps the next one's.
-    nearby = text[..found.get(index + 2)?.gap_at else text.size]
-    next = next_word(nearby, candidate.gap_at) else continue
+    // Only the next two words matter, and each candidate is a word. Seeking them no further keeps
+    // the work linear, even where one candidate's markup overlaps the next one's.
+    horizon = found.get(index + 2)?.gap_at else text.size
+    phrase = text[candidate.gap_at..]
+    if markup_runs_past(phrase, horizon - candidate.gap_at) { continue }
+    next = next_word(phrase, 0) else continue
     choice = choice_for(next, table)
     if choice.article == candidate.spelling.article { continue }
 
     at = candidate.at
     written = candidate.spelling.written
-    if doubt_about(nearby, candidate, next, choice) is some(doubt) {
+    following = next_word(text[..horizon], candidate.gap_at + next.end)?.word else ""
+    if doubt_about(is_label(text, candidate, next, following), choice) is some(doubt) {
       kept.push(Kept { at, written, doubt, choice })
     } else {
-      is_in_capitals = is_shouted(nearby, candidate, next, choice.reason is :letter(_))
+      is_in_capitals = is_shouted(text, candidate, next, following, choice.reason is :letter(_))
       to = opposite(candidate.spelling, is_in_capitals).written
       changes.push(Change { at, from: written, to, choice })
     }
@@ -115,14 +118,8 @@ fn apply(text: Str, changes: [Change]) -> Text {
   corrected
 }
 
-fn doubt_about(text: Str, candidate: Candidate, next: NextWord, choice: Choice) -> Doubt? {
-  if is_label(text, candidate, next) {
-    :label
-  } else if choice.is_certain {
-    none
-  } else {
-    :pronunciation
-  }
+fn doubt_about(may_be_label: Bool, choice: Choice) -> Doubt? {
+  if may_be_label { :label } else if choice.is_certain { none } else { :pronunciation }
 }
 
 table opposite(spelling: Spelling, is_in_capitals: Bool) -> Spelling {

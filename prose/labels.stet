@@ -4,7 +4,7 @@
 import ../speech/reading { word_set }
 import ../speech/speech { is_letter_or_number }
 import ./candidates { Candidate }
-import ./next_word { NextWord, next_word }
+import ./next_word { NextWord }
 
 // An article doesn't come before these, but a label often does, as in "a and b".
 const words_after_labels = word_set("""
@@ -42,9 +42,8 @@ const words_before_articles = word_set("""
   is like make need not of on such take to use was were what with without write
   """)
 
-// `next` is the word that follows the candidate.
-pub fn is_label(text: Str, candidate: Candidate, next: NextWord) -> Bool {
-  following = next_word(text, next.end)?.word else ""
+// `next` is the word after the candidate, and `following` is the one after that, or is empty.
+pub fn is_label(text: Str, candidate: Candidate, next: NextWord, following: Str) -> Bool {
   if cannot_follow_article(next, following) { return true }
 
   previous = candidate.before.word(text).lower_ascii()
@@ -122,11 +121,16 @@ fn is_capitals(word: Str) -> Bool { starts_with_capital(word) and word == word.u
 
 // Whether a capital A is in a sentence that's all in capitals, and so should become "AN".
 // An acronym doesn't show that, as in "A FBI agent".
-pub fn is_shouted(text: Str, candidate: Candidate, next: NextWord, is_acronym: Bool) -> Bool {
+pub fn is_shouted(
+  text: Str,
+  candidate: Candidate,
+  next: NextWord,
+  following: Str,
+  is_acronym: Bool,
+) -> Bool {
   if next.word != next.word.upper_ascii() { return false }
   if candidate.before.gap is :space { return is_capitals(candidate.before.word(text)) }
 
-  following = next_word(text, next.end)?.word else ""
   if following.bytes.any(byte => byte.is_letter()) {
     is_capitals(following)
   } else {

@@ -66,6 +66,24 @@ pub fn next_word(text: Str, from: Size) -> NextWord? {
   none
 }
 
+// Whether tags and comments could carry the search for a phrase's first word past `limit`, which is
+// the end of some later word or of the phrase. It starts to read nothing beyond there.
+pub fn markup_runs_past(phrase: Str, limit: Int) -> Bool {
+  if limit >= phrase.size or not phrase.bytes.first_items(limit).has('<') { return false }
+  var at = 0, has_letters = false
+  while at <= limit {
+    piece = piece_at(phrase, at)
+    if piece.kind is :character(c) {
+      if has_letters and c.is_space() { return false }
+      if is_letter_or_number(c) { has_letters = true }
+    }
+
+    at = piece.end
+  }
+
+  true
+}
+
 // The size of the marks that open "**bold**" or "_'this'_". It's 0 where they're a symbol instead,
 // as in "* sign", "*.txt" and "~8".
 fn emphasis_size(text: Str) -> Size {
@@ -81,13 +99,15 @@ fn emphasis_size(text: Str) -> Size {
   if is_word { marks.size } else { 0 }
 }
 
-// Whether emphasis that was opened before a word is closed. If not, its mark may be spoken, as in
-// "*pointer" and "_private".
+// Whether emphasis that was opened before a word is closed in its paragraph. If not, its mark may
+// be spoken, as in "*pointer" and "_private".
 fn is_closed(text: Str, word_start: Size, word_end: Size, mark: u8) -> Bool {
   from = if mark == '_' { word_end } else { word_start }  // An underscore can be part of a name.
   close = from + (text.bytes[from..].find(mark) else return false)
   is_before_word = text.get(close + 1) is some(next) and (next.is_letter() or next.is_digit())
-  not text[close - 1].is_space() and not is_before_word
+  not text[close - 1].is_space()
+    and not is_before_word
+    and lines.paragraph_end(text[..close + 1], word_start) > close
 }
 
 // Reads any leading symbols, and then letters and digits with the single marks that join them, as

@@ -35,6 +35,7 @@ fn check_hostile_text() {
     `a <b x="`,
     `a <b x='<b y="`,
     "a <!--",
+    "a <code><!--</code> a <code>--><!--</code> ",
     "a `<!--` ",
     "a `",
     "a ``x` ",

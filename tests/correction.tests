@@ -83,3 +83,19 @@ test "right articles from real documentation stay" {
     """)
     == []
 }
+
+test "markup may close long after the word that it starts with" {
+  (open, close) = each(("*", "*"), ("**", "**"), ("_", "_"), ("~~", "~~"), ("<term>", "</term>"))
+  phrase = "{open}old man with a dog,\na cat and a hen{close}"
+  expect corrected("It is a {phrase}.") == "It is an {phrase}."
+}
+
+test "a mark in a later paragraph doesn't close emphasis" {
+  text = "It is typed as a *Outer.{each("\n\n", "\n# ", "\n- ", "\n```\n")}/* so */"
+  expect corrected(text) == text
+}
+
+test "an article is passed over if what looks like markup after it holds two more" {
+  expect corrected("So an `<!--` is a egg, a owl and `-->` too")
+    == "So an `<!--` is an egg, an owl and `-->` too"
+}
