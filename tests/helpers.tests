@@ -24,3 +24,10 @@ pub fn corrected(text: Str) -> Text { article.correct(text).text }
 pub fn changed_among(lines: Str) -> List<Text> {
   lines.lines().filter(line => corrected(line) != line).map(line => corrected(line))
 }
+
+// A space, and the ways to wrap a line in its place.
+pub const separators = [" ", "\n", "\r\n", "  \n", "\n  ", "\r\n\t", "\n> ", "\n>", "\r\n > > "]
+
+pub type Separator = Int where 0 <= it < 9
+
+expect separators.size == 9

@@ -1,5 +1,5 @@
 import article { correct }
-import ./helpers { corrected }
+import ./helpers { Separator, corrected, separators }
 
 test "a label stays when the line wraps just before it" {
   text = each(
@@ -71,12 +71,9 @@ const words = """
   """.words()
   .map(word => "{word}")
 
-const separators = [" ", "\n", "\r\n", "  \n", "\n  ", "\r\n\t", "\n> ", "\n>", "\r\n > > "]
-
 type Word = Int where 0 <= it < 45
-type Separator = Int where 0 <= it < 9
 
-expect words.size == 45 and separators.size == 9
+expect words.size == 45
 
 // Whether each article is changed or kept just as it would be with spaces between the words.
 fn is_judged_as_one_line(sentence: [(Word, Separator)]) -> Bool {
