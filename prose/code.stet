@@ -59,11 +59,10 @@ pub fn element_end(text: Str, at: Size, piece: Piece) -> Size? {
   :tag(tag) = piece.kind else return none
   from = piece.end
   if tag.is_closing or not tag.is_code() or text[..from].ends_with("/>") { return none }
-  if tag.is_mentioned(text[from..]) and text.get(from) == ' ' { return none }
+  if tag.is_named(text[from..]) { return none }
 
-  closing = "</{tag.name}"
   for end in from..text.size {
-    if text[end] == '<' and text[end..].first_bytes(closing.size).equals_no_case_ascii(closing) {
+    if text[end] == '<' and tag.is_closed_by(text[end..]) {
       return interrupting_fence(text, at, end) else end
     }
   }

@@ -161,12 +161,21 @@ fn tag_end(text: Str, name_end: Size) -> Size? {
 // Whether a tag is being talked about, as in "a <div> element", or stands for something, as in
 // "a <name> here". `after` is the text that follows it.
 pub fn Tag.is_mentioned(self, after: Str) -> Bool {
-  if not @is_bare { return false }
-  if [" element", " tag"].any(noun => after.starts_with(noun)) and not @is_closed_next(after) {
-    return true
-  }
+  @is_named(after)
+    or @is_bare and not (@is_styling() or @is_block() or @name == "br" or @is_closed_next(after))
+}
 
-  not (@is_styling() or @is_block() or @name == "br" or @is_closed_next(after))
+// Whether the next word says that it's being talked about, as in "the <code> tag".
+pub fn Tag.is_named(self, after: Str) -> Bool {
+  @is_bare
+    and [" element", " tag"].any(noun => after.starts_with(noun))
+    and not @is_closed_next(after)
+}
+
+// Whether this text starts with the tag that closes this one. "</prefix>" doesn't close a <pre>.
+pub fn Tag.is_closed_by(self, text: Str) -> Bool {
+  text.starts_with("</")
+    and text.bytes[2..text.bytes.skip(2, name_bytes)].equals_no_case_ascii(@name)
 }
 
 fn Tag.is_closed_next(self, after: Str) -> Bool {

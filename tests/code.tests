@@ -155,3 +155,11 @@ test "markup right after an article can't be closed inside a fenced block" {
   text = "It is a{each("<!--", "</b ")}\n```\n--> egg\n```\n"
   expect corrected(text) == text
 }
+
+test "a tag with a longer name doesn't close a code element" {
+  expect is_stepped_over("<pre><prefix>x</prefix> a egg</pre>")
+}
+
+test "a math element may start with a space" {
+  expect is_stepped_over("<math> <mtext>a egg</mtext></math> ")
+}

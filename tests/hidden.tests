@@ -1,0 +1,94 @@
+// Draws text that's hidden from correction within a line: code spans, code elements, comments and
+// a tag's attributes. code.tests does the same for fenced blocks.
+
+import article { correct }
+
+// Wrong articles, and marks that might seem to open or close something.
+const fillers = [
+  " a egg ", " An pear ", "x\ny a owl", " ", "=", "\"", "'", "\\", "<", ">", "/>", "&amp;", "--",
+  "-->", "<!--", "`", "``", "x```", "x~~~", "<b>", "</b>", "<br>", "<mi>", "</code>", "</PRE>",
+  "</prefix>", "</variable>", "</stylesheet>", "x\n\ny", "x\n- y", "é",
+]
+
+type Filler = Int where 0 <= it < 31
+
+expect fillers.size == 31
+
+type Element = code | kbd | math | pre | samp | script | style | tt | var_
+type Ticks = Int where 1 <= it <= 4
+
+table Opening | rest: Str {
+  bare        | ">"
+  spaced      | "> "
+  attributed  | ` class="a egg">`
+  wrapped     | "\n  id='>'>\n"
+}
+
+table Attribute | start: Str                | quote: Str | end: Str {
+  double        | "<a title="               | `"`        | ">x</a>"
+  single        | "<IMG alt="               | "'"        | "/>"
+  spaced        | "<my-tag a egg x = "      | `"`        | " an pear>"
+  wrapped       | "<p id='a egg'\n  title=" | `"`        | "\n>"
+}
+
+type Cover = span(Ticks) | element(Element, Opening, Bool) | comment | attribute(Attribute)
+
+// Whether a filler would end its cover early, or make it ill-formed.
+fn Cover.is_broken_by(self, filler: Str) -> Bool {
+  match self {
+    :span(ticks) => filler.count("`") == ticks or filler is "x\n\ny" | "x\n- y"
+    :element(element, _, _) => filler.lower_ascii() == "</{element.tag_name()}>"
+    :comment => filler is "-->" | "<!--"
+    :attribute(attribute) => filler.contains(attribute.quote)
+  }
+}
+
+fn Element.tag_name(self) -> Str { @name.trim_suffix("_") }
+
+fn Cover.around(self, drawn: [Filler]) -> Text {
+  // The dots keep two fillers from joining into a mark that neither has.
+  safe = drawn.map(at => fillers[at]).filter(filler => not @is_broken_by(filler))
+  inside = "{safe.join(".")}. a egg {safe.reversed().join(".")}"
+  match self {
+    :span(ticks) => "{"`".repeat(ticks)}.{inside}.{"`".repeat(ticks)}"
+    :element(element, opening, is_upper) => {
+      name = if is_upper { element.tag_name().upper_ascii() } else { "{element.tag_name()}" }
+      "<{name}{opening.rest}{inside}</{name}>"
+    }
+    :comment => "<!--{inside}-->"
+    :attribute(attribute) =>
+      "{attribute.start}{attribute.quote}{inside}{attribute.quote}{attribute.end}"
+  }
+}
+
+// Nothing under a cover is changed or reported, and the prose on each side of it is corrected.
+fn expect_hidden(parts: [(Cover, List<Filler>)]) {
+  page = parts.map(((cover, drawn)) => "It is @ egg, {cover.around(drawn)} ").join("") + "or @ owl"
+  correction = correct(page.replace("@", "a"))
+  expect correction.text == page.replace("@", "an")
+  expect correction.kept == []
+}
+
+test "spans, elements, comments and attributes stay, and the prose between is corrected" (
+  parts: List<(Cover, List<Filler>)>,
+) {
+  expect_hidden(parts)
+}
+
+fn covers() -> List<Cover> {
+  var all: List<Cover> = [:comment, :span(1), :span(2), :span(3), :span(4)]
+  for attribute in Attribute.all { all.push(:attribute(attribute)) }
+  for element in Element.all {
+    for opening in Opening.all { all.push(:element(element, opening, false)) }
+  }
+
+  all
+}
+
+test "no mark under one cover ends it, or reaches the next" {
+  all = covers()
+  cover = all[each(0..all.size)]
+  for filler in 0..31 {
+    for next in all { expect_hidden([(cover, [filler]), (next, [filler])]) }
+  }
+}
