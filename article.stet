@@ -2,6 +2,9 @@
 
 pub module
 
+// No text may crash the program that calls this package, or keep a call from ending.
+must not panic
+
 import ./choice as choosing { choice_for }
 import ./correction { swap_articles, with_changes, without_n }
 import ./prose/next_word { next_word }
@@ -25,11 +28,15 @@ pub type Entry = prefix_table.Entry
 // Chooses the article that goes before a phrase, looking past quotes and markup. Returns none if
 // the phrase has no word. A table overrules the built-in rules for the words that it covers.
 pub fn choose(phrase: Str, table: PrefixTable = PrefixTable()) -> Choice? {
+  claim terminates
+
   choice_for(try next_word(phrase, 0), table)
 }
 
 // Puts the article before a phrase, as in "an hour". Returns none if the phrase has no word.
 pub fn with_article(phrase: Str, table: PrefixTable = PrefixTable()) -> Text? {
+  claim terminates
+
   choice = try choose(phrase, table)
   "{choice.article.name} {phrase}"
 }
@@ -37,6 +44,7 @@ pub fn with_article(phrase: Str, table: PrefixTable = PrefixTable()) -> Text? {
 // Corrects the articles in plain text, Markdown or HTML. It leaves labels and code alone, and any
 // article whose choice isn't certain.
 pub fn correct(text: Str, table: PrefixTable = PrefixTable()) -> Correction {
+  claim terminates
   claim swap_articles(text.bytes, result.changes)
   claim result.text.bytes == with_changes(text.bytes, result.changes, text.size)
 
@@ -50,11 +58,16 @@ pub fn correct(text: Str, table: PrefixTable = PrefixTable()) -> Correction {
 }
 
 // Reads one example from each line, such as "an hour". Blank lines are skipped.
-pub fn parse_examples(text: Str) -> List<Example> fails ExampleError { example_list.parse(text) }
+pub fn parse_examples(text: Str) -> List<Example> fails ExampleError {
+  claim terminates
+
+  example_list.parse(text)
+}
 
 // Condenses examples into a table with as few entries as possible. Its prefixes are short and cover
 // many other words, so the examples should be a broad sample.
 pub fn condense(examples: [Example]) -> PrefixTable fails ExampleError {
+  claim terminates
   claim if fails { not example_list.are_consistent(examples) }
   claim if succeeds {
     every example in examples {
@@ -69,6 +82,7 @@ pub fn condense(examples: [Example]) -> PrefixTable fails ExampleError {
 // Makes a table for a few words that you say your own way. "an herb" covers "herbs" and "herbal"
 // too, but leaves "house" to the built-in rules.
 pub fn house_style(examples: [Example]) -> PrefixTable fails ExampleError {
+  claim terminates
   claim if fails { not example_list.are_consistent(examples) }
   claim if succeeds {
     every example in examples {

@@ -61,10 +61,14 @@ pub fn correct(text: Str, table: PrefixTable) -> Correction {
 fn review(text: Str, table: PrefixTable) -> (List<Change>, List<Kept>) {
   claim swap_articles(text.bytes, result.0)
   claim every change in result.0 { change.choice.is_certain }
+  claim are_in_order(result.0)
 
   found = candidates.find(text)
   var changes = List<Change>(), kept = List<Kept>()
   for index, candidate in found {
+    invariant are_in_order(changes)
+    invariant every change in changes { index > 0 and change.at <= found[index - 1].at }
+
     // Only the next two words matter, and each candidate is a word. Seeking them no further keeps
     // the work linear, even where one candidate's markup overlaps the next one's.
     horizon = found.get(index + 2)?.gap_at else text.size
@@ -89,9 +93,14 @@ fn review(text: Str, table: PrefixTable) -> (List<Change>, List<Kept>) {
   (changes, kept)
 }
 
-// The changes have to be in order.
+spec fn are_in_order(changes: [Change]) -> Bool {
+  every i in 0..changes.size {
+    every j in 0..i { changes[j].at < changes[i].at }
+  }
+}
+
 fn apply(text: Str, changes: [Change]) -> Text {
-  proved require swap_articles(text.bytes, changes)
+  proved require swap_articles(text.bytes, changes) and are_in_order(changes)
   claim result.bytes == with_changes(text.bytes, changes, text.size)
   claim without_n(result.bytes) == without_n(text.bytes)
 

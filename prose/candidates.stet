@@ -37,12 +37,21 @@ spec fn is_word_byte(text: [u8], at: Int) -> Bool {
 pub fn find(text: Str) -> List<Candidate> {
   claim every found in result {
     has_word_at(text.bytes, found.spelling.written.bytes, found.at)
+      and text.is_boundary(found.gap_at)
+      and found.before.is_within(text, text.size)
+  }
+
+  claim every i in 0..result.size {
+    every j in 0..i { result[j].at < result[i].at }
   }
 
   // `is_joined` says that a letter here would be part of something longer, as in "Q&A" or "f(a".
   var candidates = List<Candidate>(), before = Context(), at = 0, is_joined = false
   var spans = code.Spans()
   while at < text.size {
+    invariant text.is_boundary(at) and before.is_within(text, at) and spans.is_ready(text, at)
+    invariant every found in candidates { found.at < at }
+
     if (at == 0 or text[at - 1] == '\n') and code.fence_end(text, at) is some(end) {
       before.widen(:paragraph)
       at = end
@@ -82,7 +91,7 @@ pub fn find(text: Str) -> List<Candidate> {
       }
       :character(c) => {
         // Nothing starts inside a run of letters and digits, so it's passed in one step.
-        if is_alphanumeric(text[at]) { end = text.bytes.skip(at, alphanumerics) }
+        if is_alphanumeric(text[at]) { end = text.bytes.skip(end, alphanumerics) }
         before.pass_character(c, at, end)
         if c.is_space() or c is '"' | '“' | '—' | '…' {
           is_joined = false
@@ -100,7 +109,9 @@ pub fn find(text: Str) -> List<Candidate> {
 
 // In prose, a tag or a comment that would end in a fenced block is only its characters.
 fn prose_piece_at(text: Str, at: Size) -> Piece {
-  require at < text.size
+  require at < text.size and text.is_boundary(at)
+  claim at < result.end <= text.size
+  claim text.is_boundary(result.end)
 
   piece = piece_at(text, at)
   if code.runs_into_fence(text, at, piece) { return Piece { kind: :character('<'), end: at + 1 } }
@@ -128,6 +139,9 @@ fn is_alphanumeric(byte: u8) -> Bool { byte.is_letter() or byte.is_digit() }
 // An article is followed by a space, unlike the letters of "(a)", "A-list" and "A*". It may be in
 // bold, but a lone letter in italics is a variable.
 fn gap_after(text: Str, start: Size, spelling: Spelling) -> Size? {
+  proved require appears_at(text.bytes, spelling.written.bytes, start)
+  claim if result is some(gap_at) { text.is_boundary(gap_at) }
+
   var at = start + spelling.written.size
   if ["**", "__"].any(bold => text[..start].ends_with(bold) and text[at..].starts_with(bold)) {
     at += 2

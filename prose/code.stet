@@ -6,6 +6,11 @@ import ./markup { Piece, piece_at }
 // If the line that starts here opens a fenced block, returns where its last line ends. A
 // fence that's never closed runs to the end of the text.
 pub fn fence_end(text: Str, at: Size) -> Size? {
+  require text.is_boundary(at)
+  claim if result is some(end) {
+    at < end <= text.size and (end == text.size or text[end] == '\n')
+  }
+
   var end = line_end(text, at)
   fence = try lines.opening_fence(text[at..end])
   while end < text.size {
@@ -23,9 +28,24 @@ pub type Spans { paragraph_end: Size = 0, last_runs: Map<Size, Size> = Map() }
 
 pub fn Spans.new() -> Spans { Spans {} }
 
+// It has seen each run of backticks from this position to the end of its paragraph.
+pub spec fn Spans.is_ready(self, text: Str, at: Int) -> Bool {
+  0 <= at
+    and @paragraph_end <= text.size
+    and (every _, last in @last_runs { last < @paragraph_end })
+    and every start in at..@paragraph_end {
+      if run_size(text, start) is some(size) { @last_runs.has(size) }
+    }
+}
+
 // If a code span starts at this position, returns where it ends. A span is closed by as many
 // backticks as opened it, in the same paragraph. Positions have to be asked about in order.
 pub fn Spans.end(edit self, text: Str, at: Size) -> Size? {
+  require at < text.size
+  proved require @is_ready(text, at)
+  claim @is_ready(text, at)
+  claim if result is some(end) { at < end <= text.size and text[end - 1] == '`' }
+
   size = try run_size(text, at)
   if at >= @paragraph_end {
     self = Spans { paragraph_end: lines.paragraph_end(text, at) }
@@ -34,7 +54,7 @@ pub fn Spans.end(edit self, text: Str, at: Size) -> Size? {
     }
   }
 
-  last = @last_runs.get(size) else panic("each run in the paragraph has been seen")
+  last = @last_runs.get(size) else never
   for start in at + 1..last + 1 {
     if run_size(text, start) == size { return start + size }
   }
@@ -44,18 +64,25 @@ pub fn Spans.end(edit self, text: Str, at: Size) -> Size? {
 
 // The size of the run of backticks that starts at this position, if one does.
 fn run_size(text: Str, at: Size) -> Size? {
+  require at < text.size
+
   if text[at] != '`' or at > 0 and text[at - 1] == '`' { return none }
   text.bytes.skip(at, "`") - at
 }
 
 // Whether this piece, which starts at `at`, is a tag or a comment that would end in a fenced block.
 pub fn runs_into_fence(text: Str, at: Size, piece: Piece) -> Bool {
+  require at < piece.end and text.is_boundary(at) and text.is_boundary(piece.end)
+
   text[at] == '<' and interrupting_fence(text, at, piece.end) is not none
 }
 
 // If this piece, which starts at `at`, opens a code element, returns where its code ends. That's at
 // its closing tag, or at a fenced block which holds that tag, or else at the end of the text.
 pub fn element_end(text: Str, at: Size, piece: Piece) -> Size? {
+  require at < piece.end and text.is_boundary(at) and text.is_boundary(piece.end)
+  claim if result is some(end) { at < end <= text.size and text.is_boundary(end) }
+
   :tag(tag) = piece.kind else return none
   from = piece.end
   if tag.is_closing or not tag.is_code() or text[..from].ends_with("/>") { return none }
@@ -72,6 +99,9 @@ pub fn element_end(text: Str, at: Size, piece: Piece) -> Size? {
 
 // If the HTML from `start` to `end` would end inside a fenced block, returns where that starts.
 fn interrupting_fence(text: Str, start: Size, end: Size) -> Size? {
+  require start < end and text.is_boundary(start) and text.is_boundary(end)
+  claim if result is some(line) { start < line <= end and text[line - 1] == '\n' }
+
   var at = line_end(text[..end], start)
   if at == end or opens_html_block(text, start) { return none }
   while at < end {
@@ -87,6 +117,8 @@ fn interrupting_fence(text: Str, start: Size, end: Size) -> Size? {
 // HTML that has no words before it on its line is meant as HTML, so a row of tildes in a <pre>
 // there opens no fence. In a sentence, it may be only a mention.
 fn opens_html_block(text: Str, at: Size) -> Bool {
+  require at < text.size and text.is_boundary(at)
+
   before = lines.content(lines.line_around(text[..at], at)).trim_end()
   if not (before.is_empty() or before.starts_with("<") and before.ends_with(">")) { return false }
   piece = piece_at(text, at)

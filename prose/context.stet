@@ -20,8 +20,15 @@ pub type Context {
 
 pub fn Context.new() -> Context { Context {} }
 
+// Its word is a part of this text that ends by this position.
+pub spec fn Context.is_within(self, text: Str, at: Int) -> Bool {
+  @word_start <= @word_end <= at and text.is_boundary(@word_start) and text.is_boundary(@word_end)
+}
+
 // The latest run of letters and digits in this paragraph.
 pub fn Context.word(self, text: Str) -> Str {
+  proved require @is_within(text, text.size)
+
   if @gap is :paragraph { text[..0] } else { text[@word_start..@word_end] }
 }
 

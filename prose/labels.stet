@@ -44,6 +44,8 @@ const words_before_articles = word_set("""
 
 // `next` is the word after the candidate, and `following` is the one after that, or is empty.
 pub fn is_label(text: Str, candidate: Candidate, next: NextWord, following: Str) -> Bool {
+  proved require candidate.before.is_within(text, text.size)
+
   if cannot_follow_article(next, following) { return true }
 
   previous = candidate.before.word(text).lower_ascii()
@@ -78,6 +80,8 @@ fn is_small_label(candidate: Candidate, previous: Str, next: NextWord, following
 }
 
 fn is_capital_label(text: Str, candidate: Candidate, next: NextWord) -> Bool {
+  proved require candidate.before.is_within(text, text.size)
+
   written = candidate.before.word(text)
   previous = written.lower_ascii()
   match candidate.before.gap {
@@ -128,6 +132,8 @@ pub fn is_shouted(
   following: Str,
   is_acronym: Bool,
 ) -> Bool {
+  proved require candidate.before.is_within(text, text.size)
+
   if next.word != next.word.upper_ascii() { return false }
   if candidate.before.gap is :space { return is_capitals(candidate.before.word(text)) }
 

@@ -26,14 +26,24 @@ pub fn is_wrap(text: Str, at: Size) -> Bool {
 
 // The line that a position is in, without its line feed.
 pub fn line_around(text: Str, at: Size) -> Str {
+  require at <= text.size
+
   start = text.bytes[..at].find_last('\n').map(feed => feed + 1) else 0
   text[start..line_end(text, at)]
 }
 
-pub fn line_end(text: Str, at: Size) -> Size { at + text.bytes[at..].find_or_end('\n') }
+pub fn line_end(text: Str, at: Size) -> Size {
+  require at <= text.size
+  claim at <= result <= text.size and (result == text.size or text[result] == '\n')
+
+  at + text.bytes[at..].find_or_end('\n')
+}
 
 // The end of the paragraph, the heading or the list item that a position is in.
 pub fn paragraph_end(text: Str, at: Size) -> Size {
+  require at <= text.size
+  claim line_end(text, at) <= result <= text.size
+
   var end = line_end(text, at)
   while end < text.size and share_paragraph(line_around(text, end), line_around(text, end + 1)) {
     end = line_end(text, end + 1)
@@ -44,6 +54,8 @@ pub fn paragraph_end(text: Str, at: Size) -> Size {
 
 // The backticks or tildes with which a line opens a fenced block, if it does.
 pub fn opening_fence(line: Str) -> Str? {
+  claim if result is some(fence) { 0 < fence.size <= line.size }
+
   rest = content(line)
   if rest.starts_with("~~~") { return rest[..rest.bytes.skip(0, "~")] }
   size = rest.bytes.skip(0, "`")
@@ -51,12 +63,16 @@ pub fn opening_fence(line: Str) -> Str? {
 }
 
 pub fn closes_fence(line: Str, fence: Str) -> Bool {
+  require not fence.is_empty()
+
   marks = line.trim_start_chars(margin).trim()
   marks.starts_with(fence) and marks.bytes.all(mark => mark == fence[0])
 }
 
 // What a line has after its margin and any list markers.
 pub fn content(line: Str) -> Str {
+  claim result.size <= line.size
+
   var rest = without_margin(line)
   while after_list_marker(rest) is some(item) { rest = without_margin(item) }
   rest

@@ -51,10 +51,11 @@ pub fn is_opening_mark(c: Char) -> Bool { is_quote(c) or c is '(' | '[' | '¿' |
 
 pub fn is_emphasis(c: Char) -> Bool { c is '*' | '_' | '~' }
 
-// Returns the piece that starts at a position, which has to be where a character starts.
+// Returns the piece that starts at a position.
 pub fn piece_at(text: Str, at: Size) -> Piece {
-  require at < text.size
+  require at < text.size and text.is_boundary(at)
   claim at < result.end <= text.size
+  claim text.is_boundary(result.end)
 
   rest = text[at..]
   special = match rest[0] {
@@ -70,11 +71,15 @@ pub fn piece_at(text: Str, at: Size) -> Piece {
 
 // A backslash escapes a < in prose, but not in code, as in "<code>C:\</code>".
 fn is_escaped(text: Str, at: Size) -> Bool {
+  require text.is_boundary(at)
+
   text[..at].ends_with("\\") and not closes_code(text, at)
 }
 
 // Whether the tag at this position closes a code element that's open.
 fn closes_code(text: Str, at: Size) -> Bool {
+  require text.is_boundary(at)
+
   :tag(closing) = (tag(text[at..]) else return false).kind else return false
   if not (closing.is_closing and closing.is_code()) { return false }
   for start in reverse 0..at {
@@ -89,7 +94,10 @@ fn closes_code(text: Str, at: Size) -> Bool {
 }
 
 fn plain_character(text: Str) -> Piece {
-  (c, size) = text.bytes.decode_char(0) else panic("a text that isn't empty has a character")
+  require not text.is_empty()
+  claim 0 < result.end <= text.size and text.is_boundary(result.end)
+
+  (c, size) = text.bytes.decode_char(0) else never
   Piece { kind: kind_of(c), end: size }
 }
 
@@ -99,6 +107,8 @@ fn kind_of(c: Char) -> Kind {
 
 // The search stops at the next comment, so that unclosed ones aren't each read to the end.
 fn comment(text: Str) -> Piece? {
+  claim if result is some(piece) { 0 < piece.end <= text.size and text[piece.end - 1] < 128 }
+
   if not text.starts_with("<!--") { return none }
   for at in 4..text.size {
     if text.bytes[at..].starts_with("-->") { return Piece { kind: :invisible, end: at + 3 } }
@@ -109,12 +119,17 @@ fn comment(text: Str) -> Piece? {
 }
 
 fn color_code(text: Str) -> Piece? {
+  claim if result is some(piece) { 0 < piece.end <= text.size and text[piece.end - 1] < 128 }
+
   if text.get(1) != '[' { return none }
   last = text.bytes.skip(2, color_bytes)
   if text.get(last) == 'm' { Piece { kind: :invisible, end: last + 1 } } else { none }
 }
 
 fn reference(text: Str) -> Piece? {
+  require not text.is_empty()
+  claim if result is some(piece) { 0 < piece.end <= text.size and text[piece.end - 1] < 128 }
+
   last = text.bytes.skip(1, reference_bytes)
   if text.get(last) != ';' { return none }
   [c] = html.unescape(text[..last + 1]).char_list() else return none
@@ -122,6 +137,8 @@ fn reference(text: Str) -> Piece? {
 }
 
 fn tag(text: Str) -> Piece? {
+  claim if result is some(piece) { 0 < piece.end <= text.size and text[piece.end - 1] < 128 }
+
   is_closing = text.get(1) == '/'
   name_start = if is_closing { 2 } else { 1 }
   if not (try text.get(name_start)).is_letter() { return none }
@@ -137,7 +154,7 @@ fn tag(text: Str) -> Piece? {
 // Giving up at a second < or a stray quote keeps "x <y" from hiding the text after it, and keeps a
 // text full of unclosed tags from being read over and over.
 fn tag_end(text: Str, name_end: Size) -> Size? {
-  claim if result is some(end) { name_end < end <= text.size }
+  claim if result is some(end) { name_end < end <= text.size and text[end - 1] == '>' }
 
   var quote: u8? = none, previous: u8 = ' '
   for at in name_end..text.size {

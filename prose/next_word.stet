@@ -15,8 +15,11 @@ pub data NextWord {
 }
 
 pub fn next_word(text: Str, from: Size) -> NextWord? {
+  require from > text.size or text.is_boundary(from)
+  claim if result is some(next) { text.is_boundary(next.end) }
+
   var at = from, line_breaks = 0, is_opened = false, is_quoted = false, is_clear = true
-  var emphasis: u8? = none
+  var emphasis: Ascii? = none
   while at < text.size {
     piece = piece_at(text, at)
     var end = piece.end
@@ -56,7 +59,7 @@ pub fn next_word(text: Str, from: Size) -> NextWord? {
           return NextWord { word, end: word_end, is_quoted, is_clear }
         }
 
-        emphasis = text[at]
+        emphasis = Ascii(text[at])
       }
     }
 
@@ -69,7 +72,7 @@ pub fn next_word(text: Str, from: Size) -> NextWord? {
 // Whether tags and comments could carry the search for a phrase's first word past `limit`, which is
 // the end of some later word or of the phrase. It starts to read nothing beyond there.
 pub fn markup_runs_past(phrase: Str, limit: Int) -> Bool {
-  if limit >= phrase.size or not phrase.bytes.first_items(limit).has('<') { return false }
+  if limit >= phrase.size or not phrase.first_bytes(limit).has('<') { return false }
   var at = 0, has_letters = false
   while at <= limit {
     piece = piece_at(phrase, at)
@@ -87,9 +90,9 @@ pub fn markup_runs_past(phrase: Str, limit: Int) -> Bool {
 // The size of the marks that open "**bold**" or "_'this'_". It's 0 where they're a symbol instead,
 // as in "* sign", "*.txt" and "~8".
 fn emphasis_size(text: Str) -> Size {
-  claim result <= text.size
+  claim text.is_boundary(result) and (result == 0 or text[0] is '*' | '_' | '~')
 
-  if text.starts_with("~") and not text.starts_with("~~") { return 0 }
+  if text.get(0) is not some('*' | '_') and not text.starts_with("~~") { return 0 }
   (marks, rest) = unicode.split_prefix_where(text, c => is_emphasis(c) or is_opening_mark(c))
   (first, _) = rest.bytes.decode_char(0) else return 0
   is_word = is_letter_or_number(first)
@@ -101,7 +104,9 @@ fn emphasis_size(text: Str) -> Size {
 
 // Whether emphasis that was opened before a word is closed in its paragraph. If not, its mark may
 // be spoken, as in "*pointer" and "_private".
-fn is_closed(text: Str, word_start: Size, word_end: Size, mark: u8) -> Bool {
+fn is_closed(text: Str, word_start: Size, word_end: Size, mark: Ascii) -> Bool {
+  require 0 < word_start <= word_end <= text.size
+
   from = if mark == '_' { word_end } else { word_start }  // An underscore can be part of a name.
   close = from + (text.bytes[from..].find(mark) else return false)
   is_before_word = text.get(close + 1) is some(next) and (next.is_letter() or next.is_digit())
@@ -113,6 +118,9 @@ fn is_closed(text: Str, word_start: Size, word_end: Size, mark: u8) -> Bool {
 // Reads any leading symbols, and then letters and digits with the single marks that join them, as
 // in "-$1,800" and "o'clock". Returns the word and where it ends.
 fn read_word(text: Str, start: Size) -> (Text, Size) {
+  require text.is_boundary(start)
+  claim start <= result.1 and text.is_boundary(result.1)
+
   var word = "", end = start, at = start, has_letters = false, joiner: Char? = none
   while at < text.size {
     piece = piece_at(text, at)

@@ -55,7 +55,7 @@ const endings = word_set("""
 
 // Reads a run of ASCII letters in any mix of cases.
 pub fn read_letters(letters: Str) -> Reading {
-  require not letters.is_empty()
+  require not letters.is_empty() and letters[0].is_letter()
 
   part = first_part(letters)
   lower = part.lower_ascii()
@@ -84,7 +84,7 @@ pub fn read_letters(letters: Str) -> Reading {
 // "m" of "mRNA". A plural's s is dropped from capitals.
 fn first_part(letters: Str) -> Str {
   require not letters.is_empty()
-  claim not result.is_empty()
+  claim not result.is_empty() and result[0] == letters[0]
 
   capitals = letters.bytes.find_where(letter => not is_capital(letter)) else return letters
   if capitals >= 2 {
@@ -100,7 +100,7 @@ fn is_capital(letter: u8) -> Bool { letter is 'A'..='Z' }
 
 // `lower` was written in capitals, so it's an acronym or a word that's shouted.
 fn read_capitals(lower: Str) -> Reading {
-  require not lower.is_empty()
+  require not lower.is_empty() and 'a' <= lower[0] <= 'z'
 
   spelled = spelled_out(lower)
   word = read_word(lower)
@@ -128,7 +128,7 @@ fn read_capitals(lower: Str) -> Reading {
 }
 
 fn read_lower_case(lower: Str, is_name: Bool) -> Reading {
-  require not lower.is_empty()
+  require not lower.is_empty() and 'a' <= lower[0] <= 'z'
 
   word = read_word(lower)
   spelled = spelled_out(lower)
@@ -176,7 +176,7 @@ fn has_english_opening(lower: Str) -> Bool {
 }
 
 fn spelled_out(lower: Str) -> Reading {
-  require not lower.is_empty()
+  require not lower.is_empty() and 'a' <= lower[0] <= 'z'
 
   name = letter_names[lower[0] - 'a']
   Reading { article: if is_vowel(name[0]) { :an } else { :a }, reason: :letter(name) }

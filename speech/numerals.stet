@@ -84,7 +84,11 @@ proof fn leading_group_decides(digits: [u8]) {
   }
 }
 
-fn digit_at(digits: Digits, at: Size) -> Int { Int(digits[at] - '0') }
+fn digit_at(digits: Digits, at: Size) -> Int {
+  require at < digits.size
+
+  Int(digits[at] - '0')
+}
 
 fn spoken_as(number: NumberWord) -> Reading {
   name = if number < 20 { below_twenty[number] } else { tens[number / 10 - 2] }

@@ -2,10 +2,12 @@
 
 import unicode
 import ./acronyms
-import ./numerals
+import ./numerals { Digits }
 import ./reading { Reading, unknown }
 import ./symbols
 import ./words
+
+const ascii_letters = ascii_set_where(c => c is 'a'..='z' | 'A'..='Z')
 
 pub fn read_aloud(word: Str) -> Reading {
   (marks, rest) = unicode.split_prefix_where(word, c => not is_letter_or_number(c))
@@ -35,17 +37,16 @@ fn first_char(text: Str) -> Char? { text.first_chars(1).char_list().first() }
 
 fn read_letters_or_digits(word: Str) -> Reading {
   // The digits are taken first, since the plain spelling of "1½" starts with "11".
-  digits = leading_digits(word)
-  if not digits.is_empty() { return numerals.read_numeral(digits) }
+  if leading_digits(word) is some(digits) { return numerals.read_numeral(digits) }
 
   plain = plain_spelling(word)
   (greek, _) = unicode.split_prefix_where(plain, c => unicode.script(c) is :greek)
   if greek.char_list() is [letter] { return symbols.read_greek(letter) }
 
-  numerator = leading_digits(plain)
-  if not numerator.is_empty() { return numerals.read_numeral(numerator) }
+  if leading_digits(plain) is some(numerator) { return numerals.read_numeral(numerator) }
 
-  (letters, rest) = unicode.split_prefix_where(plain, c => c is 'a'..='z' | 'A'..='Z')
+  letters_end = plain.bytes.skip(0, ascii_letters)
+  (letters, rest) = (plain[..letters_end], plain[letters_end..])
   if letters.is_empty() { return unknown() }
 
   // The letter of "s'more" and "L'Oréal" runs into the word, but that of "X'ed" doesn't.
@@ -64,10 +65,10 @@ fn read_letters_or_digits(word: Str) -> Reading {
 }
 
 // Returns the digits that a word starts with, in ASCII whatever their script.
-fn leading_digits(word: Str) -> Text {
+fn leading_digits(word: Str) -> Digits? {
   var digits = ""
   for c in word.chars { digits.add_int(unicode.digit_value(c) else break) }
-  digits
+  Digits.of(digits)
 }
 
 // Drops accents, and writes ligatures and other forms of Latin letters in ASCII.

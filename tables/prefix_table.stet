@@ -17,6 +17,8 @@ type Prefixes { articles: Map<Text, Article>, sizes: List<Size> }
 // Makes a table from entries, such as those of an earlier table. If two cover exactly the same
 // words, the later one wins.
 pub fn PrefixTable.new(entries: [Entry] = []) -> PrefixTable {
+  claim terminates
+
   var articles = Map<Text, Article>(), whole_words = Map<Text, Article>(), sizes = Set<Size>()
   for entry in entries {
     if entry.is_whole_word {
@@ -33,6 +35,8 @@ pub fn PrefixTable.new(entries: [Entry] = []) -> PrefixTable {
 
 // Lists the entries in order of their text.
 pub fn PrefixTable.entries(self) -> List<Entry> {
+  claim terminates
+
   prefixes = @prefixes.articles.map((start, article) => Entry { start, article })
   whole_words = @whole_words.map((start, article) => Entry { start, article, is_whole_word: true })
   (prefixes + whole_words).sorted_by(entry => entry.start[..])

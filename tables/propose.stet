@@ -5,12 +5,19 @@ import ../speech/reading { Article }
 import ../speech/speech
 import ./prefix_table { Entry }
 
-// A prefix in a tree of the examples' letters. A node always comes after its parent.
+// A prefix in a tree of the examples' letters.
 type Node {
   parent: Size?,
   prefix: Str,
   // How many entries are saved at and below here if this prefix takes "an" and not "a".
   saving: Int = 0,
+}
+
+// Each node comes after its parent, and its saving is no further than this from 0.
+spec fn is_tree(nodes: [Node], most_saved: Int) -> Bool {
+  every at, node in nodes {
+    -most_saved <= node.saving <= most_saved and if node.parent is some(parent) { parent < at }
+  }
 }
 
 // Returns the prefixes of a table with the fewest entries.
@@ -19,6 +26,8 @@ pub fn fewest(examples: Map<Text, Article>) -> List<Entry> {
 
   // One entry can switch a whole branch, so a branch never saves its parent more than one.
   for at in reverse 0..nodes.size {
+    invariant is_tree(nodes, examples.size + nodes.size - at)
+
     if nodes[at].parent is some(parent) { nodes[parent].saving += nodes[at].saving.sign() }
   }
 
@@ -63,11 +72,21 @@ fn stem_of(word: Str) -> Text {
 }
 
 fn letter_tree(examples: Map<Text, Article>) -> List<Node> {
+  claim is_tree(result, examples.size)
+
   var nodes = List<Node>(), children = Map<(Size?, Char), Size>()
+  spec var counted = 0
   for word, article in examples {
+    invariant counted == examples.size - _rest.size()
+    invariant is_tree(nodes, counted) and every _, child in children { child < nodes.size }
+
+    spec counted += 1
     if not starts_with_letter(word) { continue }
     var parent: Size? = none
     for (at, c) in unicode.char_indices(word) {
+      invariant is_tree(nodes, counted - 1) and every _, child in children { child < nodes.size }
+      invariant if parent is some(last) { last < nodes.size }
+
       node = children.get_or_insert((parent, c), nodes.size)
       if node == nodes.size {
         nodes.push(Node { parent, prefix: word[..at + c.utf8_size()] })
