@@ -5,9 +5,10 @@ pub module
 // No text may crash the program that calls this package, or keep a call from ending.
 must not panic
 
-import ./choice as choosing { choice_for }
-import ./correction { swap_articles, with_changes, without_n }
-import ./prose/next_word { next_word }
+import ./choice as choosing
+import ./correction {
+  are_apart, are_in_order, is_choice_after, is_kept_article, swap_articles, with_changes, without_n,
+}
 import ./speech/reading
 import ./tables/examples as example_list
 import ./tables/prefix_table
@@ -30,7 +31,7 @@ pub type Entry = prefix_table.Entry
 pub fn choose(phrase: Str, table: PrefixTable = PrefixTable()) -> Choice? {
   claim terminates
 
-  choice_for(try next_word(phrase, 0), table)
+  choosing.choose(phrase, table)
 }
 
 // Puts the article before a phrase, as in "an hour". Returns none if the phrase has no word.
@@ -53,6 +54,16 @@ pub fn correct(text: Str, table: PrefixTable = PrefixTable()) -> Correction {
 
   // Where a choice is uncertain, the writer's article stays.
   claim every change in result.changes { change.choice.is_certain }
+
+  // Each change goes by the word that follows it, and by the caller's table.
+  claim every change in result.changes {
+    is_choice_after(text, change.at + change.from.size, table, change.choice)
+  }
+
+  // What's reported as kept is really there, looks wrong, and isn't changed as well.
+  claim every kept in result.kept { is_kept_article(text, kept, table) }
+  claim are_apart(result.changes, result.kept)
+  claim are_in_order(result.changes, result.kept)
 
   correction.correct(text, table)
 }

@@ -1,6 +1,6 @@
 // Chooses the article for a word that's been found in a phrase or a text.
 
-import ./prose/next_word { NextWord }
+import ./prose/next_word { NextWord, next_word }
 import ./speech/reading { Article, Reason }
 import ./tables/prefix_table { PrefixTable, read_with }
 
@@ -17,6 +17,10 @@ pub Choice is Shown {
     doubt = if @is_certain { "" } else { " (uncertain)" }
     "\"{@article.name}\" before \"{@word}\": {@reason}{doubt}"
   }
+}
+
+pub fn choose(phrase: Str, table: PrefixTable) -> Choice? {
+  choice_for(try next_word(phrase, 0), table)
 }
 
 pub fn choice_for(next: NextWord, table: PrefixTable) -> Choice {

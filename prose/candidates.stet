@@ -23,6 +23,21 @@ pub data Candidate {
   gap_at: Size,  // Where the space after it starts, which is past any markup that it closes.
 }
 
+pub spec fn Candidate.end(self) -> Int { @at + @spelling.written.size }
+
+pub spec fn Candidate.is_in(self, text: Str) -> Bool {
+  has_word_at(text.bytes, @spelling.written.bytes, @at)
+    and is_gap(text, @end(), @gap_at)
+    and @before.is_within(text, text.size)
+}
+
+// The space after a word is at its end, or further on if something else comes first.
+spec fn is_gap(text: Str, word_end: Int, gap_at: Int) -> Bool {
+  0 <= word_end <= gap_at < text.size
+    and text.is_boundary(gap_at)
+    and (gap_at == word_end or not text[word_end].is_space())
+}
+
 // The text has this word here, with no ASCII letter or digit on either side of it.
 pub spec fn has_word_at(text: [u8], word: [u8], at: Int) -> Bool {
   appears_at(text, word, at)
@@ -35,14 +50,9 @@ spec fn is_word_byte(text: [u8], at: Int) -> Bool {
 }
 
 pub fn find(text: Str) -> List<Candidate> {
-  claim every found in result {
-    has_word_at(text.bytes, found.spelling.written.bytes, found.at)
-      and text.is_boundary(found.gap_at)
-      and found.before.is_within(text, text.size)
-  }
-
+  claim every found in result { found.is_in(text) }
   claim every i in 0..result.size {
-    every j in 0..i { result[j].at < result[i].at }
+    every j in 0..i { result[j].end() < result[i].at }
   }
 
   // `is_joined` says that a letter here would be part of something longer, as in "Q&A" or "f(a".
@@ -68,6 +78,7 @@ pub fn find(text: Str) -> List<Candidate> {
     if not is_joined
         and spelling_at(text, at) is some(spelling)
         and gap_after(text, at, spelling) is some(gap_at) {
+      prove every found in candidates { found.end() < at }
       candidates.push(Candidate { at, spelling, before, gap_at })
     }
 
@@ -140,7 +151,7 @@ fn is_alphanumeric(byte: u8) -> Bool { byte.is_letter() or byte.is_digit() }
 // bold, but a lone letter in italics is a variable.
 fn gap_after(text: Str, start: Size, spelling: Spelling) -> Size? {
   proved require appears_at(text.bytes, spelling.written.bytes, start)
-  claim if result is some(gap_at) { text.is_boundary(gap_at) }
+  claim if result is some(gap_at) { is_gap(text, start + spelling.written.size, gap_at) }
 
   var at = start + spelling.written.size
   if ["**", "__"].any(bold => text[..start].ends_with(bold) and text[at..].starts_with(bold)) {

@@ -51,11 +51,17 @@ pub fn is_opening_mark(c: Char) -> Bool { is_quote(c) or c is '(' | '[' | '¿' |
 
 pub fn is_emphasis(c: Char) -> Bool { c is '*' | '_' | '~' }
 
+// It's a whole character, and no markup starts with it.
+pub spec fn is_plain(byte: u8) -> Bool { byte < 128 and byte is not '<' | '&' | 0x1b }
+
 // Returns the piece that starts at a position.
 pub fn piece_at(text: Str, at: Size) -> Piece {
   require at < text.size and text.is_boundary(at)
   claim at < result.end <= text.size
   claim text.is_boundary(result.end)
+  claim if is_plain(text[at]) {
+    result.end == at + 1 and result.kind == :character(Char(text[at]))
+  }
 
   rest = text[at..]
   special = match rest[0] {
