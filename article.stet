@@ -7,8 +7,11 @@ must not panic
 
 import ./choice as choosing
 import ./correction {
-  are_apart, are_in_order, is_choice_after, is_kept_article, swap_articles, with_changes, without_n,
+  are_apart, are_in_order, is_choice_after, is_kept_article, misses_nothing, swap_articles,
+  with_changes, without_n,
 }
+import ./prose/candidates { has_no_code }
+import ./prose/labels { suggests_label }
 import ./speech/reading
 import ./tables/examples as example_list
 import ./tables/prefix_table
@@ -64,6 +67,13 @@ pub fn correct(text: Str, table: PrefixTable = PrefixTable()) -> Correction {
   claim every kept in result.kept { is_kept_article(text, kept, table) }
   claim are_apart(result.changes, result.kept)
   claim are_in_order(result.changes, result.kept)
+
+  // Where there's no code or tag, every article that looks wrong is changed or kept. An "an" is
+  // taken for a label only if the next word is a symbol or a word such as "and".
+  claim if has_no_code(text.bytes) { misses_nothing(text, table, result.changes, result.kept) }
+  claim every kept in result.kept {
+    if kept.doubt is :label and kept.written == "an" { suggests_label(kept.choice.word) }
+  }
 
   correction.correct(text, table)
 }

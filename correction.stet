@@ -1,8 +1,8 @@
 // Corrects the articles in a text.
 
 import ./choice { Choice, choice_for, choose }
-import ./prose/candidates { Candidate, Spelling, has_word_at }
-import ./prose/labels { is_label, is_shouted }
+import ./prose/candidates { Candidate, Spelling, has_no_code, has_word_at, is_spaced_article }
+import ./prose/labels { is_label, is_shouted, suggests_label }
 import ./prose/next_word { markup_runs_past, next_word }
 import ./tables/prefix_table { PrefixTable }
 
@@ -59,6 +59,30 @@ pub spec fn is_kept_article(text: Str, kept: Kept, table: PrefixTable) -> Bool {
     and if kept.doubt is :pronunciation { not kept.choice.is_certain }
 }
 
+// Each article that has whitespace on both sides, and that looks wrong, is reported.
+pub spec fn misses_nothing(text: Str, table: PrefixTable, changes: [Change], kept: [Kept]) -> Bool {
+  every at in 0..text.size {
+    every size in 1..3 {
+      if is_spaced_article(text.bytes, at, size) and looks_wrong(text, at, size, table) {
+        is_reported(at, changes, kept)
+      }
+    }
+  }
+}
+
+// The article here, of one letter or two, isn't the one that `choose` gives the text after it.
+spec fn looks_wrong(text: Str, at: Int, size: Int, table: PrefixTable) -> Bool {
+  opaque
+
+  text.is_boundary(at + size)
+    and choose(text[at + size..], table) is some(choice)
+    and (choice.article is :an) == (size == 1)
+}
+
+spec fn is_reported(at: Int, changes: [Change], kept: [Kept]) -> Bool {
+  changes.any(change => change.at == at) or kept.any(one => one.at == at)
+}
+
 // No change touches an article that's kept.
 pub spec fn are_apart(changes: [Change], kept: [Kept]) -> Bool {
   every change in changes {
@@ -99,6 +123,10 @@ pub fn correct(text: Str, table: PrefixTable) -> Correction {
   claim every kept in result.kept { is_kept_article(text, kept, table) }
   claim are_apart(result.changes, result.kept)
   claim are_in_order(result.changes, result.kept)
+  claim if has_no_code(text.bytes) { misses_nothing(text, table, result.changes, result.kept) }
+  claim every kept in result.kept {
+    if kept.doubt is :label and kept.written == "an" { suggests_label(kept.choice.word) }
+  }
 
   (changes, kept) = review(text, table)
   Correction { text: apply(text, changes), changes, kept }
@@ -110,6 +138,10 @@ fn review(text: Str, table: PrefixTable) -> (List<Change>, List<Kept>) {
   claim are_apart(result.0, result.1)
 
   claim are_in_order(result.0, result.1)
+  claim if has_no_code(text.bytes) { misses_nothing(text, table, result.0, result.1) }
+  claim every kept in result.1 {
+    if kept.doubt is :label and kept.written == "an" { suggests_label(kept.choice.word) }
+  }
 
   found = candidates.find(text)
   var changes = List<Change>(), kept = List<Kept>()
@@ -118,6 +150,10 @@ fn review(text: Str, table: PrefixTable) -> (List<Change>, List<Kept>) {
     invariant if index < found.size {
       (every change in changes { change.at + change.from.size < found[index].at })
         and every one in kept { one.at + one.written.size < found[index].at }
+    }
+
+    invariant every done in found[..index] {
+      if is_due(text, done, table) { is_reported(done.at, changes, kept) }
     }
 
     // Only the next two words matter, and each candidate is a word. Seeking them no further keeps
@@ -131,6 +167,12 @@ fn review(text: Str, table: PrefixTable) -> (List<Change>, List<Kept>) {
   }
 
   (changes, kept)
+}
+
+spec fn is_due(text: Str, candidate: Candidate, table: PrefixTable) -> Bool {
+  has_no_code(text.bytes)
+    and candidate.gap_at == candidate.end()
+    and looks_wrong(text, candidate.at, candidate.spelling.written.size, table)
 }
 
 type Verdict = pass | change(Change) | keep(Kept)
@@ -148,6 +190,12 @@ fn judge(text: Str, candidate: Candidate, horizon: Size, table: PrefixTable) -> 
       and kept.written == candidate.spelling.written
       and is_kept_article(text, kept, table)
   }
+
+  claim if result is :keep(kept) and kept.doubt is :label and kept.written == "an" {
+    suggests_label(kept.choice.word)
+  }
+
+  claim if is_due(text, candidate, table) { result is not :pass }
 
   phrase = text[candidate.gap_at..]
   if markup_runs_past(phrase, horizon - candidate.gap_at) { return :pass }

@@ -49,7 +49,34 @@ spec fn is_word_byte(text: [u8], at: Int) -> Bool {
   0 <= at < text.size and text[at] is 'a'..='z' | 'A'..='Z' | '0'..='9'
 }
 
+// The text has nothing that could start a code span, a fence, a tag or a comment.
+pub spec fn has_no_code(text: [u8]) -> Bool {
+  every byte in text { byte is not '`' | '~' | '<' }
+}
+
+// An article of this size is here, with whitespace after it, and before it unless it comes first.
+pub spec fn is_spaced_article(text: [u8], at: Int, size: Int) -> Bool {
+  0 <= at < at + size < text.size
+    and (at == 0 or text[at - 1].is_space())
+    and text[at + size].is_space()
+    and text[at] is 'a' | 'A'
+    and (size == 1
+      or size == 2 and (text[at + 1] == 'n' or text[at] == 'A' and text[at + 1] == 'N'))
+}
+
+// Each such article that starts before `end` has been found.
+pub spec fn has_spaced_articles(found: [Candidate], text: [u8], end: Int) -> Bool {
+  every at in 0..end {
+    every size in 1..3 {
+      if is_spaced_article(text, at, size) {
+        found.any(one => one.at == at and one.end() == at + size)
+      }
+    }
+  }
+}
+
 pub fn find(text: Str) -> List<Candidate> {
+  claim if has_no_code(text.bytes) { has_spaced_articles(result, text.bytes, text.size) }
   claim every found in result { found.is_in(text) }
   claim every i in 0..result.size {
     every j in 0..i { result[j].end() < result[i].at }
@@ -61,6 +88,8 @@ pub fn find(text: Str) -> List<Candidate> {
   while at < text.size {
     invariant text.is_boundary(at) and before.is_within(text, at) and spans.is_ready(text, at)
     invariant every found in candidates { found.at < at }
+    invariant if has_no_code(text.bytes) { has_spaced_articles(candidates, text.bytes, at) }
+    invariant if has_no_code(text.bytes) and (at == 0 or text[at - 1].is_space()) { not is_joined }
 
     if (at == 0 or text[at - 1] == '\n') and code.fence_end(text, at) is some(end) {
       before.widen(:paragraph)
@@ -123,6 +152,7 @@ fn prose_piece_at(text: Str, at: Size) -> Piece {
   require at < text.size and text.is_boundary(at)
   claim at < result.end <= text.size
   claim text.is_boundary(result.end)
+  claim if text[at] != '<' { result == piece_at(text, at) }
 
   piece = piece_at(text, at)
   if code.runs_into_fence(text, at, piece) { return Piece { kind: :character('<'), end: at + 1 } }
@@ -132,6 +162,11 @@ fn prose_piece_at(text: Str, at: Size) -> Piece {
 fn spelling_at(text: Str, at: Size) -> Spelling? {
   require at < text.size
   claim if result is some(found) { has_word_at(text.bytes, found.written.bytes, at) }
+  claim every size in 1..3 {
+    if is_spaced_article(text.bytes, at, size) {
+      result is some(found) and found.written.size == size
+    }
+  }
 
   if text[at] is not 'a' | 'A' or at > 0 and is_alphanumeric(text[at - 1]) { return none }
   for spelling in Spelling.all {
@@ -152,6 +187,9 @@ fn is_alphanumeric(byte: u8) -> Bool { byte.is_letter() or byte.is_digit() }
 fn gap_after(text: Str, start: Size, spelling: Spelling) -> Size? {
   proved require appears_at(text.bytes, spelling.written.bytes, start)
   claim if result is some(gap_at) { is_gap(text, start + spelling.written.size, gap_at) }
+  claim if text.get(start + spelling.written.size) is some(next) and next.is_space() {
+    result is not none
+  }
 
   var at = start + spelling.written.size
   if ["**", "__"].any(bold => text[..start].ends_with(bold) and text[at..].starts_with(bold)) {

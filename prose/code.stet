@@ -11,6 +11,8 @@ pub fn fence_end(text: Str, at: Size) -> Size? {
     at < end <= text.size and (end == text.size or text[end] == '\n')
   }
 
+  claim if result is not none { text.has('`') or text.has('~') }
+
   var end = line_end(text, at)
   fence = try lines.opening_fence(text[at..end])
   while end < text.size {

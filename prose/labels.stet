@@ -45,6 +45,7 @@ const words_before_articles = word_set("""
 // `next` is the word after the candidate, and `following` is the one after that, or is empty.
 pub fn is_label(text: Str, candidate: Candidate, next: NextWord, following: Str) -> Bool {
   proved require candidate.before.is_within(text, text.size)
+  claim if result and candidate.spelling is :an { suggests_label(next.word) }
 
   if cannot_follow_article(next, following) { return true }
 
@@ -62,13 +63,17 @@ pub fn is_label(text: Str, candidate: Candidate, next: NextWord, following: Str)
 fn cannot_follow_article(next: NextWord, following: Str) -> Bool {
   if next.is_quoted or naming_nouns.has(following.lower_ascii()) { return false }
 
-  // It's an operator, as in "a = 1", or it starts the next line of a comment or a list.
-  if not next.word.char_list().any(is_letter_or_number) { return true }
-
   // "IT" and "A" are words like any other, unless the text around them is in capitals too.
   // "An" counts as capitals there, since it may be an "A" that has been corrected.
   if is_capitals(next.word) and not (is_capitals(following) or following == "An") { return false }
-  words_after_labels.has(next.word.lower_ascii().replace("’", "'"))
+  suggests_label(next.word)
+}
+
+// Whether an article seldom comes before this word. A symbol is an operator, as in "a = 1", or
+// starts the next line of a comment or a list.
+pub fn suggests_label(word: Str) -> Bool {
+  not word.char_list().any(is_letter_or_number)
+    or words_after_labels.has(word.lower_ascii().replace("’", "'"))
 }
 
 fn is_small_label(candidate: Candidate, previous: Str, next: NextWord, following: Str) -> Bool {

@@ -55,6 +55,7 @@ pub fn paragraph_end(text: Str, at: Size) -> Size {
 // The backticks or tildes with which a line opens a fenced block, if it does.
 pub fn opening_fence(line: Str) -> Str? {
   claim if result is some(fence) { 0 < fence.size <= line.size }
+  claim if result is not none { line.has('`') or line.has('~') }
 
   rest = content(line)
   if rest.starts_with("~~~") { return rest[..rest.bytes.skip(0, "~")] }
@@ -71,7 +72,7 @@ pub fn closes_fence(line: Str, fence: Str) -> Bool {
 
 // What a line has after its margin and any list markers.
 pub fn content(line: Str) -> Str {
-  claim result.size <= line.size
+  claim line.ends_with(result)
 
   var rest = without_margin(line)
   while after_list_marker(rest) is some(item) { rest = without_margin(item) }

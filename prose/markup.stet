@@ -63,6 +63,12 @@ pub fn piece_at(text: Str, at: Size) -> Piece {
     result.end == at + 1 and result.kind == :character(Char(text[at]))
   }
 
+  claim if text[at] != '<' and not is_plain(text[at]) {
+    every byte in text.bytes[at..result.end] { not byte.is_space() }
+  }
+
+  claim if text[at] != '<' { result.kind is not :tag(_) }
+
   rest = text[at..]
   special = match rest[0] {
     '<' if not is_escaped(text, at) => comment(rest) else tag(rest)

@@ -72,6 +72,8 @@ pub fn next_word(text: Str, from: Size) -> NextWord? {
 // Whether tags and comments could carry the search for a phrase's first word past `limit`, which is
 // the end of some later word or of the phrase. It starts to read nothing beyond there.
 pub fn markup_runs_past(phrase: Str, limit: Int) -> Bool {
+  claim if result { phrase.has('<') }
+
   if limit >= phrase.size or not phrase.first_bytes(limit).has('<') { return false }
   var at = 0, has_letters = false
   while at <= limit {
