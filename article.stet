@@ -12,6 +12,8 @@ import ./correction {
 }
 import ./prose/candidates { has_no_code }
 import ./prose/labels { suggests_label }
+import ./prose/next_word { after_spaces }
+import ./speech/numerals { first_group_suffices, starts_with_numeral, suits_numeral }
 import ./speech/reading
 import ./tables/examples as example_list
 import ./tables/prefix_table
@@ -33,6 +35,14 @@ pub type Entry = prefix_table.Entry
 // the phrase has no word. A table overrules the built-in rules for the words that it covers.
 pub fn choose(phrase: Str, table: PrefixTable = PrefixTable()) -> Choice? {
   claim terminates
+
+  // With no table, a numeral such as "180" or "$18,000" gets the article of its spoken form.
+  spec start = after_spaces(phrase.bytes)
+  claim if table.is_empty() and starts_with_numeral(start) {
+    result is some(choice) and suits_numeral(choice.article, start)
+  } by {
+    if result is some(choice) { first_group_suffices(choice.article, start) }
+  }
 
   choosing.choose(phrase, table)
 }

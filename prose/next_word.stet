@@ -1,6 +1,7 @@
 // Finds the next word that would be spoken, looking past quotes and markup.
 
 import unicode
+import ../speech/numerals { digits_end, digits_of, digits_start, starts_with_numeral }
 import ../speech/speech { is_letter_or_number }
 import ./lines
 import ./markup { is_emphasis, is_opening_mark, is_quote, piece_at }
@@ -14,13 +15,26 @@ pub data NextWord {
   is_clear: Bool,
 }
 
+pub spec fn after_spaces(text: [u8]) -> [u8] { text[text.skip(0, " ")..] }
+
+spec fn has_same_numeral(word: [u8], text: [u8]) -> Bool {
+  starts_with_numeral(word) and digits_of(word) == digits_of(text)
+}
+
 pub fn next_word(text: Str, from: Size) -> NextWord? {
   require from > text.size or text.is_boundary(from)
   claim if result is some(next) { text.is_boundary(next.end) }
+  claim if from == 0 and starts_with_numeral(after_spaces(text.bytes)) {
+    result is some(next) and has_same_numeral(next.word.bytes, after_spaces(text.bytes))
+  }
 
   var at = from, line_breaks = 0, is_opened = false, is_quoted = false, is_clear = true
   var emphasis: Ascii? = none
   while at < text.size {
+    invariant if from == 0 and starts_with_numeral(after_spaces(text.bytes)) {
+      at <= text.bytes.skip(0, " ")
+    }
+
     piece = piece_at(text, at)
     var end = piece.end
     match piece.kind {
@@ -122,9 +136,24 @@ fn is_closed(text: Str, word_start: Size, word_end: Size, mark: Ascii) -> Bool {
 fn read_word(text: Str, start: Size) -> (Text, Size) {
   require text.is_boundary(start)
   claim start <= result.1 and text.is_boundary(result.1)
+  claim if starts_with_numeral(text.bytes[start..]) {
+    has_same_numeral(result.0.bytes, text.bytes[start..])
+  }
 
   var word = "", end = start, at = start, has_letters = false, joiner: Char? = none
+  spec numeral_end = start + digits_end(text.bytes[start..])
   while at < text.size {
+    // A numeral is copied as it is, and then the word ends or goes on with the next byte.
+    invariant if starts_with_numeral(text.bytes[start..]) {
+      has_letters == (at > start + digits_start(text.bytes[start..]))
+        and if at <= numeral_end {
+          word.bytes == text.bytes[start..at] and joiner is none
+        } else {
+          word.bytes.starts_with(text.bytes[start..numeral_end + 1])
+            or word.bytes == text.bytes[start..numeral_end] and joiner == Char(text[numeral_end])
+        }
+    }
+
     piece = piece_at(text, at)
     match piece.kind {
       :invisible => {}

@@ -1,7 +1,7 @@
 // Judges a numeral by the first word of its spoken form. It works on the digits, so a numeral can
 // be of any length.
 
-import ./reading { Reading }
+import ./reading { Article, Reading }
 
 pub type Digits = Text where it.size > 0 and it.bytes.all(digit => digit is '0'..='9')
 
@@ -29,6 +29,67 @@ spec fn first_word_of(number: Int) -> Int {
   if number >= 100 { number / 100 } else if number >= 20 { number - number % 10 } else { number }
 }
 
+const digit_bytes = ascii_set("0123456789")
+
+// Where the digits start in a text such as "8" or "$8", and where they end.
+pub spec fn digits_start(text: [u8]) -> Int {
+  if text.get(0) == '$' { 1 } else { 0 }
+}
+
+pub spec fn digits_end(text: [u8]) -> Int { text.skip(digits_start(text), digit_bytes) }
+
+pub spec fn digits_of(text: [u8]) -> [u8] { text[digits_start(text)..digits_end(text)] }
+
+// The text starts with digits, after any "$". What comes next can't add to them, as markup or a
+// digit of another script could.
+pub spec fn starts_with_numeral(text: [u8]) -> Bool {
+  digits_start(text) < digits_end(text)
+    and if text.get(digits_end(text)) is some(next) {
+      next < 128 and next is not '<' | '&' | '*' | 0x1b
+    }
+}
+
+// The digits of the groups such as ",000" that a text starts with.
+spec fn thousands(text: [u8]) -> [u8] {
+  claim result.size % 3 == 0 and every digit in result { '0' <= digit <= '9' }
+
+  if text.get(0) != ',' or text.skip(1, digit_bytes) != 4 { return [] }
+  text[1..4] + thousands(text[4..])
+}
+
+// The article suits the whole number that the text starts with, such as 18000 for "$18,000 fee".
+pub spec fn suits_numeral(article: Article, text: [u8]) -> Bool {
+  number = value_of(digits_of(text) + thousands(text[digits_end(text)..]))
+  if is_read_in_full(digits_of(text)) {
+    (article is :an) == (first_word_of(number) is 8 | 11 | 18 | 80)
+  }
+}
+
+// It has no leading zero, and isn't a year from 1100 to 1999.
+spec fn is_read_in_full(digits: [u8]) -> Bool {
+  digits.get(0) != '0' and not (digits.size == 4 and 1100 <= value_of(digits) <= 1999)
+}
+
+// Eight, eleven, eighteen and eighty are the number words that start with a vowel sound.
+pub spec fn suits_digits(article: Article, digits: [u8]) -> Bool {
+  opaque
+
+  if is_read_in_full(digits) {
+    (article is :an) == (first_word_of(value_of(digits)) is 8 | 11 | 18 | 80)
+  }
+}
+
+// The digits before the first comma settle the article of the whole number.
+pub proof fn first_group_suffices(article: Article, text: [u8]) {
+  require starts_with_numeral(text), suits_digits(article, digits_of(text))
+  claim suits_numeral(article, text)
+
+  if digits_of(text)[0] != '0' {
+    leading_group_decides(digits_of(text))
+    leading_group_decides(digits_of(text) + thousands(text[digits_end(text)..]))
+  }
+}
+
 // Reads the digits that a numeral starts with. What follows them, such as ",000", ".5" or "th",
 // can't change how it starts.
 pub fn read_numeral(digits: Digits) -> Reading {
@@ -37,6 +98,8 @@ pub fn read_numeral(digits: Digits) -> Reading {
     result.is_certain
       and (result.article is :an) == (first_word_of(value_of(digits.bytes)) is 8 | 11 | 18 | 80)
   }
+
+  claim suits_digits(result.article, digits.bytes)
 
   // "007" starts with "zero" or with "oh", but "0.5" never starts with "oh".
   if digits[0] == '0' {

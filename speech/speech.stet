@@ -2,7 +2,7 @@
 
 import unicode
 import ./acronyms
-import ./numerals { Digits }
+import ./numerals { Digits, digits_of, starts_with_numeral, suits_digits }
 import ./reading { Reading, unknown }
 import ./symbols
 import ./words
@@ -10,6 +10,8 @@ import ./words
 const ascii_letters = ascii_set_where(c => c is 'a'..='z' | 'A'..='Z')
 
 pub fn read_aloud(word: Str) -> Reading {
+  claim if starts_with_numeral(word.bytes) { suits_digits(result.article, digits_of(word.bytes)) }
+
   (marks, rest) = unicode.split_prefix_where(word, c => not is_letter_or_number(c))
   first_mark = first_char(marks) else return read_letters_or_digits(word)
   after_marks = first_char(rest) else return symbols.read_symbol(first_mark)
@@ -30,12 +32,18 @@ pub fn read_aloud(word: Str) -> Reading {
 }
 
 pub fn is_letter_or_number(c: Char) -> Bool {
+  claim if Int(c) < 128 { result == (c is 'a'..='z' | 'A'..='Z' | '0'..='9') }
+
   unicode.is_letter(c) or unicode.category(c) is :decimal_number | :letter_number | :other_number
 }
 
 fn first_char(text: Str) -> Char? { text.first_chars(1).char_list().first() }
 
 fn read_letters_or_digits(word: Str) -> Reading {
+  claim if starts_with_numeral(word.bytes) and word[0] != '$' {
+    suits_digits(result.article, digits_of(word.bytes))
+  }
+
   // The digits are taken first, since the plain spelling of "1½" starts with "11".
   if leading_digits(word) is some(digits) { return numerals.read_numeral(digits) }
 
@@ -66,8 +74,21 @@ fn read_letters_or_digits(word: Str) -> Reading {
 
 // Returns the digits that a word starts with, in ASCII whatever their script.
 fn leading_digits(word: Str) -> Digits? {
+  claim if starts_with_numeral(word.bytes) and word[0] != '$' {
+    result is some(found) and found.bytes == digits_of(word.bytes)
+  }
+
   var digits = ""
-  for c in word.chars { digits.add_int(unicode.digit_value(c) else break) }
+  for c in word.chars {
+    invariant if starts_with_numeral(word.bytes) and word[0] != '$' {
+      digits.size <= digits_of(word.bytes).size
+        and digits.bytes == word.bytes[..digits.size]
+        and _rest.bytes == word.bytes[digits.size..]
+    }
+
+    digits.add_int(unicode.digit_value(c) else break)
+  }
+
   Digits.of(digits)
 }
 

@@ -14,10 +14,15 @@ pub type PrefixTable { prefixes: Prefixes, whole_words: Map<Text, Article> }
 // `sizes` has each size of prefix once, longest first, so a long word costs no more to look up.
 type Prefixes { articles: Map<Text, Article>, sizes: List<Size> }
 
+pub spec fn PrefixTable.is_empty(self) -> Bool {
+  @whole_words.is_empty() and @prefixes.sizes.is_empty()
+}
+
 // Makes a table from entries, such as those of an earlier table. If two cover exactly the same
 // words, the later one wins.
 pub fn PrefixTable.new(entries: [Entry] = []) -> PrefixTable {
   claim terminates
+  claim if entries.is_empty() { result.is_empty() }
 
   var articles = Map<Text, Article>(), whole_words = Map<Text, Article>(), sizes = Set<Size>()
   for entry in entries {
