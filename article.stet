@@ -11,7 +11,7 @@ import ./correction {
   with_changes, without_n,
 }
 import ./prose/candidates { has_no_code }
-import ./prose/labels { suggests_label }
+import ./prose/labels { is_plain_label, suggests_label }
 import ./prose/next_word { after_spaces }
 import ./speech/numerals { first_group_suffices, starts_with_numeral, suits_numeral }
 import ./speech/reading
@@ -67,6 +67,11 @@ pub fn correct(text: Str, table: PrefixTable = PrefixTable()) -> Correction {
 
   // Where a choice is uncertain, the writer's article stays.
   claim every change in result.changes { change.choice.is_certain }
+
+  // Labels such as those of "vitamin A" and "Company A immediately" stay.
+  claim every change in result.changes {
+    not is_plain_label(text.bytes, change.at, change.from, change.choice.word)
+  }
 
   // Each change goes by the word that follows it, and by the caller's table.
   claim every change in result.changes {

@@ -2,7 +2,7 @@
 
 import ./choice { Choice, choice_for, choose }
 import ./prose/candidates { Candidate, Spelling, has_no_code, has_word_at, is_spaced_article }
-import ./prose/labels { is_label, is_shouted, suggests_label }
+import ./prose/labels { is_label, is_plain_label, is_shouted, suggests_label }
 import ./prose/next_word { markup_runs_past, next_word }
 import ./tables/prefix_table { PrefixTable }
 
@@ -221,6 +221,7 @@ fn judge(text: Str, candidate: Candidate, horizon: Size, table: PrefixTable) -> 
 spec fn is_sound(text: Str, change: Change, table: PrefixTable) -> Bool {
   is_swap(text.bytes, change)
     and change.choice.is_certain
+    and not is_plain_label(text.bytes, change.at, change.from, change.choice.word)
     and is_choice_after(text, change.at + change.from.size, table, change.choice)
 }
 

@@ -4,7 +4,7 @@ import ../speech/reading { Article }
 import ./code
 import ./context { Context }
 import ./lines
-import ./markup { Piece, is_emphasis, is_opening_mark, piece_at }
+import ./markup { Piece, ends_word, is_emphasis, is_opening_mark, piece_at }
 
 const alphanumerics = ascii_set_where(is_alphanumeric)
 
@@ -29,6 +29,7 @@ pub spec fn Candidate.is_in(self, text: Str) -> Bool {
   has_word_at(text.bytes, @spelling.written.bytes, @at)
     and is_gap(text, @end(), @gap_at)
     and @before.is_within(text, text.size)
+    and @before.knows_word_before(text.bytes, @at)
 }
 
 // The space after a word is at its end, or further on if something else comes first.
@@ -87,6 +88,7 @@ pub fn find(text: Str) -> List<Candidate> {
   var spans = code.Spans()
   while at < text.size {
     invariant text.is_boundary(at) and before.is_within(text, at) and spans.is_ready(text, at)
+    invariant before.is_current(text.bytes, at)
     invariant every found in candidates { found.at < at }
     invariant if has_no_code(text.bytes) { has_spaced_articles(candidates, text.bytes, at) }
     invariant if has_no_code(text.bytes) and (at == 0 or text[at - 1].is_space()) { not is_joined }
@@ -153,6 +155,7 @@ fn prose_piece_at(text: Str, at: Size) -> Piece {
   claim at < result.end <= text.size
   claim text.is_boundary(result.end)
   claim if text[at] != '<' { result == piece_at(text, at) }
+  claim result.end == at + 1 or not ends_word(text.bytes, result.end)
 
   piece = piece_at(text, at)
   if code.runs_into_fence(text, at, piece) { return Piece { kind: :character('<'), end: at + 1 } }

@@ -84,6 +84,9 @@ pub fn runs_into_fence(text: Str, at: Size, piece: Piece) -> Bool {
 pub fn element_end(text: Str, at: Size, piece: Piece) -> Size? {
   require at < piece.end and text.is_boundary(at) and text.is_boundary(piece.end)
   claim if result is some(end) { at < end <= text.size and text.is_boundary(end) }
+  claim if result is some(end) {
+    end == text.size or text[end] == '<' or text[end - 1] == '\n'
+  }
 
   :tag(tag) = piece.kind else return none
   from = piece.end

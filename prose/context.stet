@@ -25,6 +25,37 @@ pub spec fn Context.is_within(self, text: Str, at: Int) -> Bool {
   @word_start <= @word_end <= at and text.is_boundary(@word_start) and text.is_boundary(@word_end)
 }
 
+// These are ASCII letters, with whitespace or nothing before them.
+pub spec fn is_word(text: [u8], start: Int, end: Int) -> Bool {
+  0 <= start < end <= text.size
+    and (start == 0 or text[start - 1].is_space())
+    and every at in start..end { text[at].is_letter() }
+}
+
+// If such a word and one space come just before this position, it knows that.
+pub spec fn Context.knows_word_before(self, text: [u8], at: Int) -> Bool {
+  every start in 0..at {
+    if is_word(text, start, at - 1) and text.get(at - 1) == ' ' { @is_after(start, at - 1) }
+  }
+}
+
+// It has kept up with the words of a text that's been passed as far as this position.
+pub spec fn Context.is_current(self, text: [u8], at: Int) -> Bool {
+  if 0 <= at < text.size {
+    (if at == 0 or text[at - 1].is_space() { not @is_in_word })
+      and (if text[at].is_letter() { @knows_word_before(text, at) })
+      and every start in 0..at {
+        if is_word(text, start, at) {
+          not text[at].is_letter() and if text[at] == ' ' { @is_after(start, at) }
+        }
+      }
+  }
+}
+
+spec fn Context.is_after(self, start: Int, end: Int) -> Bool {
+  @gap is :space and @word_start == start and @word_end == end
+}
+
 // The latest run of letters and digits in this paragraph.
 pub fn Context.word(self, text: Str) -> Str {
   proved require @is_within(text, text.size)

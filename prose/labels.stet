@@ -4,6 +4,7 @@
 import ../speech/reading { word_set }
 import ../speech/speech { is_letter_or_number }
 import ./candidates { Candidate }
+import ./context { is_word }
 import ./next_word { NextWord }
 
 // An article doesn't come before these, but a label often does, as in "a and b".
@@ -42,9 +43,28 @@ const words_before_articles = word_set("""
   is like make need not of on such take to use was were what with without write
   """)
 
+// What's written here comes after a word and a space, and can only be a label. It's a capital in a
+// sentence that's neither a title nor shouted, or it names a vitamin. `next` is the word after it.
+pub spec fn is_plain_label(text: [u8], at: Int, written: Str, next: Str) -> Bool {
+  text.get(at - 1) == ' ' and any start in 0..at {
+    is_word(text, start, at - 1)
+      and (written is "A" | "An" | "AN"
+          and (text[start] is 'a'..='z' or next.get(0) is some('a'..='z'))
+        or written is "a" | "A" and is_vitamin(text[start..at - 1]))
+  }
+}
+
+spec fn is_vitamin(word: [u8]) -> Bool {
+  word == "vitamin".bytes or word == "Vitamin".bytes or word == "VITAMIN".bytes
+}
+
 // `next` is the word after the candidate, and `following` is the one after that, or is empty.
 pub fn is_label(text: Str, candidate: Candidate, next: NextWord, following: Str) -> Bool {
-  proved require candidate.before.is_within(text, text.size)
+  proved require candidate.is_in(text)
+  claim if is_plain_label(text.bytes, candidate.at, candidate.spelling.written, next.word) {
+    result
+  }
+
   claim if result and candidate.spelling is :an { suggests_label(next.word) }
 
   if cannot_follow_article(next, following) { return true }

@@ -54,6 +54,13 @@ pub fn is_emphasis(c: Char) -> Bool { c is '*' | '_' | '~' }
 // It's a whole character, and no markup starts with it.
 pub spec fn is_plain(byte: u8) -> Bool { byte < 128 and byte is not '<' | '&' | 0x1b }
 
+// What comes before this position is whitespace, or a letter that follows whitespace or another.
+pub spec fn ends_word(text: [u8], end: Int) -> Bool {
+  2 <= end <= text.size
+    and (text[end - 1].is_space()
+      or text[end - 1].is_letter() and (text[end - 2].is_letter() or text[end - 2].is_space()))
+}
+
 // Returns the piece that starts at a position.
 pub fn piece_at(text: Str, at: Size) -> Piece {
   require at < text.size and text.is_boundary(at)
@@ -68,6 +75,7 @@ pub fn piece_at(text: Str, at: Size) -> Piece {
   }
 
   claim if text[at] != '<' { result.kind is not :tag(_) }
+  claim result.end == at + 1 or not ends_word(text.bytes, result.end)
 
   rest = text[at..]
   special = match rest[0] {
