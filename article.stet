@@ -6,13 +6,14 @@ pub module
 must not panic
 
 import ./choice as choosing
-import ./correction {
-  are_apart, are_in_order, is_choice_after, is_kept_article, misses_nothing, swap_articles,
-  with_changes, without_n,
-}
+import ./correction
 import ./prose/candidates { has_no_code }
 import ./prose/labels { is_plain_label, suggests_label }
 import ./prose/next_word { after_spaces }
+import ./report {
+  are_apart, are_in_order, is_choice_after, is_kept_article, misses_nothing, swap_articles,
+  with_changes, without_n,
+}
 import ./speech/numerals { first_group_suffices, starts_with_numeral, suits_numeral }
 import ./speech/reading
 import ./tables/examples as example_list
@@ -22,10 +23,10 @@ import ./tables/propose
 pub type Article = reading.Article
 pub type Reason = reading.Reason
 pub type Choice = choosing.Choice
-pub type Correction = correction.Correction
-pub type Change = correction.Change
-pub type Kept = correction.Kept
-pub type Doubt = correction.Doubt
+pub type Correction = report.Correction
+pub type Change = report.Change
+pub type Kept = report.Kept
+pub type Doubt = report.Doubt
 pub type Example = example_list.Example
 pub type ExampleError = example_list.ExampleError
 pub type PrefixTable = prefix_table.PrefixTable
