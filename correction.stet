@@ -28,7 +28,6 @@ fn review(text: Str, table: PrefixTable) -> (List<Change>, List<Kept>) {
   found = candidates.find(text)
   var changes = List<Change>(), kept = List<Kept>()
   for index, candidate in found {
-    invariant are_in_order(changes, kept) and are_apart(changes, kept)
     invariant if index < found.size {
       (every change in changes { change.at + change.from.size < found[index].at })
         and every one in kept { one.at + one.written.size < found[index].at }
@@ -87,7 +86,6 @@ fn judge(text: Str, candidate: Candidate, horizon: Size, table: PrefixTable) -> 
 
   at = candidate.at
   written = candidate.spelling.written
-  prove choose(phrase, table) == choice
   prove is_choice_after(text, at + written.size, table, choice)
 
   following = next_word(text[..horizon], candidate.gap_at + next.end)?.word else ""

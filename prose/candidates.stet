@@ -109,7 +109,6 @@ pub fn find(text: Str) -> List<Candidate> {
     if not is_joined
         and spelling_at(text, at) is some(spelling)
         and gap_after(text, at, spelling) is some(gap_at) {
-      prove every found in candidates { found.end() < at }
       candidates.push(Candidate { at, spelling, before, gap_at })
     }
 

@@ -143,7 +143,7 @@ proof fn leading_group_decides(digits: [u8]) {
     leading_group_decides(rest)
 
     // Dropping three digits divides by a thousand, which leaves the first word as it was.
-    prove value_of(digits) / 1000 == value_of(rest) by { unfold value_of(digits) 4 }
+    prove value_of(digits) / 1000 == value_of(rest)
   }
 }
 

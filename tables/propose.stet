@@ -77,6 +77,7 @@ fn letter_tree(examples: Map<Text, Article>) -> List<Node> {
   var nodes = List<Node>(), children = Map<(Size?, Char), Size>()
   spec var counted = 0
   for word, article in examples {
+    // Each example moves one node's saving by one, so no saving can overflow.
     invariant counted == examples.size - _rest.size()
     invariant is_tree(nodes, counted) and every _, child in children { child < nodes.size }
 
