@@ -99,3 +99,8 @@ test "an article is passed over if what looks like markup after it holds two mor
   expect corrected("So an `<!--` is a egg, a owl and `-->` too")
     == "So an `<!--` is an egg, an owl and `-->` too"
 }
+
+test "a letter that ends a heading or a list item doesn't go by the line below" {
+  text = each("## A\nApple", "# Option a\nEvery user gets one.", "7. A\n8. B")
+  expect corrected(text) == text
+}
