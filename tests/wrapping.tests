@@ -99,3 +99,38 @@ test "a wrap between any two words changes no verdict" {
     }
   }
 }
+
+// The end of one block and the start of the next. @ stands for an article, and WORD for a word.
+const block_breaks = [
+  "# @\nWORD",
+  "> ### Option @\n> WORD",
+  "- ## **@**\n  WORD",
+  "# @\n> *WORD*",
+  "# @\n1. WORD",
+  "Say @\n\nWORD",
+  "Say @\n# WORD",
+  "Say @\n---\nWORD",
+  "Say @\n- WORD",
+  "Say @\n• WORD",
+  "Say @\n1. WORD",
+  "7. @\n8. WORD",
+  "10) @\n11) WORD",
+  "17. Say\n    @\n18. WORD",
+  "1. @\n   1. WORD",
+  "Say @\n<p>WORD",
+  "Say @\n<center>WORD",
+  "<legend>@ </legend>\nWORD",
+  "Say @\n```WORD\n```",
+]
+
+test "no article is changed for a word in the next block" {
+  shape = block_breaks[each(0..block_breaks.size)]
+  for written in ["a", "A", "an", "An", "AN"] {
+    for word in ["egg", "Apple", "pear", "Pear", "8", "1"] {
+      for ending in ["\n", "\r\n", "  \n", " <a id=\"x\"></a>\n", " <!-- x -->\n"] {
+        text = shape.replace("@\n", "@{ending}").replace("@", written).replace("WORD", word)
+        expect corrected(text) == text
+      }
+    }
+  }
+}
