@@ -23,7 +23,7 @@ Choosing
 - A word in a script other than Latin, or an emoji, gets an uncertain "a". A lone Greek letter goes by its name.
 
 Correcting
-- An article is followed by whitespace, so "(a)", "A-list" and "a/an" are never changed. Nor is one whose next word is in another paragraph or block.
+- An article is followed by whitespace, so "(a)", "A-list" and "a/an" are never changed. Nor is one whose next word is in another paragraph or block, such as the label of the heading "## A".
 - An article is also passed over, and not reported, if its next word is behind what looks like a tag or a comment that holds two more articles, as in "an `<!--` … `-->`".
 - Emphasis may close anywhere in its paragraph. A mark in a later one doesn't close it.
 - Code is what's in backticks, a fence, or a `code`, `kbd`, `math`, `pre`, `samp`, `script`, `style`, `tt` or `var` element. An element ends at the first closing tag with its name, and an unclosed fence or element runs to the end. A bare tag before the word "tag" or "element" is only a mention, unless its closing tag is the next one. Indented code isn't recognized. Tags, with their attributes, and comments are left alone too, but a comment that holds a second "<!--" starts only there. In prose, a "<" right after a backslash starts neither.

@@ -8,11 +8,11 @@ must not panic
 import ./choice as choosing
 import ./correction
 import ./prose/candidates { has_no_code }
-import ./prose/labels { is_plain_label, suggests_label }
+import ./prose/labels { is_plain_label }
 import ./prose/next_word { after_spaces }
 import ./report {
-  are_apart, are_in_order, is_choice_after, is_kept_article, misses_nothing, swap_articles,
-  with_changes, without_n,
+  are_apart, are_in_order, has_cause, is_choice_after, is_kept_article, misses_nothing,
+  swap_articles, with_changes, without_n,
 }
 import ./speech/numerals { first_group_suffices, starts_with_numeral, suits_numeral }
 import ./speech/reading
@@ -85,11 +85,9 @@ pub fn correct(text: Str, table: PrefixTable = PrefixTable()) -> Correction {
   claim are_in_order(result.changes, result.kept)
 
   // Where there's no code or tag, every article that looks wrong is changed or kept. An "an" is
-  // taken for a label only if the next word is a symbol or a word such as "and".
+  // taken for a label only before a symbol or a word such as "and", or at the end of its block.
   claim if has_no_code(text.bytes) { misses_nothing(text, table, result.changes, result.kept) }
-  claim every kept in result.kept {
-    if kept.doubt is :label and kept.written == "an" { suggests_label(kept.choice.word) }
-  }
+  claim every kept in result.kept { has_cause(text, kept) }
 
   correction.correct(text, table)
 }

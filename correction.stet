@@ -2,11 +2,13 @@
 
 import ./choice { Choice, choice_for, choose }
 import ./prose/candidates { Candidate, Spelling, has_no_code }
-import ./prose/labels { is_label, is_plain_label, is_shouted, suggests_label }
+import ./prose/labels { is_label, is_plain_label, is_shouted }
+import ./prose/lines
 import ./prose/next_word { markup_runs_past, next_word }
 import ./report {
-  Change, Correction, Doubt, Kept, are_apart, are_in_order, is_choice_after, is_kept_article,
-  is_reported, is_swap, looks_wrong, misses_nothing, swap_articles, with_changes, without_n,
+  Change, Correction, Doubt, Kept, are_apart, are_in_order, has_cause, is_choice_after,
+  is_kept_article, is_last_in_block, is_reported, is_swap, looks_wrong, misses_nothing,
+  swap_articles, with_changes, without_n,
 }
 import ./tables/prefix_table { PrefixTable }
 
@@ -21,9 +23,7 @@ fn review(text: Str, table: PrefixTable) -> (List<Change>, List<Kept>) {
   claim are_apart(result.0, result.1)
   claim are_in_order(result.0, result.1)
   claim if has_no_code(text.bytes) { misses_nothing(text, table, result.0, result.1) }
-  claim every kept in result.1 {
-    if kept.doubt is :label and kept.written == "an" { suggests_label(kept.choice.word) }
-  }
+  claim every kept in result.1 { has_cause(text, kept) }
 
   found = candidates.find(text)
   var changes = List<Change>(), kept = List<Kept>()
@@ -70,10 +70,7 @@ fn judge(text: Str, candidate: Candidate, horizon: Size, table: PrefixTable) -> 
     kept.at == candidate.at
       and kept.written == candidate.spelling.written
       and is_kept_article(text, kept, table)
-  }
-
-  claim if result is :keep(kept) and kept.doubt is :label and kept.written == "an" {
-    suggests_label(kept.choice.word)
+      and has_cause(text, kept)
   }
 
   claim if is_due(text, candidate, table) { result is not :pass }
@@ -88,7 +85,14 @@ fn judge(text: Str, candidate: Candidate, horizon: Size, table: PrefixTable) -> 
   written = candidate.spelling.written
   prove is_choice_after(text, at + written.size, table, choice)
 
-  following = next_word(text[..horizon], candidate.gap_at + next.end)?.word else ""
+  // No article comes last in its block, so the A of the heading "## A" is a label.
+  word_end = candidate.gap_at + next.end
+  if lines.ends_block(text, candidate.gap_at, word_end) {
+    prove is_last_in_block(text, at + written.size)
+    return :keep(Kept { at, written, doubt: :label, choice })
+  }
+
+  following = next_word(text[..horizon], word_end)?.word else ""
   if doubt_about(is_label(text, candidate, next, following), choice) is some(doubt) {
     return :keep(Kept { at, written, doubt, choice })
   }

@@ -2,6 +2,9 @@
 
 import ./choice { Choice, choose }
 import ./prose/candidates { has_word_at, is_spaced_article }
+import ./prose/labels { suggests_label }
+import ./prose/lines { is_wrap }
+import ./prose/next_word { next_word }
 import ./tables/prefix_table { PrefixTable }
 
 pub data Correction {
@@ -55,6 +58,26 @@ pub spec fn is_kept_article(text: Str, kept: Kept, table: PrefixTable) -> Bool {
       :an => kept.written is "a" | "A"
     }
     and if kept.doubt is :pronunciation { not kept.choice.is_certain }
+}
+
+// A small "an" is taken for a label only where no article would stand.
+pub spec fn has_cause(text: Str, kept: Kept) -> Bool {
+  if kept.doubt is :label and kept.written == "an" {
+    suggests_label(kept.choice.word) or is_last_in_block(text, kept.at + 2)
+  }
+}
+
+// Between the article that ends here and the end of the next word, a line breaks that isn't
+// merely wrapped.
+pub spec fn is_last_in_block(text: Str, end: Int) -> Bool {
+  opaque
+
+  0 <= end and any start in end..text.size {
+    text.is_boundary(start)
+      and (start == end or not text[end].is_space())
+      and next_word(text[start..], 0) is some(next)
+      and any at in start..start + next.end { text.get(at) == '\n' and not is_wrap(text, at) }
+  }
 }
 
 // Each article that has whitespace on both sides, and that looks wrong, is reported.

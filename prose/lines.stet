@@ -24,6 +24,20 @@ pub fn is_wrap(text: Str, at: Size) -> Bool {
     and not ends_rare_block(above)
 }
 
+// Whether a block ends between these positions.
+pub fn ends_block(text: Str, start: Size, end: Size) -> Bool {
+  require end <= text.size
+  claim if result {
+    any at in start..end { text.get(at) == '\n' and not is_wrap(text, at) }
+  }
+
+  for at in start..end {
+    if text[at] == '\n' and not is_wrap(text, at) { return true }
+  }
+
+  false
+}
+
 // The line that a position is in, without its line feed.
 pub fn line_around(text: Str, at: Size) -> Str {
   require at <= text.size
