@@ -163,3 +163,17 @@ test "a tag with a longer name doesn't close a code element" {
 test "a math element may start with a space" {
   expect is_stepped_over("<math> <mtext>a egg</mtext></math> ")
 }
+
+test "an example of a fence, indented or quoted, doesn't close the block that holds it" {
+  expect is_stepped_over(
+    each(
+      "```python\ndef f():\n    '''\n    ```\n    echo a egg\n    ```\n    '''\n```\n",
+      "```md\n> ```\n> echo a egg\n> ```\n```\n",
+    )
+  )
+}
+
+test "a fence ends with the quotation that it's in" {
+  page = "> ```\n> echo a egg\n\nIt is @ egg.\n\n```\necho a egg\n```\n"
+  expect corrected(page.replace("@", "a")) == page.replace("@", "an")
+}
