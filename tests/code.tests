@@ -112,6 +112,8 @@ fn Block.unclosed(self) -> Text {
   "{text}{@place.later}{fence[1..]}\n{@place.later}a egg\n"
 }
 
+fn Block.is_quoted(self) -> Bool { @place.first.has('>') }
+
 fn Block.closed(self) -> Text {
   "{@unclosed()}{@place.later}{@marks(3 + @extra_opening + @extra_closing)} \n"
 }
@@ -134,9 +136,32 @@ test "nothing that's left open above a block is closed inside it" {
   }
 }
 
-test "an unclosed fence runs to the end" (block: Block) {
+test "an unclosed fence runs to the end of its quotation, or else of the text" (block: Block) {
   text = "{block.unclosed()}\nIt is a egg."
-  expect corrected(text) == text
+  if block.is_quoted() {
+    expect is_stepped_over("{block.unclosed()}\n")
+  } else {
+    expect corrected(text) == text
+  }
+}
+
+// A page of fenced blocks inside this one, four columns further in than its fence or else quoted.
+fn Block.around(self, page: Str, is_quoted: Bool) -> Text {
+  width = @place.first.replace("\t", "    ").size
+  margin = if is_quoted { "{@place.later}> " } else { @place.later.pad_end(width + 4) }
+  inside = page.lines().map(line => "{margin}{line}\n").join("")
+  "{@unclosed()}{inside}{@place.later}{@marks(3 + @extra_opening)}\n"
+}
+
+test "a block can hold a whole page of others" (outer: Block, inner: List<Block>, is_quoted: Bool) {
+  page = inner.map(block => "{block.closed()}It is a egg.\n").join("")
+  expect is_stepped_over(outer.around(page, is_quoted))
+}
+
+test "a closing fence may be three columns further in than the one that it closes" {
+  place = each(Place.all)
+  margin = place.later.pad_end(place.first.replace("\t", "    ").size + each(0..4))
+  expect is_stepped_over("{place.first}```\n{place.later}a egg\n{margin}```\n")
 }
 
 test "no markup starts after a backslash" {
