@@ -4,7 +4,7 @@ import ./lines { line_end }
 import ./markup { Piece, piece_at }
 
 // If the line that starts here opens a fenced block, returns where its last line ends. A
-// fence that's never closed runs to the end of the text.
+// fence that's never closed runs to the end of its quotation, or else of the text.
 pub fn fence_end(text: Str, at: Size) -> Size? {
   require text.is_boundary(at)
   claim if result is some(end) {
@@ -16,9 +16,11 @@ pub fn fence_end(text: Str, at: Size) -> Size? {
   var end = line_end(text, at)
   fence = try lines.opening_fence(text[at..end])
   while end < text.size {
-    start = end + 1
-    end = line_end(text, start)
-    if lines.closes_fence(text[start..end], fence) { break }
+    next_end = line_end(text, end + 1)
+    line = text[end + 1..next_end]
+    if fence.is_left_by(line) { break }
+    end = next_end
+    if fence.is_closed_by(line) { break }
   }
 
   end

@@ -66,22 +66,56 @@ pub fn paragraph_end(text: Str, at: Size) -> Size {
   end
 }
 
-// The backticks or tildes with which a line opens a fenced block, if it does.
-pub fn opening_fence(line: Str) -> Str? {
-  claim if result is some(fence) { 0 < fence.size <= line.size }
+// The backticks or tildes that open a fenced block, and where they stand on their line.
+pub type Fence { marks: Str, column: Int, quote_depth: Size } where not marks.is_empty()
+
+pub fn opening_fence(line: Str) -> Fence? {
   claim if result is not none { line.has('`') or line.has('~') }
 
   rest = content(line)
-  if rest.starts_with("~~~") { return rest[..rest.bytes.skip(0, "~")] }
-  size = rest.bytes.skip(0, "`")
-  if size >= 3 and not rest[size..].has('`') { rest[..size] } else { none }
+  marks = try fence_marks(rest)
+  before = line.bytes[..line.size - rest.size]
+  Fence { marks, column: width(before), quote_depth: quote_depth(before) }
 }
 
-pub fn closes_fence(line: Str, fence: Str) -> Bool {
-  require not fence.is_empty()
+fn fence_marks(text: Str) -> Str? {
+  claim if result is some(marks) { not marks.is_empty() and (text.has('`') or text.has('~')) }
 
+  if text.starts_with("~~~") { return text[..text.bytes.skip(0, "~")] }
+  size = text.bytes.skip(0, "`")
+  if size >= 3 and not text[size..].has('`') { text[..size] } else { none }
+}
+
+// Marks that are quoted again, or four columns further in, are part of the block's code.
+pub fn Fence.is_closed_by(self, line: Str) -> Bool {
+  before = margin_of(line)
   marks = line.trim_start_chars(margin).trim()
-  marks.starts_with(fence) and marks.bytes.all(mark => mark == fence[0])
+  marks.starts_with(@marks)
+    and marks.bytes.all(mark => mark == @marks[0])
+    and quote_depth(before) == @quote_depth
+    and width(before) - 4 < @column
+}
+
+// Whether this line is past the end of the quotation that holds the block.
+pub fn Fence.is_left_by(self, line: Str) -> Bool { quote_depth(margin_of(line)) < @quote_depth }
+
+fn margin_of(line: Str) -> [u8] { line.bytes[..line.bytes.skip(0, margin)] }
+
+fn quote_depth(start: [u8]) -> Size { start.count(byte => byte == '>') }
+
+// How many columns the start of a line takes, with a tab stop at every fourth.
+fn width(start: [u8]) -> Int {
+  claim result >= 0
+
+  var columns = 0
+  for at, byte in start {
+    invariant 0 <= columns <= 4 * at
+
+    // Only a byte order mark can be outside ASCII here.
+    columns += if byte == '\t' { 4 - columns % 4 } else if byte < 128 { 1 } else { 0 }
+  }
+
+  columns
 }
 
 // What a line has after its margin and any list markers.
