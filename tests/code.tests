@@ -202,3 +202,15 @@ test "a fence ends with the quotation that it's in" {
   page = "> ```\n> echo a egg\n\nIt is @ egg.\n\n```\necho a egg\n```\n"
   expect corrected(page.replace("@", "a")) == page.replace("@", "an")
 }
+
+test "an escaped backtick opens no span" {
+  expect is_stepped_over("Type \\` and run `echo a egg` now. ")
+}
+
+test "an escaped backslash doesn't escape the tag after it" {
+  expect is_stepped_over(`Type \\<code>echo a egg</code> now. `)
+}
+
+test "a stray backtick doesn't reach into the next row of a table" {
+  expect is_stepped_over("| ` | a backtick |\n| `echo a egg` | a command |\n\n")
+}
