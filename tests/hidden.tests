@@ -92,3 +92,26 @@ test "no mark under one cover ends it, or reaches the next" {
     for next in all { expect_hidden([(cover, [filler]), (next, [filler])]) }
   }
 }
+
+// Marks that open nothing, since they're escaped or their block ends first.
+const spent_marks = [
+  "\\` ", "\\`\\` ", "\\`", "\\\\", "\\\\\\` ", "\\\\\\\\", "\\<code> ", "\\\\\\<!-- ", "`\n\n",
+  "`\n- ", "\n# `\n", "\n| ` | x |\n| ", "\n> | `` |\n> | ",
+]
+
+test "no spent mark before a cover opens it up" {
+  mark = spent_marks[each(0..spent_marks.size)]
+  for cover in covers() {
+    page = "It is @ egg, {mark}{cover.around([])} or @ owl"
+    expect correct(page.replace("@", "a")).text == page.replace("@", "an")
+  }
+}
+
+test "a backslash escapes only the first of several backticks, and none that closes a span" {
+  span = each("\\``x a egg`", "\\```x a egg``", "`x a egg\\`", "\\\\`x a egg`")
+  expect correct("So {span} or a owl `x`").text == "So {span} or an owl `x`"
+}
+
+test "a span can go on to a line that starts with a bar" {
+  expect correct("Run `ls\n| grep a egg` or a owl").text == "Run `ls\n| grep a egg` or an owl"
+}
