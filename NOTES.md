@@ -26,9 +26,9 @@ Correcting
 - An article is followed by whitespace, so "(a)", "A-list" and "a/an" are never changed. Nor is one whose next word is in another paragraph or block, such as the label of the heading "## A".
 - An article is also passed over, and not reported, if its next word is behind what looks like a tag or a comment that holds two more articles, as in "an `<!--` … `-->`".
 - Emphasis may close anywhere in its paragraph. A mark in a later one doesn't close it.
-- Code is what's in backticks, a fence, or a `code`, `kbd`, `math`, `pre`, `samp`, `script`, `style`, `tt` or `var` element. An element ends at the first closing tag with its name, and an unclosed fence or element runs to the end. A bare tag before the word "tag" or "element" is only a mention, unless its closing tag is the next one. Indented code isn't recognized. Tags, with their attributes, and comments are left alone too, but a comment that holds a second "<!--" starts only there. In prose, a "<" right after a backslash starts neither.
+- Code is what's in backticks, a fence, or a `code`, `kbd`, `math`, `pre`, `samp`, `script`, `style`, `tt` or `var` element. An element ends at the first closing tag with its name, and an unclosed fence or element runs to the end. A bare tag before the word "tag" or "element" is only a mention, unless its closing tag is the next one. Indented code isn't recognized. Tags, with their attributes, and comments are left alone too, but a comment that holds a second "<!--" starts only there. In prose, a backslash escapes the "<", the backtick or the backslash after it, which then starts nothing.
 - A fence opens where three or more backticks or tildes start a line, after any indentation, ">" or list marker, unless it's of backticks and the line has more of them later. It closes at a line that has at least as many of the same mark, nothing else but whitespace and as many leading ">" as the opening line, and no more than three further columns of indentation. A quoted block also ends with its quotation, but one in a list doesn't end with its item.
-- Any other run of backticks opens a span if a run of the same length closes it in the same paragraph, and otherwise hides nothing. A blank line, a fence, a heading, a rule or a new list item ends a paragraph.
+- Any other run of backticks opens a span if a run of the same length closes it in the same paragraph, and otherwise hides nothing. A blank line, a fence, a heading, a rule, a new list item or a table's next row ends a paragraph. The next cell doesn't.
 - A comment or an element such as `pre` that starts its line is HTML, and no fence opens inside it. One that starts in a sentence can't be closed from inside a fenced block.
 - A capital "A" or "An" in the middle of a sentence is a label, except after a word such as "Is" or "Make" in a title.
 - A line break counts as a space, along with the indentation and any ">" after it. That holds whatever the line ends in, so a label is safe after "B;" too. A sentence can still start after a blank line, a heading, a rule, a `<br>` or a line's final backslash, and at a new heading, list item or HTML block. A bullet or an emoji marks a list item too.

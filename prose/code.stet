@@ -1,7 +1,7 @@
 // Finds where code ends, in Markdown and in HTML, so that correction can step over it.
 
 import ./lines { line_end }
-import ./markup { Piece, piece_at }
+import ./markup { Piece, is_escaped, piece_at }
 
 // If the line that starts here opens a fenced block, returns where its last line ends. A
 // fence that's never closed runs to the end of its quotation, or else of the text.
@@ -50,7 +50,7 @@ pub fn Spans.end(edit self, text: Str, at: Size) -> Size? {
   claim @is_ready(text, at)
   claim if result is some(end) { at < end <= text.size and text[end - 1] == '`' }
 
-  size = try run_size(text, at)
+  run = try run_size(text, at)
   if at >= @paragraph_end {
     self = Spans { paragraph_end: lines.paragraph_end(text, at) }
     for start in at..@paragraph_end {
@@ -58,7 +58,10 @@ pub fn Spans.end(edit self, text: Str, at: Size) -> Size? {
     }
   }
 
-  last = @last_runs.get(size) else never
+  // A backslash takes the first backtick from a run that opens a span, but not from one that
+  // closes.
+  size = if is_escaped(text, at) { run - 1 } else { run }
+  last = try @last_runs.get(size)
   for start in at + 1..last + 1 {
     if run_size(text, start) == size { return start + size }
   }

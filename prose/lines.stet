@@ -150,6 +150,9 @@ fn starts_item(above: Str, line: Str) -> Bool {
     return is_numbered(previous) or above.size - previous.size > line.size - rest.size
   }
 
+  // A table's rows each start with a bar, unlike the two lines of a shell's pipe.
+  if rest.starts_with("|") { return without_margin(above).starts_with("|") }
+
   (first, _) = rest.bytes.decode_char(0) else return false
   is_bullet(first) or after_list_marker(rest) is not none
 }

@@ -79,7 +79,8 @@ pub fn piece_at(text: Str, at: Size) -> Piece {
 
   rest = text[at..]
   special = match rest[0] {
-    '<' if not is_escaped(text, at) => comment(rest) else tag(rest)
+    // A backslash escapes a < in prose, but not in code, as in "<code>C:\</code>".
+    '<' if not is_escaped(text, at) or closes_code(text, at) => comment(rest) else tag(rest)
     '&' => reference(rest)
     0x1b => color_code(rest)
     else => none
@@ -89,11 +90,12 @@ pub fn piece_at(text: Str, at: Size) -> Piece {
   Piece { kind: piece.kind, end: at + piece.end }
 }
 
-// A backslash escapes a < in prose, but not in code, as in "<code>C:\</code>".
-fn is_escaped(text: Str, at: Size) -> Bool {
-  require text.is_boundary(at)
+// Whether a backslash comes just before this position, and isn't escaped itself.
+pub fn is_escaped(text: Str, at: Size) -> Bool {
+  require at <= text.size
 
-  text[..at].ends_with("\\") and not closes_code(text, at)
+  first = text.bytes[..at].find_last_where(byte => byte != '\\').map(last => last + 1) else 0
+  (at - first) % 2 == 1
 }
 
 // Whether the tag at this position closes a code element that's open.
@@ -106,7 +108,7 @@ fn closes_code(text: Str, at: Size) -> Bool {
     if text[start] == '<'
         and tag(text[start..])?.kind is some(:tag(earlier))
         and earlier.name == closing.name {
-      return not earlier.is_closing and not text[..start].ends_with("\\")
+      return not earlier.is_closing and not is_escaped(text, start)
     }
   }
 

@@ -47,6 +47,8 @@ fn check_hostile_text() {
     "<code> tag ",
     `a \</code> `,
     `\</pre>\</var>`,
+    "\\",
+    "\\\\\\`",
     "a e-",
     "*\"",
     "8",
