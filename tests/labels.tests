@@ -95,3 +95,13 @@ test "vitamin A stays, whatever is around it" (before: List<Fragment>, after: Li
 test "any text can be corrected" (text: Text) {
   expect corrected(text).replace("n", "").replace("N", "") == text.replace("n", "").replace("N", "")
 }
+
+test "a label stays after a link, a closing quote or a note" {
+  expect changed_among("""
+    Take [vitamin](https://example.com/v) A every day.
+    The shares go to "Company" A immediately.
+    The students' A average held.
+    It went to Patient[^1] A overnight.
+    """)
+    == []
+}
