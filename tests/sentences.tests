@@ -96,3 +96,71 @@ test "each phrase gets its verdict, with any wrap on either side" {
     }
   }
 }
+
+// Ways to mark a word up, or to follow it with a note. None of them ends a sentence.
+const dressings = [
+  `"@"`,
+  "'@'",
+  "@'",
+  "“@”",
+  "«@»",
+  "&quot;@&quot;",
+  `"**@**"`,
+  `**"@"**`,
+  `'"@"'`,
+  "<q>@</q>",
+  "[@](x)",
+  "[@](http://example.com/a_(b)-)",
+  `[@](x "The end.")`,
+  "[@][x]",
+  "[@][]",
+  "[**@**](#)",
+  `["@"](x)`,
+  "@[1]",
+  "@[^note]",
+  "@ [1] [2]",
+  "@(s)",
+  "@ (see p. 8)",
+  "@ (or [so](x))",
+]
+
+test "marks on the word before a letter don't change its verdict" {
+  dressing = dressings[each(0..dressings.size)]
+  sentences = [
+    ("Company", "A immediately"),
+    ("drug,", "A even"),
+    ("vitamin", "a every day"),
+    ("option", "a offers more"),
+    ("Ji", "An spoke"),
+    ("Make", "A Omelet"),
+    ("saw", "a owl"),
+  ]
+
+  for start in ["", "So ", "- ", "So (", "It ends. "] {
+    for (word, rest) in sentences {
+      plain = correct("{start}{word} {rest}").text
+      dressed = dressing.replace("@", word)
+      expect correct("{start}{dressed} {rest}").text == plain.replace(word, dressed)
+    }
+  }
+}
+
+test "a sentence can still start after a marker in brackets, or at an opening quote" {
+  before = each(
+    "(1) ",
+    "b) ",
+    "- [x] ",
+    "[ERROR] [main] ",
+    "Steps: (2) ",
+    "It ends. (See above.) ",
+    `It ends." `,
+    "So :(\n1) ",
+    "So (x)\n12) ",
+    `He said "`,
+    "He said '",
+    "See [",
+    `Call warn("`,
+  )
+
+  expect correct("{before}A error occurred.").text == "{before}An error occurred."
+}
