@@ -30,7 +30,7 @@ Correcting
 - A fence opens where three or more backticks or tildes start a line, after any indentation, ">" or list marker, unless it's of backticks and the line has more of them later. It closes at a line that has at least as many of the same mark, nothing else but whitespace and as many leading ">" as the opening line, and no more than three further columns of indentation. A quoted block also ends with its quotation, but one in a list doesn't end with its item.
 - Any other run of backticks opens a span if a run of the same length closes it in the same paragraph, and otherwise hides nothing. A blank line, a fence, a heading, a rule, a new list item or a table's next row ends a paragraph. The next cell doesn't.
 - A comment or an element such as `pre` that starts its line is HTML, and no fence opens inside it. One that starts in a sentence can't be closed from inside a fenced block.
-- A capital "A" or "An" in the middle of a sentence is a label, except after a word such as "Is" or "Make" in a title.
+- A capital "A" or "An" in the middle of a sentence is a label, except after a word such as "Is" or "Make" in a title. A sentence can start after a colon, a dash or an opening quote, and after brackets that start one, as in "(1) A error". Closing quotes, a link's target and brackets in mid-sentence are looked past, as in "Patient[1] A".
 - A line break counts as a space, along with the indentation and any ">" after it. That holds whatever the line ends in, so a label is safe after "B;" too. A sentence can still start after a blank line, a heading, a rule, a `<br>` or a line's final backslash, and at a new heading, list item or HTML block. A bullet or an emoji marks a list item too.
 - An "a" or "A" is a label before a word such as "and" or "is", before an operator, or where the words around it suggest one ("option a offers", "A owes B"). Grammar isn't parsed, so a variable elsewhere can be taken for an article.
 - "A" becomes "AN" among capitals, and "An" otherwise.

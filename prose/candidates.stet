@@ -2,7 +2,7 @@
 
 import ../speech/reading { Article }
 import ./code
-import ./context { Context }
+import ./context { Brackets, Context }
 import ./lines
 import ./markup { Piece, ends_word, is_emphasis, is_opening_mark, piece_at }
 
@@ -85,10 +85,10 @@ pub fn find(text: Str) -> List<Candidate> {
 
   // `is_joined` says that a letter here would be part of something longer, as in "Q&A" or "f(a".
   var candidates = List<Candidate>(), before = Context(), at = 0, is_joined = false
-  var spans = code.Spans()
+  var spans = code.Spans(), brackets = Brackets()
   while at < text.size {
     invariant text.is_boundary(at) and before.is_within(text, at) and spans.is_ready(text, at)
-    invariant before.is_current(text.bytes, at)
+    invariant before.is_current(text.bytes, at) and brackets.are_within(text, at)
     invariant every found in candidates { found.at < at }
     invariant if has_no_code(text.bytes) { has_spaced_articles(candidates, text.bytes, at) }
     invariant if has_no_code(text.bytes) and (at == 0 or text[at - 1].is_space()) { not is_joined }
@@ -133,7 +133,7 @@ pub fn find(text: Str) -> List<Candidate> {
       :character(c) => {
         // Nothing starts inside a run of letters and digits, so it's passed in one step.
         if is_alphanumeric(text[at]) { end = text.bytes.skip(end, alphanumerics) }
-        before.pass_character(c, at, end)
+        brackets.pass_character(edit before, text, c, at, end)
         if c.is_space() or c is '"' | '“' | '—' | '…' {
           is_joined = false
         } else if not is_opening_mark(c) and not is_emphasis(c) {

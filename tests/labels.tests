@@ -102,6 +102,7 @@ test "a label stays after a link, a closing quote or a note" {
     The shares go to "Company" A immediately.
     The students' A average held.
     It went to Patient[^1] A overnight.
+    [Vitamin] A intake matters.
     """)
     == []
 }
