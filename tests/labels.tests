@@ -106,3 +106,14 @@ test "a label stays after a link, a closing quote or a note" {
     """)
     == []
 }
+
+test "a label stays before a word that could name something" {
+  expect changed_among("""
+    A is key.
+    A and Mark left.
+    Take option a on condition that it's free.
+    Set a = Symbol('a').
+    Find a AND c.
+    """)
+    == []
+}
