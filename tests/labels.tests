@@ -117,3 +117,56 @@ test "a label stays before a word that could name something" {
     """)
     == []
 }
+
+test "a letter before a verb, a joining word or an operator stays, whatever comes next" {
+  next = each(
+    "is",
+    "isn't",
+    "are",
+    "equals",
+    "and",
+    "or",
+    "in",
+    "on",
+    "at",
+    "as",
+    "of",
+    "into",
+    "=",
+    "==",
+    "*",
+    "!=",
+    "&&",
+    "→",
+  )
+  followers = """
+    block branch button character child clause condition expression gate key keyword loop mark
+    operator sign statement symbol Block Gate Key Mark Symbol c 5 apple
+    """
+  for following in followers.words() {
+    text = "A {next} {following}. So a {next} {following}."
+    expect corrected(text) == text
+  }
+}
+
+test "a letter that's joined to another by a word in capitals stays" {
+  text = "So a {each("AND", "OR", "IN", "IS")} {each("c", "x", "C")}."
+  expect corrected(text) == text
+}
+
+test "a word or a symbol that's being named gets its article" {
+  phrase = each(
+    "if block",
+    "else clause",
+    "until loop",
+    "on switch",
+    "up button",
+    "AND gate",
+    "@ symbol",
+    "! character",
+    `"=" sign`,
+    "`in` operator",
+  )
+  expect corrected("Use a {phrase}.") == "Use an {phrase}."
+  expect corrected("Use an for loop, or an # sign.") == "Use a for loop, or a # sign."
+}
