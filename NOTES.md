@@ -32,7 +32,7 @@ Correcting
 - A comment or an element such as `pre` that starts its line is HTML, and no fence opens inside it. One that starts in a sentence can't be closed from inside a fenced block.
 - A capital "A" or "An" in the middle of a sentence is a label, except after a word such as "Is" or "Make" in a title. A sentence can start after a colon, a dash or an opening quote, and after brackets that start one, as in "(1) A error". Closing quotes, a link's target and brackets in mid-sentence are looked past, as in "Patient[1] A".
 - A line break counts as a space, along with the indentation and any ">" after it. That holds whatever the line ends in, so a label is safe after "B;" too. A sentence can still start after a blank line, a heading, a rule, a `<br>` or a line's final backslash, and at a new heading, list item or HTML block. A bullet or an emoji marks a list item too.
-- An "a" or "A" is a label before a word such as "and" or "is", before an operator, or where the words around it suggest one ("option a offers", "A owes B"). Grammar isn't parsed, so a variable elsewhere can be taken for an article.
+- An "a" or "A" is a label before a word such as "and" or "is", before an operator, or where the words around it suggest one ("option a offers", "A owes B"). The exceptions are a quoted word or symbol, and a few set phrases such as "an if statement" and "an & sign". Grammar isn't parsed, so a variable elsewhere can be taken for an article.
 - "A" becomes "AN" among capitals, and "An" otherwise.
 
 Tables

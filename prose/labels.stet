@@ -15,11 +15,17 @@ const words_after_labels = word_set("""
   which with
   """)
 
-// These make a noun of the word or the symbol before them, as in "an if statement" and "an & sign".
-const naming_nouns = word_set("""
-  block branch button character child clause condition expression gate key keyword loop mark
-  operator sign statement switch symbol
+// In these phrases, one of those words does follow an article, as in "an if statement".
+const naming_phrases = word_set("""
+  else-block else-branch else-clause else-statement for-loop for-statement if-block if-branch
+  if-clause if-statement on-switch only-child until-loop up-button up-key with-block
+  with-statement
   """)
+
+// So does one of these symbols before one of these nouns, as in "an & sign". Others are too often
+// operators, as in "a = key" and "a * sign".
+const named_symbols = word_set("! # $ % & ? @ _")
+const symbol_nouns = word_set("character key mark sign symbol")
 
 // An "a" right after one of these is a label, whatever follows it.
 const words_before_labels = word_set("chlorophyll hepatitis influenza lowercase the vitamin")
@@ -81,12 +87,18 @@ pub fn is_label(text: Str, candidate: Candidate, next: NextWord, following: Str)
 }
 
 fn cannot_follow_article(next: NextWord, following: Str) -> Bool {
-  if next.is_quoted or naming_nouns.has(following.lower_ascii()) { return false }
+  if next.is_quoted or is_named(next.word, following) { return false }
 
-  // "IT" and "A" are words like any other, unless the text around them is in capitals too.
+  // "IT" and "AND" are words like any other, unless capitals or a lone letter follow them.
   // "An" counts as capitals there, since it may be an "A" that has been corrected.
-  if is_capitals(next.word) and not (is_capitals(following) or following == "An") { return false }
+  may_be_joined = is_capitals(following) or following == "An" or is_one_letter(following)
+  if is_capitals(next.word) and not may_be_joined { return false }
   suggests_label(next.word)
+}
+
+fn is_named(word: Str, following: Str) -> Bool {
+  if named_symbols.has(word) { return symbol_nouns.has(following.lower_ascii()) }
+  naming_phrases.has("{word}-{following}".lower_ascii())
 }
 
 // Whether an article seldom comes before this word. A symbol is an operator, as in "a = 1", or
