@@ -170,3 +170,8 @@ test "a word or a symbol that's being named gets its article" {
   expect corrected("Use a {phrase}.") == "Use an {phrase}."
   expect corrected("Use an for loop, or an # sign.") == "Use a for loop, or a # sign."
 }
+
+test "a label stays after a shortened word that takes one" {
+  text = "See {each("vit", "Ex", "Exh", "Apt", "Bldg", "ch", "Pt", "Sect")}. A above."
+  expect corrected(text) == text
+}
