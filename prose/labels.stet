@@ -38,7 +38,7 @@ const labeled_nouns = word_set("""
   variable vector version vitamins zone
   """)
 
-const abbreviations = word_set("dr fig mr mrs ms vol vs")
+const abbreviations = word_set("apt bldg ch dr ex exh fig mr mrs ms pt sect vit vol vs")
 
 // A clause starts after these, so an "a" there may be its subject.
 const conjunctions = word_set("and because if or since so that then unless until when where while")
