@@ -1,5 +1,5 @@
 import article
-import ./helpers { certain_among, explain, not_given, uncertain_among }
+import ./helpers { certain_among, changed_among, explain, not_given, uncertain_among }
 
 test "regular words go by their first letter" {
   expect not_given(:an, "apple egg igloo orange umbrella Owl eye aunt oyster") == []
@@ -56,3 +56,15 @@ test "a choice gives its reasoning" {
 
 expect article.with_article("honest answer") == "an honest answer"
 expect article.with_article(each("", " \n")) is none
+
+test "a right article isn't overruled by a guess" {
+  expect changed_among("""
+    Write a yml file.
+    Read an xattr value.
+    Cut an ⅛ inch strip, or an 1/8 inch one.
+    He faced an 0-2 count.
+    Add a "!" or a "*" or an "->" here.
+    See a UNEP report.
+    """)
+    == []
+}
