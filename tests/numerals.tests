@@ -71,3 +71,20 @@ test "a leading zero is spoken" {
 
 expect explain("18,000 crowd")
   == `"an" before "18,000": the number is spoken starting with "eighteen"`
+
+test "one over a number is uncertain just where its ordinal takes an" {
+  for number in 2..1000 {
+    is_certain = not spelled_out(number).starts_with("e")
+    for fraction in ["1/{number}", "1\u{2044}{number}th", "1/{number}-inch"] {
+      expect article.choose(fraction)?.is_certain == is_certain
+    }
+
+    expect article.choose("3/{number}")?.is_certain == true
+  }
+
+  expect certain_among("⅛ ⅛-inch") == [] and uncertain_among("½ ⅜ ¼") == []
+}
+
+test "the zero of a score may be spoken as oh" {
+  expect certain_among("0-2 0-10") == [] and uncertain_among("0 0.5 0-based 10-2") == []
+}

@@ -3,7 +3,7 @@ import ./helpers { certain_among, explain, not_given, uncertain_among }
 test "a symbol goes by its name" {
   expect not_given(:an, "& @ * = ! _ ∞ — == &&") == []
   expect not_given(:a, "# % + - / $ € £ ~ ? < >") == []
-  expect uncertain_among("& @ * = # % + €") == []
+  expect uncertain_among("& @ = # % + €") == []
 }
 
 test "a currency is spoken after its amount" {
@@ -30,3 +30,14 @@ test "a symbol that's joined to a word, or has no known name, is uncertain" {
 }
 
 expect explain("& sign") == `"an" before "&": the symbol is spoken starting with "ampersand"`
+
+test "a symbol that has a name for each article is uncertain" {
+  // Star, bang, dots, dash, dash, left arrow, right arrow and ex.
+  expect certain_among("* ! … – — ← → ×") == []
+}
+
+test "a run of symbols is uncertain, since it may have a name of its own" {
+  symbols = "&@*=!#%+-/|^<>.:?".char_list()
+  runs = symbols.flat_map(first => symbols.map(second => "{first}{second}"))
+  expect certain_among(runs.join(" ")) == []
+}

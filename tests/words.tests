@@ -68,3 +68,15 @@ test "a right article isn't overruled by a guess" {
     """)
     == []
 }
+
+test "an x before a vowel, or a y before a consonant, is certain only in a known word" {
+  var terms = ""
+  for second in "abcdefghijklmnopqrstuvwxyz".chars {
+    first = if second is 'a' | 'e' | 'i' | 'o' | 'u' | 'y' { "x" } else { "y" }
+    for third in "abcdefghijklmnopqrstuvwxyz".chars { terms.add("{first}{second}{third}on ") }
+  }
+
+  expect certain_among(terms).map(term => term.first_bytes(3)).join(" ")
+    == "xan xav xen xer ygg ypr ytt xyl"
+  expect uncertain_among("xylophone Xerox xenon yttrium Yves Yvonne Xbox xterm yard") == []
+}
