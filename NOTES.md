@@ -16,9 +16,10 @@ None.
 
 ## Other rules that a user would notice
 Choosing
-- Four digits from 1100 to 1999 are read as a year ("an 1850s house"), but "1,850" is read in full. A leading 0 is "zero".
+- Four digits from 1100 to 1999 are read as a year ("an 1850s house"), but "1,850" is read in full. A leading 0 is "zero". A score such as "0-2" is uncertain, and so is a fraction such as "1/8", which may be "an eighth".
 - A currency is spoken after its amount ("an $8 fee"), and other signs before it ("a -8", "a #8").
-- A lone symbol goes by its name. One that's joined to a word (`@user`, `.exe`, `{name}`, `*pointer`) is uncertain.
+- A lone symbol goes by its name. One that's joined to a word (`@user`, `.exe`, `{name}`, `*pointer`) is uncertain. So is a run of them, and one with a name for each article, such as "*" (star, asterisk) or "!".
+- A word that starts with x and a vowel, or y and a consonant, is uncertain ("xattr", "yml") unless it's built in ("xenon", "yttrium").
 - Capitals are read as a word if there are four or more and they look like one, though README.md says when that's uncertain. Three that could be a word are spelled out, and are uncertain unless they're on a built-in list.
 - A word in a script other than Latin, or an emoji, gets an uncertain "a". A lone Greek letter goes by its name.
 

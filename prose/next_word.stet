@@ -184,7 +184,7 @@ fn read_word(text: Str, start: Size) -> (Text, Size) {
 }
 
 fn is_joiner(c: Char) -> Bool {
-  c is '-' | '‐' | '‑' | '.' | ',' | '\'' | '’' | '/' | ':' | '_' | '&'
+  c is '-' | '‐' | '‑' | '.' | ',' | '\'' | '’' | '/' | '\u{2044}' | ':' | '_' | '&'
 }
 
 // Whether what was read is only a part or a name of what's spoken, as in "[h]ouse", "(s)he" and

@@ -18,9 +18,10 @@ const initialisms = word_set("""
   uri url usa usb utc utf uuid uv ux xml xss
   """)
 
-// These could be words, but in capitals they're spelled out.
+// These could be words, but in capitals they start with a letter's name.
 const capital_initialisms = word_set("""
-  foi hoa led mit mou naacp nes raf roi sec seo sla soa uefi un ups us
+  foi hoa led mit mou naacp nes raf roi sec seo sla soa uefi un unaids unep unfpa unido unodc
+  unops ups us
   """)
 
 // These are read as words, though they're short or oddly spelled.

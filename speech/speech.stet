@@ -14,7 +14,12 @@ pub fn read_aloud(word: Str) -> Reading {
 
   (marks, rest) = unicode.split_prefix_where(word, c => not is_letter_or_number(c))
   first_mark = first_char(marks) else return read_letters_or_digits(word)
-  after_marks = first_char(rest) else return symbols.read_symbol(first_mark)
+  after_marks = first_char(rest) else {
+    // A run of symbols may have a name of its own, as "->" does.
+    reading = symbols.read_symbol(first_mark)
+    return if marks.char_count() > 1 { reading.uncertain() } else { reading }
+  }
+
   if not unicode.is_letter(after_marks) {
     for mark in marks.chars {
       if symbols.read_before_numeral(mark) is some(reading) { return reading }
@@ -45,13 +50,13 @@ fn read_letters_or_digits(word: Str) -> Reading {
   }
 
   // The digits are taken first, since the plain spelling of "1½" starts with "11".
-  if leading_digits(word) is some(digits) { return numerals.read_numeral(digits) }
+  if leading_digits(word) is some(digits) { return read_number(digits, word) }
 
   plain = plain_spelling(word)
   (greek, _) = unicode.split_prefix_where(plain, c => unicode.script(c) is :greek)
   if greek.char_list() is [letter] { return symbols.read_greek(letter) }
 
-  if leading_digits(plain) is some(numerator) { return numerals.read_numeral(numerator) }
+  if leading_digits(plain) is some(numerator) { return read_number(numerator, word) }
 
   letters_end = plain.bytes.skip(0, ascii_letters)
   (letters, rest) = (plain[..letters_end], plain[letters_end..])
@@ -70,6 +75,20 @@ fn read_letters_or_digits(word: Str) -> Reading {
   // An accent shows that a u isn't the English "you", as in "Übermensch".
   is_foreign_u = reading.reason is :you_sound and letters[0] is 'u' | 'U' and has_accent_first(word)
   if is_foreign_u { Reading { article: :an, reason: :vowel_sound } } else { reading }
+}
+
+// Reads a word that starts with these digits. "1/8" is also "an eighth", and "0-2" is "oh and two".
+fn read_number(digits: Digits, word: Str) -> Reading {
+  claim suits_digits(result.article, digits.bytes)
+
+  reading = numerals.read_numeral(digits)
+  plain = plain_spelling(word)
+  is_score = plain.bytes is ['0', '-', '0'..='9', ..]
+  is_ordinal = (plain.strip_prefix("1/") else plain.strip_prefix("1\u{2044}")) is some(rest)
+    and leading_digits(rest) is some(denominator)
+    and numerals.read_numeral(denominator).article is :an
+
+  if is_score or is_ordinal { reading.uncertain() } else { reading }
 }
 
 // Returns the digits that a word starts with, in ASCII whatever their script.

@@ -60,7 +60,14 @@ const greek_names: List<Text> = [
 // Reads a symbol by its name, as in "an & sign".
 pub fn read_symbol(symbol: Char) -> Reading {
   name = symbol_name(symbol) else return unknown()
-  Reading { ..read_word(name), reason: :symbol(name) }
+
+  // These also go by a name that takes the other article, such as "star", "bang" or "dash".
+  has_other_name = symbol is '*' | '!' | '…' | '–' | '—' | '←' | '→' | '×'
+  Reading {
+    article: read_word(name).article,
+    reason: :symbol(name),
+    is_certain: not has_other_name,
+  }
 }
 
 // Reads a Greek letter that stands for something, as in "an α particle".

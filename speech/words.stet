@@ -11,10 +11,10 @@ table Sound | article: Article | stems: Str {
     unimod unimol uninuc uniramo upsilon ushort
     """
   w         | :a               | "oax once. one oua oui"
-  consonant | :a               | "houri. houris. xh"
+  consonant | :a               | "houri. houris. xan xav xen xer xh xi. xyl"
   vowel     | :an              | """
     euler oneg onei oner uber udon uluru umam umeb unid unig unill unim unin unir uniss
-    unitali unitem unitera un up urumq uzi xor. xray
+    unitali unitem unitera un up urumq uzi xor. xray ygg ypr ytt yves yvette yvonne
     """
 }
 
@@ -53,9 +53,24 @@ pub fn is_vowel_or_y(letter: u8) -> Bool { is_vowel(letter) or letter == 'y' }
 pub fn read_word(word: Str) -> Reading {
   require not word.is_empty()
 
-  sound = listed_sound(word) else regular_sound(word.bytes)
+  listed = listed_sound(word)
+  sound = listed else regular_sound(word.bytes)
+  is_guess = listed is none and has_rare_start(word.bytes)
   is_disputed = disputed_stems.any(stem => word.starts_with(stem))
-  Reading { article: sound.article, reason: sound.reason(), is_certain: not is_disputed }
+  Reading {
+    article: sound.article,
+    reason: sound.reason(),
+    is_certain: not (is_guess or is_disputed),
+  }
+}
+
+// Few words start so, and the rest are abbreviations or names, such as "xattr" and "yml".
+fn has_rare_start(word: [u8]) -> Bool {
+  match word {
+    ['x', second, ..] => is_vowel_or_y(second)
+    ['y', second, ..] => not is_vowel_or_y(second)
+    else => false
+  }
 }
 
 fn listed_sound(word: Str) -> Sound? {
@@ -74,8 +89,8 @@ fn regular_sound(word: [u8]) -> Sound {
     // A u is long before one consonant and a vowel: "user", but "usher".
     ['u', second, third, ..] if not is_vowel(second) and is_vowel(third) => :you
 
-    // "Xbox" and "yttrium", but "xylophone" and "yacht".
-    ['x' | 'y', second, ..] if not is_vowel_or_y(second) => :vowel
+    // "Xbox", but "xylophone".
+    ['x', second, ..] if not is_vowel_or_y(second) => :vowel
     else => if is_vowel(word[0]) { :vowel } else { :consonant }
   }
 }

@@ -163,7 +163,7 @@ test "a word or a symbol that's being named gets its article" {
     "up button",
     "AND gate",
     "@ symbol",
-    "! character",
+    "_ character",
     `"=" sign`,
     "`in` operator",
   )
