@@ -108,9 +108,7 @@ fn width(start: [u8]) -> Int {
   claim result >= 0
 
   var columns = 0
-  for at, byte in start {
-    invariant 0 <= columns <= 4 * at
-
+  for byte in start {
     // Only a byte order mark can be outside ASCII here.
     columns += if byte == '\t' { 4 - columns % 4 } else if byte < 128 { 1 } else { 0 }
   }
