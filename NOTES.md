@@ -1,7 +1,12 @@
 # Notes
 
 ## Open questions about the spec
-None.
+In the first four, `correct` changes text that was right.
+1. Should lines indented by four spaces count as code? Today they don't, so Markdown's indented `print("a egg")` is changed. If they did, indented paragraphs of plain text and HTML would go uncorrected. An option that names the format would settle it.
+2. Should a sentence's opening "A", or a variable, be safer? "A agreed.", "A often wins" and "$y = a x^2$" all get an "an". Keeping them takes grammar, or else never correcting an opening "A" or anything between dollar signs.
+3. Should names and jargon be uncertain? Spelling misleads in "an Umayyad caliph", "a Unabomber letter", "an Fe atom" and "a urllib call", and each is changed unless my table has it. Doubting every such word would also keep "an Ukrainian" and "an Ferrari".
+4. Is more markup worth parsing? Text is changed in a link's title, after the inner closing tag of nested `<kbd>` elements, before a comment's second "<!--", in a span after a lone backtick in the same table row, and in the block after a fence that a list item left unclosed.
+5. Should I be told when the rest of my text is skipped? "Use the `<script>` to load it", without its backticks, or a title underlined with tildes, opens code that never closes. Nothing after it is corrected or reported.
 
 ## Rules that must always hold
 1. Every example that I build a prefix table from gets its own article back.
