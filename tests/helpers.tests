@@ -20,6 +20,11 @@ pub fn explain(phrase: Str) -> Text {
 
 pub fn corrected(text: Str) -> Text { article.correct(text).text }
 
+// Where each kept article is, and why it was kept, as in "8 label".
+pub fn doubts(text: Str) -> List<Text> {
+  article.correct(text).kept.map(kept => "{kept.at} {kept.doubt.name}")
+}
+
 // Returns what correction makes of those lines that it changes.
 pub fn changed_among(lines: Str) -> List<Text> {
   lines.lines().filter(line => corrected(line) != line).map(line => corrected(line))
