@@ -1,12 +1,11 @@
 # Notes
 
 ## Open questions about the spec
-In the first four, `correct` changes text that was right.
-1. Should lines indented by four spaces count as code? Today they don't, so Markdown's indented `print("a egg")` is changed. If they did, indented paragraphs of plain text and HTML would go uncorrected. An option that names the format would settle it.
-2. Should a sentence's opening "A", or a variable, be safer? "A agreed.", "A often wins" and "$y = a x^2$" all get an "an". Keeping them takes grammar, or else never correcting an opening "A" or anything between dollar signs.
-3. Should names and jargon be uncertain? Spelling misleads in "an Umayyad caliph", "a Unabomber letter", "an Fe atom" and "a urllib call", and each is changed unless my table has it. Doubting every such word would also keep "an Ukrainian" and "an Ferrari".
-4. Is more markup worth parsing? Text is changed in a link's title, after the inner closing tag of nested `<kbd>` elements, before a comment's second "<!--", in a span after a lone backtick in the same table row, and in the block after a fence that a list item left unclosed.
-5. Should I be told when the rest of my text is skipped? "Use the `<script>` to load it", without its backticks, or a title underlined with tildes, opens code that never closes. Nothing after it is corrected or reported.
+In the first three, `correct` changes text that was right.
+1. Should a sentence's opening "A", or a variable, be safer? "A agreed.", "A often wins" and "$y = a x^2$" all get an "an". Keeping them takes grammar, or else never correcting an opening "A" or anything between dollar signs.
+2. Should names and jargon be uncertain? Spelling misleads in "an Umayyad caliph", "a Unabomber letter", "an Fe atom" and "a urllib call", and each is changed unless my table has it. Doubting every such word would also keep "an Ukrainian" and "an Ferrari".
+3. Is more markup worth parsing? Text is changed in a link's title, after the inner closing tag of nested `<kbd>` elements, before a comment's second "<!--", in a span after a lone backtick in the same table row, and in the block after a fence that a list item left unclosed.
+4. Should I be told when the rest of my text is skipped? "Use the `<script>` to load it", without its backticks, or a title underlined with tildes, opens code that never closes. Nothing after it is corrected or reported.
 
 ## Rules that must always hold
 1. Every example that I build a prefix table from gets its own article back.
@@ -18,6 +17,7 @@ In the first four, `correct` changes text that was right.
 7. No text crashes my program or stalls it.
 8. Nothing inside a fenced block is changed, whatever the block holds, and the prose after it is still corrected.
 9. Where a choice is uncertain, the article that I wrote stays.
+10. Nothing in an indented block is changed.
 
 ## Other rules that a user would notice
 Choosing
@@ -32,9 +32,11 @@ Correcting
 - An article is followed by whitespace, so "(a)", "A-list" and "a/an" are never changed. Nor is one whose next word is in another paragraph or block, such as the label of the heading "## A".
 - An article is also passed over, and not reported, if its next word is behind what looks like a tag or a comment that holds two more articles, as in "an `<!--` … `-->`".
 - Emphasis may close anywhere in its paragraph. A mark in a later one doesn't close it.
-- Code is what's in backticks, a fence, or a `code`, `kbd`, `math`, `pre`, `samp`, `script`, `style`, `tt` or `var` element. An element ends at the first closing tag with its name, and an unclosed fence or element runs to the end. A bare tag before the word "tag" or "element" is only a mention, unless its closing tag is the next one. Indented code isn't recognized. Tags, with their attributes, and comments are left alone too, but a comment that holds a second "<!--" starts only there. In prose, a backslash escapes the "<", the backtick or the backslash after it, which then starts nothing.
+- Code is what's in backticks, a fence, or a `code`, `kbd`, `math`, `pre`, `samp`, `script`, `style`, `tt` or `var` element. An element ends at the first closing tag with its name, and an unclosed fence or element runs to the end. A bare tag before the word "tag" or "element" is only a mention, unless its closing tag is the next one. Tags, with their attributes, and comments are left alone too, but a comment that holds a second "<!--" starts only there. In prose, a backslash escapes the "<", the backtick or the backslash after it, which then starts nothing.
 - A fence opens where three or more backticks or tildes start a line, after any indentation, ">" or list marker, unless it's of backticks and the line has more of them later. It closes at a line that has at least as many of the same mark, nothing else but whitespace and as many leading ">" as the opening line, and no more than three further columns of indentation. A quoted block also ends with its quotation, but one in a list doesn't end with its item.
-- Any other run of backticks opens a span if a run of the same length closes it in the same paragraph, and otherwise hides nothing. A blank line, a fence, a heading, a rule, a new list item or a table's next row ends a paragraph. The next cell doesn't.
+- An indented block starts at a line with four or more columns of indentation that starts the text, or follows a blank line or a heading. A heading starts with "#", or is underlined with "=" or "-". The block goes on through blank lines and other lines with four or more. Tabs stop at every fourth column. In a quotation, columns and tab stops count from after the last ">" and one space, but a ">" that's itself four columns in is code, as in Python's ">>>".
+- In an indented block, an article that would have been changed is kept, with the doubt `code`. Labels, uncertain choices, fences and tags work there as they do elsewhere.
+- A run of backticks that is no fence opens a span if a run of the same length closes it in the same paragraph, and otherwise hides nothing. A blank line, a fence, a heading, a rule, a new list item or a table's next row ends a paragraph. The next cell doesn't.
 - A comment or an element such as `pre` that starts its line is HTML, and no fence opens inside it. One that starts in a sentence can't be closed from inside a fenced block.
 - A capital "A" or "An" in the middle of a sentence is a label, except after a word such as "Is" or "Make" in a title. A sentence can start after a colon, a dash or an opening quote, and after brackets that start one, as in "(1) A error". Closing quotes, a link's target and brackets in mid-sentence are looked past, as in "Patient[1] A".
 - A line break counts as a space, along with the indentation and any ">" after it. That holds whatever the line ends in, so a label is safe after "B;" too. A sentence can still start after a blank line, a heading, a rule, a `<br>` or a line's final backslash, and at a new heading, list item or HTML block. A bullet or an emoji marks a list item too.

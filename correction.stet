@@ -2,6 +2,7 @@
 
 import ./choice { Choice, choice_for, choose }
 import ./prose/candidates { Candidate, Spelling, has_no_code }
+import ./prose/indented
 import ./prose/labels { is_label, is_plain_label, is_shouted }
 import ./prose/lines
 import ./prose/next_word { markup_runs_past, next_word }
@@ -26,7 +27,7 @@ fn review(text: Str, table: PrefixTable) -> (List<Change>, List<Kept>) {
   claim every kept in result.1 { has_cause(text, kept) }
 
   found = candidates.find(text)
-  var changes = List<Change>(), kept = List<Kept>()
+  var changes = List<Change>(), kept = List<Kept>(), blocks = indented.Blocks()
   for index, candidate in found {
     invariant if index < found.size {
       (every change in changes { change.at + change.from.size < found[index].at })
@@ -40,7 +41,8 @@ fn review(text: Str, table: PrefixTable) -> (List<Change>, List<Kept>) {
     // Only the next two words matter, and each candidate is a word. Seeking them no further keeps
     // the work linear, even where one candidate's markup overlaps the next one's.
     horizon = found.get(index + 2)?.gap_at else text.size
-    match take judge(text, candidate, horizon, table) {
+    is_in_code = blocks.has(text, candidate.at)
+    match take judge(text, candidate, horizon, is_in_code, table) {
       :pass => {}
       :change(change) => changes.push(change)
       :keep(one) => kept.push(one)
@@ -58,7 +60,13 @@ spec fn is_due(text: Str, candidate: Candidate, table: PrefixTable) -> Bool {
 
 type Verdict = pass | change(Change) | keep(Kept)
 
-fn judge(text: Str, candidate: Candidate, horizon: Size, table: PrefixTable) -> Verdict {
+fn judge(
+  text: Str,
+  candidate: Candidate,
+  horizon: Size,
+  is_in_code: Bool,
+  table: PrefixTable,
+) -> Verdict {
   proved require candidate.is_in(text) and text.is_boundary(horizon)
   claim if result is :change(change) {
     change.at == candidate.at
@@ -96,6 +104,8 @@ fn judge(text: Str, candidate: Candidate, horizon: Size, table: PrefixTable) -> 
   if doubt_about(is_label(text, candidate, next, following), choice) is some(doubt) {
     return :keep(Kept { at, written, doubt, choice })
   }
+
+  if is_in_code { return :keep(Kept { at, written, doubt: :code, choice }) }
 
   is_in_capitals = is_shouted(text, candidate, next, following, choice.reason is :letter(_))
   to = opposite(candidate.spelling, is_in_capitals).written

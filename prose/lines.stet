@@ -7,6 +7,8 @@ import ./markup { piece_at }
 // A line's margin is its indentation, with any ">" of a quotation.
 pub const margin = ascii_set(" \t>")
 
+pub const blanks = ascii_set(" \t")
+
 const digits = ascii_set("0123456789")
 const rule_marks = ascii_set("=-*_~^+ ")
 
@@ -116,6 +118,35 @@ fn width(start: [u8]) -> Int {
   columns
 }
 
+// Whether a line has four or more columns of indentation. In a quotation, they count from after the
+// ">" and one space. A ">" that's indented that far is code itself, as in Python's ">>>".
+pub fn is_indented(line: Str) -> Bool {
+  var rest = line.trim_prefix("\u{feff}")
+  while width(rest.bytes[..rest.bytes.skip(0, blanks)]) < 4 {
+    decreases rest.size
+
+    rest = rest.trim_start_chars(blanks)
+    while after_list_marker(rest) is some(item) { rest = item.trim_start_chars(blanks) }
+    rest = (rest.strip_prefix(">") else return false).trim_prefix(" ")
+  }
+
+  true
+}
+
+// Whether the line that a position is in is blank, a heading or a heading's underline.
+pub fn is_blank_or_heading(text: Str, at: Size) -> Bool {
+  require at <= text.size
+
+  line = line_around(text, at)
+  rest = unicode.trim(without_margin(line))
+  if rest.is_empty() or is_heading(unicode.trim(content(line))) { return true }
+  if not (rest.trim_start_chars("=").is_empty() or rest.trim_start_chars("-").is_empty()) {
+    return false
+  }
+
+  text.bytes[..at].find_last('\n') is some(feed) and not stands_alone(line_around(text, feed))
+}
+
 // What a line has after its margin and any list markers.
 pub fn content(line: Str) -> Str {
   claim line.ends_with(result)
@@ -134,8 +165,11 @@ fn share_paragraph(above: Str, below: Str) -> Bool {
 // Whether it's blank, a heading, a heading's underline or a rule.
 fn stands_alone(line: Str) -> Bool {
   rest = unicode.trim(content(line))
-  rest.trim_start_chars(rule_marks).is_empty()
-    or rest.starts_with("#") and is_set_apart(rest.trim_start_chars("#"))
+  rest.trim_start_chars(rule_marks).is_empty() or is_heading(rest)
+}
+
+fn is_heading(text: Str) -> Bool {
+  text.starts_with("#") and is_set_apart(text.trim_start_chars("#"))
 }
 
 fn starts_item(above: Str, line: Str) -> Bool {

@@ -62,6 +62,9 @@ fn check_hostile_text() {
     "e <!--\n```\n-->\n```\n",
     "e <code>\n```\n</code>\n```\n",
     "\n",
+    "\n    a egg",
+    "\n=\n\ta",
+    "> ",
     "e\n> A ",
     "\n<b x='",
     "a \u{1b}[1",
