@@ -12,3 +12,127 @@ test "prices and variables make no formula" {
   expect corrected(page.replace("@", "a")) == page.replace("@", "an")
   expect doubts(page.replace("@", "a")) == []
 }
+
+// Whether each @ of this page is corrected, and each % is kept as code.
+fn expect_formulas_kept(page: Str) {
+  text = page.replace("@", "a").replace("%", "a")
+  var kept = List<Text>()
+  for at, byte in page.bytes {
+    if byte == '%' { kept.push("{at} code") }
+  }
+
+  expect corrected(text) == page.replace("@", "an").replace("%", "a")
+  expect doubts(text) == kept
+}
+
+// What can stand in a formula without ending it.
+const fillers = [
+  "y", "2", "=", "y\ny", "y\r\n> y", "é", "\\$", "\\\\\\$", "\\$\\$", "`$`", "`x$ $$`", "&#36;",
+  "<code>x$ $$</code>", "<b id='x$ $$'>", "<!-- x$ $$ -->",
+]
+
+// Prose whose dollar signs neither open a formula nor close one.
+const bystanders = [
+  "so",
+  "$5",
+  "$5-$8",
+  "$HOME",
+  "5$",
+  "$",
+  "$\u{a0}x",
+  "\\$x",
+  "x\\$",
+  "\\$\\$",
+  "`$x`",
+  "`$$`",
+  "<b id='$x'>",
+  "<var>$$</var>",
+  "<!--$$-->",
+  "&#36;x",
+]
+
+// Each ends a paragraph.
+const breaks = [
+  "\n\n",
+  "\r\n \r\n",
+  "\n>\n> ",
+  "\n- ",
+  "\n1. ",
+  "\n# Title\n",
+  "\n---\n",
+  "\n~~~\n$$ x$\n~~~\n",
+  "\n<p>",
+  "\n| x |\n| ",
+  "\n\n    $$ $x\n",
+]
+
+type Filler = Int where 0 <= it < 15
+type Bystander = Int where 0 <= it < 16
+type Break = Int where 0 <= it < 11
+
+expect fillers.size == 15 and bystanders.size == 16 and breaks.size == 11
+
+type Part =
+  | inline_formula(List<Filler>)
+  | display_formula(List<Filler>)
+  | prose(Bystander)
+  | broken(Break)
+
+fn formula_of(drawn: [Filler]) -> Text { drawn.map(at => "{fillers[at]} % x ").join("") }
+
+fn Part.written(self) -> Text {
+  match self {
+    :inline_formula(drawn) => "${formula_of(drawn)}+ % x$"
+    :display_formula(drawn) => "$$ {formula_of(drawn)}$y$ + % x $$"
+    :prose(at) => "{bystanders[at]} so"
+    :broken(at) => "$$ and @ egg, $x{breaks[at]}so @ egg, x$ $$ @ egg\n\nSo"
+  }
+}
+
+fn expect_parts(parts: [Part]) {
+  // A "$" with spaces around it opens nothing, and keeps "$HOME" and a later "5$" apart.
+  expect_formulas_kept(parts.map(part => "It is @ egg, {part.written()} @ owl, $ ").join(""))
+}
+
+test "formulas stay, and the prose between them is corrected" (parts: List<Part>) {
+  expect_parts(parts)
+}
+
+test "no filler ends a formula, and no bystander or earlier paragraph opens one" {
+  filler = each(0..15)
+  for formula in [Part.inline_formula([filler]), Part.display_formula([filler])] {
+    for at in 0..16 {
+      expect_formulas_kept("So {bystanders[at]} @ egg, {formula.written()} @ owl {bystanders[at]}")
+    }
+
+    for at in 0..11 { expect_parts([:broken(at), formula]) }
+  }
+}
+
+test "a formula's ends go by the characters next to them" {
+  expect_formulas_kept(
+    each(
+      "$ y + @ x$",
+      "$\ny + @ x$",
+      "$\u{a0}y + @ x$",
+      "$y + @ x $",
+      "$y + @ x\n$",
+      "$y + @ x\u{a0}$",
+      "$y + @ x$2",
+      "$y + @ x$2 + % x$",
+      "$2 + % x$s",
+      "$é + % x é$",
+      "\\\\$y + % x\\\\$",
+      "$y$$y + % x$",
+      "$y$, @ egg, y$",
+      "$$y + % x$$2",
+      "$$y$$ @ egg $$y + % x$$",
+      "$$y$$ @ egg $$",
+      "$$y + % x$",
+    )
+  )
+}
+
+test "labels and guesses work in a formula as they do outside it" {
+  expect doubts("$y + a = 1 + an herb$") == ["5 label", "13 pronunciation"]
+}
