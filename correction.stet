@@ -2,6 +2,7 @@
 
 import ./choice { Choice, choice_for, choose }
 import ./prose/candidates { Candidate, Spelling, has_no_code }
+import ./prose/formulas
 import ./prose/indented
 import ./prose/labels { is_label, is_plain_label, is_shouted }
 import ./prose/lines
@@ -26,7 +27,9 @@ fn review(text: Str, table: PrefixTable) -> (List<Change>, List<Kept>) {
   claim if has_no_code(text.bytes) { misses_nothing(text, table, result.0, result.1) }
   claim every kept in result.1 { has_cause(text, kept) }
 
-  found = candidates.find(text)
+  findings = candidates.find(text)
+  found = findings.candidates
+  math = formulas.find(text, findings.dollars)
   var changes = List<Change>(), kept = List<Kept>(), blocks = indented.Blocks()
   for index, candidate in found {
     invariant if index < found.size {
@@ -41,7 +44,7 @@ fn review(text: Str, table: PrefixTable) -> (List<Change>, List<Kept>) {
     // Only the next two words matter, and each candidate is a word. Seeking them no further keeps
     // the work linear, even where one candidate's markup overlaps the next one's.
     horizon = found.get(index + 2)?.gap_at else text.size
-    is_in_code = blocks.has(text, candidate.at)
+    is_in_code = blocks.has(text, candidate.at) or math.has(candidate.at)
     match take judge(text, candidate, horizon, is_in_code, table) {
       :pass => {}
       :change(change) => changes.push(change)

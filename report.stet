@@ -21,7 +21,7 @@ pub data Kept { at: Size, written: Text, doubt: Doubt, choice: Choice }
 pub type Doubt =
   | label          // It may be a label or a variable, as in "vitamin A is".
   | pronunciation  // The next word might be spoken so that it's right.
-  | code           // It would have been changed, but it's in an indented block.
+  | code           // It would have been changed, but it's in an indented block or a formula.
 
 pub spec fn swap_articles(text: [u8], changes: [Change]) -> Bool {
   every change in changes { is_swap(text, change) }

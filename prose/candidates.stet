@@ -76,16 +76,27 @@ pub spec fn has_spaced_articles(found: [Candidate], text: [u8], end: Int) -> Boo
   }
 }
 
-pub fn find(text: Str) -> List<Candidate> {
-  claim if has_no_code(text.bytes) { has_spaced_articles(result, text.bytes, text.size) }
-  claim every found in result { found.is_in(text) }
-  claim every i in 0..result.size {
-    every j in 0..i { result[j].end() < result[i].at }
+// What a text has outside its code and tags.
+pub data Findings {
+  candidates: List<Candidate>,
+  dollars: List<Size>,  // Where each "$" is, since two of them may hold a formula.
+}
+
+pub fn find(text: Str) -> Findings {
+  claim if has_no_code(text.bytes) {
+    has_spaced_articles(result.candidates, text.bytes, text.size)
   }
+
+  claim every found in result.candidates { found.is_in(text) }
+  claim every i in 0..result.candidates.size {
+    every j in 0..i { result.candidates[j].end() < result.candidates[i].at }
+  }
+
+  claim every at in result.dollars { text.get(at) == '$' }
 
   // `is_joined` says that a letter here would be part of something longer, as in "Q&A" or "f(a".
   var candidates = List<Candidate>(), before = Context(), at = 0, is_joined = false
-  var spans = code.Spans(), brackets = Brackets()
+  var spans = code.Spans(), brackets = Brackets(), dollars = List<Size>()
   while at < text.size {
     invariant text.is_boundary(at) and before.is_within(text, at) and spans.is_ready(text, at)
     invariant before.is_current(text.bytes, at) and brackets.are_within(text, at)
@@ -133,6 +144,7 @@ pub fn find(text: Str) -> List<Candidate> {
       :character(c) => {
         // Nothing starts inside a run of letters and digits, so it's passed in one step.
         if is_alphanumeric(text[at]) { end = text.bytes.skip(end, alphanumerics) }
+        if text[at] == '$' { dollars.push(at) }
         brackets.pass_character(edit before, text, c, at, end)
         if c.is_space() or c is '"' | '“' | '—' | '…' {
           is_joined = false
@@ -145,7 +157,7 @@ pub fn find(text: Str) -> List<Candidate> {
     at = end
   }
 
-  candidates
+  Findings { candidates, dollars }
 }
 
 // In prose, a tag or a comment that would end in a fenced block is only its characters.

@@ -65,6 +65,12 @@ fn check_hostile_text() {
     "\n    a egg",
     "\n=\n\ta",
     "> ",
+    "$",
+    "$e a e ",
+    "$e a e$ ",
+    "$e\n",
+    "$$\n\n",
+    "\\$",
     "e\n> A ",
     "\n<b x='",
     "a \u{1b}[1",

@@ -78,7 +78,7 @@ type Part =
   | prose(Bystander)
   | broken(Break)
 
-fn formula_of(drawn: [Filler]) -> Text { drawn.map(at => "{fillers[at]} % x ").join("") }
+fn formula_of(drawn: [Filler]) -> Text { drawn.map(at => "{fillers[at]} % x + ").join("") }
 
 fn Part.written(self) -> Text {
   match self {
