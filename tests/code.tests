@@ -214,3 +214,8 @@ test "an escaped backslash doesn't escape the tag after it" {
 test "a stray backtick doesn't reach into the next row of a table" {
   expect is_stepped_over("| ` | a backtick |\n| `echo a egg` | a command |\n\n")
 }
+
+test "the inner closing tag of nested elements doesn't end the outer one" {
+  expect corrected("<kbd><kbd>git</kbd> add a index</kbd> is a egg.")
+    == "<kbd><kbd>git</kbd> add a index</kbd> is an egg."
+}
