@@ -115,3 +115,65 @@ test "a backslash escapes only the first of several backticks, and none that clo
 test "a span can go on to a line that starts with a bar" {
   expect correct("Run `ls\n| grep a egg` or a owl").text == "Run `ls\n| grep a egg` or an owl"
 }
+
+// Tags in and around elements of one name, which NAME stands for.
+table Step  | written: Str       | depth_change: Int {
+  open      | "<NAME>"           | 1
+  open_with | "<UPPER\n id='x'>" | 1
+  close     | "</NAME>"          | -1
+  close_big | "</UPPER >"        | -1
+  empty     | "<NAME/>"          | 0
+  longer    | "<NAMEx>"          | 0
+  other     | "<b></b></NAME-x>" | 0
+}
+
+// The step at which the element that this one opens ends, if any.
+fn closing_step(steps: [Step], start: Size) -> Size? {
+  for end in start..steps.size {
+    if steps[start..end + 1].sum(step => step.depth_change) == 0 { return end }
+  }
+
+  steps[start..].find_where(step => step.depth_change < 0).map(offset => start + offset)
+}
+
+fn expect_nesting(element: Element, steps: [Step]) {
+  name = element.tag_name()
+  var text = "", expected = "", hidden_until = 0
+  for index, step in steps {
+    if index >= hidden_until and step.depth_change > 0 {
+      hidden_until = closing_step(steps, index) else steps.size
+    }
+
+    tag = step.written.replace("NAME", name).replace("UPPER", name.upper_ascii())
+    text.add("{tag} is a egg. ")
+    expected.add("{tag} is {if index < hidden_until { "a" } else { "an" }} egg. ")
+  }
+
+  expect correct(text).text == expected
+  expect correct(text).kept == []
+}
+
+test "an element ends at its matching tag, or else at the first that closes one" (
+  element: Element,
+  steps: List<Step>,
+) {
+  expect_nesting(element, steps)
+}
+
+test "every short run of opening and closing tags nests as it should" {
+  pattern = each(0..256)
+  expect_nesting(:kbd, List.filled_by(8, bit => if (pattern >> bit) % 2 == 0 {
+    :open
+  } else {
+    :close
+  }))
+}
+
+test "nested elements can't end inside a fenced block" {
+  page = each(
+    "Use <code> so:\n```\n<code>x</code> a egg\n```\nIt is @ egg, `</code>`.",
+    "Use <code><code>x</code> so:\n```\n</code> a egg\n```\nIt is @ egg.",
+  )
+
+  expect correct(page.replace("@", "a")).text == page.replace("@", "an")
+}
