@@ -96,7 +96,8 @@ pub fn find(text: Str) -> Findings {
 
   // `is_joined` says that a letter here would be part of something longer, as in "Q&A" or "f(a".
   var candidates = List<Candidate>(), before = Context(), at = 0, is_joined = false
-  var spans = code.Spans(), brackets = Brackets(), dollars = List<Size>()
+  var spans = code.Spans(), elements = code.Elements()
+  var brackets = Brackets(), dollars = List<Size>()
   while at < text.size {
     invariant text.is_boundary(at) and before.is_within(text, at) and spans.is_ready(text, at)
     invariant before.is_current(text.bytes, at) and brackets.are_within(text, at)
@@ -131,7 +132,7 @@ pub fn find(text: Str) -> Findings {
         if not tag.is_styling() { is_joined = tag.name is "sub" | "sup" }
         if tag.is_block() { before.widen(:paragraph) }
         if tag.name == "br" { before.widen(:lead_in) }
-        if code.element_end(text, at, piece) is some(code_end) {
+        if elements.end(text, at, piece) is some(code_end) {
           before.pass_code()
           end = code_end
         }

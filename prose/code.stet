@@ -1,7 +1,7 @@
 // Finds where code ends, in Markdown and in HTML, so that correction can step over it.
 
 import ./lines { line_end }
-import ./markup { Piece, is_escaped, piece_at }
+import ./markup { Piece, Tag, is_escaped, piece_at }
 
 // If the line that starts here opens a fenced block, returns where its last line ends. A
 // fence that's never closed runs to the end of its quotation, or else of the text.
@@ -84,9 +84,16 @@ pub fn runs_into_fence(text: Str, at: Size, piece: Piece) -> Bool {
   text[at] == '<' and interrupting_fence(text, at, piece.end) is not none
 }
 
+// Knows where the opening tags are that no closing tag matches, so that they don't each search the
+// rest of the text.
+pub type Elements { unmatched: Set<Size> = Set() }
+
+pub fn Elements.new() -> Elements { Elements {} }
+
 // If this piece, which starts at `at`, opens a code element, returns where its code ends. That's at
-// its closing tag, or at a fenced block which holds that tag, or else at the end of the text.
-pub fn element_end(text: Str, at: Size, piece: Piece) -> Size? {
+// its closing tag, or at a fenced block which holds that tag, or else at the end of the text. Its
+// closing tag is the one that matches it, or the first with its name if none does.
+pub fn Elements.end(edit self, text: Str, at: Size, piece: Piece) -> Size? {
   require at < piece.end and text.is_boundary(at) and text.is_boundary(piece.end)
   claim if result is some(end) { at < end <= text.size and text.is_boundary(end) }
   claim if result is some(end) {
@@ -100,11 +107,32 @@ pub fn element_end(text: Str, at: Size, piece: Piece) -> Size? {
 
   for end in from..text.size {
     if text[end] == '<' and tag.is_closed_by(text[end..]) {
-      return interrupting_fence(text, at, end) else end
+      if interrupting_fence(text, at, end) is some(fence) { return fence }
+      if @matching_tag(text, at, tag) is some(later) and later > end {
+        return interrupting_fence(text, at, later) else later
+      }
+
+      return end
     }
   }
 
   text.size
+}
+
+// Where the closing tag is that matches the opening one at this position.
+fn Elements.matching_tag(edit self, text: Str, at: Size, tag: Tag) -> Size? {
+  claim if result is some(end) { text.get(end) == '<' }
+
+  if @unmatched.has(at) { return none }
+  var open: List<Size> = [at]
+  for start in at + 1..text.size {
+    if text[start] != '<' { continue }
+    if tag.is_opened_by(text[start..]) { open.push(start) }
+    if tag.is_closed_by(text[start..]) and open.pop() == at { return start }
+  }
+
+  @unmatched.extend(open)
+  none
 }
 
 // If the HTML from `start` to `end` would end inside a fenced block, returns where that starts.

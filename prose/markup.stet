@@ -217,6 +217,14 @@ pub fn Tag.is_closed_by(self, text: Str) -> Bool {
     and text.bytes[2..text.bytes.skip(2, name_bytes)].equals_no_case_ascii(@name)
 }
 
+// Whether this text starts with a tag that opens an element of this name, unlike "<code/>".
+pub fn Tag.is_opened_by(self, text: Str) -> Bool {
+  text.starts_with("<")
+    and text.bytes[1..text.bytes.skip(1, name_bytes)].equals_no_case_ascii(@name)
+    and tag(text) is some(piece)
+    and not text[..piece.end].ends_with("/>")
+}
+
 fn Tag.is_closed_next(self, after: Str) -> Bool {
   next = after[after.bytes.find_or_end('<')..]
   next.first_bytes(@name.size + 3).equals_no_case_ascii("</{@name}>")

@@ -45,6 +45,11 @@ fn check_hostile_text() {
     "a &",
     "&amp",
     "<code> tag ",
+    "<kbd><kbd></kbd> a ",
+    "<kbd><kbd></kbd><var><var></var>",
+    `<kbd x="</kbd>"><kbd></kbd>`,
+    "`<kbd x='`<kbd><kbd></kbd>`'>`",
+    "e <kbd>\n```\n<kbd><kbd></kbd>\n```\n",
     `a \</code> `,
     `\</pre>\</var>`,
     "\\",
