@@ -219,3 +219,8 @@ test "the inner closing tag of nested elements doesn't end the outer one" {
   expect corrected("<kbd><kbd>git</kbd> add a index</kbd> is a egg.")
     == "<kbd><kbd>git</kbd> add a index</kbd> is an egg."
 }
+
+test "a comment starts at its first mark" {
+  expect corrected("<!-- old: a apple <!-- note --> It is a egg.")
+    == "<!-- old: a apple <!-- note --> It is an egg."
+}
