@@ -1,7 +1,7 @@
 // Draws text that's hidden from correction within a line: code spans, code elements, comments and
 // a tag's attributes. code.tests does the same for fenced blocks.
 
-import article { correct }
+import article { choose, correct }
 
 // Wrong articles, and marks that might seem to open or close something.
 const fillers = [
@@ -38,7 +38,7 @@ fn Cover.is_broken_by(self, filler: Str) -> Bool {
   match self {
     :span(ticks) => filler.count("`") == ticks or filler is "x\n\ny" | "x\n- y"
     :element(element, _, _) => filler.lower_ascii() == "</{element.tag_name()}>"
-    :comment => filler is "-->" | "<!--"
+    :comment => filler == "-->"
     :attribute(attribute) => filler.contains(attribute.quote)
   }
 }
@@ -173,6 +173,49 @@ test "nested elements can't end inside a fenced block" {
   page = each(
     "Use <code> so:\n```\n<code>x</code> a egg\n```\nIt is @ egg, `</code>`.",
     "Use <code><code>x</code> so:\n```\n</code> a egg\n```\nIt is @ egg.",
+  )
+
+  expect correct(page.replace("@", "a")).text == page.replace("@", "an")
+}
+
+const comment_parts = ["<!--", "\\<!--", "<!", "-", ">", " a egg ", "\n", "\\", "<b>"]
+
+type CommentPart = Int where 0 <= it < 9
+
+expect comment_parts.size == 9
+
+// A comment runs from its first mark to the first "-->" after that, and is as good as not there.
+fn expect_comment_hidden(drawn: [CommentPart]) {
+  (inside, _) = "{drawn.map(at => comment_parts[at]).join("")}-->".cut_text("-->")
+  comment = "<!--{inside}-->"
+  expect choose("{comment}h{comment}our") == choose("hour")
+
+  page = "So @{comment} egg, {comment} or @ owl <!-- is @ egg <!-- too"
+  expect correct(page.replace("@", "a")).text == page.replace("@", "an")
+  expect correct(page.replace("@", "a")).kept == []
+}
+
+test "a comment is hidden and looked past, whatever marks it holds" (drawn: List<CommentPart>) {
+  expect_comment_hidden(drawn)
+}
+
+test "no three marks in a comment open it up" {
+  first = each(0..9)
+  for second in 0..9 {
+    for third in 0..9 { expect_comment_hidden([5, first, second, third]) }
+  }
+}
+
+test "an article goes by the word after a comment that holds another" {
+  expect correct("It is a <!-- x <!-- y --> egg.").text == "It is an <!-- x <!-- y --> egg."
+}
+
+test "marks that nothing closes, or only a fenced block does, hide nothing" {
+  page = each(
+    "So <!-- @ egg <!-- @ egg <!-- @ egg",
+    "So @<!-- x <!-- y --> egg, a<!-- x <!-- y",
+    "So <!-- @ egg <!-- @ egg\n```\n--> a egg\n```\nSo <!-- a egg <!-- --> @ egg",
+    "So <!-- @ egg\n<!-- a egg\n```\n--> @ egg",
   )
 
   expect correct(page.replace("@", "a")).text == page.replace("@", "an")
