@@ -4,7 +4,7 @@
 In the first three, `correct` changes text that was right.
 1. Should a sentence's opening "A" be safer? "A agreed." and "A often wins" get an "An". Keeping them takes grammar, or else never correcting an opening "A".
 2. Should names and jargon be uncertain? Spelling misleads in "an Umayyad caliph", "a Unabomber letter", "an Fe atom" and "a urllib call", and each is changed unless my table has it. Doubting every such word would also keep "an Ukrainian" and "an Ferrari".
-3. Is more markup worth parsing? Text is changed in a link's title, before a comment's second "<!--", in a span after a lone backtick in the same table row, and in the block after a fence that a list item left unclosed.
+3. Is more markup worth parsing? Text is changed in a link's title, in a span after a lone backtick in the same table row, and in the block after a fence that a list item left unclosed.
 4. Should I be told when the rest of my text is skipped? "Use the `<script>` to load it", without its backticks, or a title underlined with tildes, opens code that never closes. Nothing after it is corrected or reported.
 
 ## Rules that must always hold
@@ -30,9 +30,9 @@ Choosing
 
 Correcting
 - An article is followed by whitespace, so "(a)", "A-list" and "a/an" are never changed. Nor is one whose next word is in another paragraph or block, such as the label of the heading "## A".
-- An article is also passed over, and not reported, if its next word is behind what looks like a tag or a comment that holds two more articles, as in "an `<!--` … `-->`".
+- An article is also passed over, and not reported, if its next word is behind what looks like a tag or a comment that holds two more articles, as in "an `<!--` … `-->`". For this, and in `choose`, the text from one "<!--" to another is looked past even if nothing closes them.
 - Emphasis may close anywhere in its paragraph. A mark in a later one doesn't close it.
-- Code is what's in backticks, a fence, or a `code`, `kbd`, `math`, `pre`, `samp`, `script`, `style`, `tt` or `var` element. An element ends at its matching closing tag, or at the first with its name if none matches. An unclosed fence or element runs to the end. A bare tag before the word "tag" or "element" is only a mention, unless its closing tag is the next one. Tags, with their attributes, and comments are left alone too, but a comment that holds a second "<!--" starts only there. In prose, a backslash escapes the "<", the backtick or the backslash after it, which then starts nothing.
+- Code is what's in backticks, a fence, or a `code`, `kbd`, `math`, `pre`, `samp`, `script`, `style`, `tt` or `var` element. An element ends at its matching closing tag, or at the first with its name if none matches. An unclosed fence or element runs to the end. A bare tag before the word "tag" or "element" is only a mention, unless its closing tag is the next one. Tags, with their attributes, and comments are left alone too. A comment runs from its first "<!--" to the next "-->". In prose, a backslash escapes the "<", the backtick or the backslash after it, which then starts nothing.
 - A fence opens where three or more backticks or tildes start a line, after any indentation, ">" or list marker, unless it's of backticks and the line has more of them later. It closes at a line that has at least as many of the same mark, nothing else but whitespace and as many leading ">" as the opening line, and no more than three further columns of indentation. A quoted block also ends with its quotation, but one in a list doesn't end with its item.
 - An indented block starts at a line with four or more columns of indentation that starts the text, or follows a blank line or a heading. A heading starts with "#", or is underlined with "=" or "-". The block goes on through blank lines and other lines with four or more. Tabs stop at every fourth column. In a quotation, columns and tab stops count from after the last ">" and one space, but a ">" that's itself four columns in is code, as in Python's ">>>".
 - A formula runs from "$$" to the next "$$" in its paragraph. Or it runs from a "$" with no whitespace after it to the next "$" in its paragraph, if that one has no whitespace before it and no digit after it. Signs are paired from left to right, and if nothing closes a "$$", its second sign may still open a formula. A dollar sign doesn't count if it's escaped, in code, in an indented block, or in a tag or a comment. A paragraph ends as it does for a span, so a line that starts with "+ " or "- " ends it.

@@ -96,7 +96,7 @@ pub fn find(text: Str) -> Findings {
 
   // `is_joined` says that a letter here would be part of something longer, as in "Q&A" or "f(a".
   var candidates = List<Candidate>(), before = Context(), at = 0, is_joined = false
-  var spans = code.Spans(), elements = code.Elements()
+  var spans = code.Spans(), elements = code.Elements(), comments = code.Comments()
   var brackets = Brackets(), dollars = List<Size>()
   while at < text.size {
     invariant text.is_boundary(at) and before.is_within(text, at) and spans.is_ready(text, at)
@@ -120,11 +120,11 @@ pub fn find(text: Str) -> Findings {
 
     if not is_joined
         and spelling_at(text, at) is some(spelling)
-        and gap_after(text, at, spelling) is some(gap_at) {
+        and gap_after(text, at, spelling, edit comments) is some(gap_at) {
       candidates.push(Candidate { at, spelling, before, gap_at })
     }
 
-    piece = prose_piece_at(text, at)
+    piece = prose_piece_at(text, at, edit comments)
     var end = piece.end
     match piece.kind {
       :invisible => {}
@@ -161,8 +161,9 @@ pub fn find(text: Str) -> Findings {
   Findings { candidates, dollars }
 }
 
-// In prose, a tag or a comment that would end in a fenced block is only its characters.
-fn prose_piece_at(text: Str, at: Size) -> Piece {
+// In prose, a whole comment is one piece. A tag or a comment that would end in a fenced block is
+// only its characters.
+fn prose_piece_at(text: Str, at: Size, edit comments: code.Comments) -> Piece {
   require at < text.size and text.is_boundary(at)
   claim at < result.end <= text.size
   claim text.is_boundary(result.end)
@@ -170,8 +171,14 @@ fn prose_piece_at(text: Str, at: Size) -> Piece {
   claim result.end == at + 1 or not ends_word(text.bytes, result.end)
 
   piece = piece_at(text, at)
-  if code.runs_into_fence(text, at, piece) { return Piece { kind: :character('<'), end: at + 1 } }
-  piece
+  if text[at] != '<' { return piece }
+
+  bracket = Piece { kind: :character('<'), end: at + 1 }
+  if piece.kind is :invisible {
+    return Piece { kind: :invisible, end: comments.end(text, at, piece) else return bracket }
+  }
+
+  if code.runs_into_fence(text, at, piece) { bracket } else { piece }
 }
 
 fn spelling_at(text: Str, at: Size) -> Spelling? {
@@ -199,7 +206,7 @@ fn is_alphanumeric(byte: u8) -> Bool { byte.is_letter() or byte.is_digit() }
 
 // An article is followed by a space, unlike the letters of "(a)", "A-list" and "A*". It may be in
 // bold, but a lone letter in italics is a variable.
-fn gap_after(text: Str, start: Size, spelling: Spelling) -> Size? {
+fn gap_after(text: Str, start: Size, spelling: Spelling, edit comments: code.Comments) -> Size? {
   proved require appears_at(text.bytes, spelling.written.bytes, start)
   claim if result is some(gap_at) { is_gap(text, start + spelling.written.size, gap_at) }
   claim if text.get(start + spelling.written.size) is some(next) and next.is_space() {
@@ -212,7 +219,7 @@ fn gap_after(text: Str, start: Size, spelling: Spelling) -> Size? {
   }
 
   while at < text.size {
-    piece = prose_piece_at(text, at)
+    piece = prose_piece_at(text, at, edit comments)
     match piece.kind {
       :invisible => {}
       :tag(tag) => if not (tag.is_closing and tag.is_styling() and tag.name != "i") { return none }

@@ -77,11 +77,34 @@ fn run_size(text: Str, at: Size) -> Size? {
   text.bytes.skip(at, "`") - at
 }
 
-// Whether this piece, which starts at `at`, is a tag or a comment that would end in a fenced block.
+// Knows the latest stretch in which a comment was left open, so that the ones that start inside it
+// don't each search the rest of it.
+pub type Comments { open_from: Size = 0, open_until: Size = 0 }
+
+pub fn Comments.new() -> Comments { Comments {} }
+
+// Returns where the comment ends whose first piece this is, unless it's never closed or would end
+// in a fenced block. Inside such a comment, another counts only if it's all one piece.
+pub fn Comments.end(edit self, text: Str, at: Size, piece: Piece) -> Size? {
+  require at + 4 <= piece.end <= text.size and text.is_boundary(at)
+  claim if result is some(end) { at < end <= text.size and text[end - 1] == '>' }
+
+  is_inside = @open_from <= at < @open_until
+  limit = if is_inside { piece.end } else { text.size }
+  close = text.bytes[at + 4..limit].find_bytes("-->").map(offset => at + 4 + offset + 3)
+  if close is some(end) and interrupting_fence(text, at, end) is none { return end }
+  if not is_inside {
+    self = Comments { open_from: at, open_until: close else text.size }
+  }
+
+  none
+}
+
+// Whether this piece, which starts at `at`, would end in a fenced block.
 pub fn runs_into_fence(text: Str, at: Size, piece: Piece) -> Bool {
   require at < piece.end and text.is_boundary(at) and text.is_boundary(piece.end)
 
-  text[at] == '<' and interrupting_fence(text, at, piece.end) is not none
+  interrupting_fence(text, at, piece.end) is not none
 }
 
 // Knows where the opening tags are that no closing tag matches, so that they don't each search the

@@ -75,7 +75,9 @@ pub fn piece_at(text: Str, at: Size) -> Piece {
   }
 
   claim if text[at] != '<' { result.kind is not :tag(_) }
-  claim result.end == at + 1 or not ends_word(text.bytes, result.end)
+  claim if text[at] != '<' or result.kind is not :invisible {
+    result.end == at + 1 or not ends_word(text.bytes, result.end)
+  }
 
   rest = text[at..]
   special = match rest[0] {
@@ -127,17 +129,28 @@ fn kind_of(c: Char) -> Kind {
   if Int(c) > 127 and unicode.is_default_ignorable(c) { :invisible } else { :character(c) }
 }
 
-// The search stops at the next comment, so that unclosed ones aren't each read to the end.
+// A comment that holds another "<!--" is read as two pieces, the second of which starts there. That
+// keeps unclosed ones from each being read to the end. `code.Comments` finds out if they're closed.
 fn comment(text: Str) -> Piece? {
-  claim if result is some(piece) { 0 < piece.end <= text.size and text[piece.end - 1] < 128 }
+  claim if result is some(piece) {
+    4 <= piece.end <= text.size and (text[piece.end - 1] == '>' or text.get(piece.end) == '<')
+  }
 
   if not text.starts_with("<!--") { return none }
   for at in 4..text.size {
     if text.bytes[at..].starts_with("-->") { return Piece { kind: :invisible, end: at + 3 } }
-    if text.bytes[at..].starts_with("<!--") { break }
+    if is_inner_comment(text, at) { return Piece { kind: :invisible, end: at } }
   }
 
   none
+}
+
+// Whether a "<!--" here would start a piece. In "<!-->", its dashes close the comment around it.
+fn is_inner_comment(text: Str, at: Size) -> Bool {
+  require at < text.size
+
+  after = text.bytes[at..].strip_prefix("<!--") else return false
+  not (after.starts_with(">") or after.starts_with("->") or is_escaped(text, at))
 }
 
 fn color_code(text: Str) -> Piece? {

@@ -35,6 +35,10 @@ fn check_hostile_text() {
     `a <b x="`,
     `a <b x='<b y="`,
     "a <!--",
+    "a<!--",
+    "<!--",
+    "\\<!--",
+    "\n<!--",
     "a <code><!--</code> a <code>--><!--</code> ",
     "a `<!--` ",
     "a `",
@@ -90,6 +94,17 @@ fn check_hostile_text() {
   }
 }
 
+// Each part opens something that only the far end of the text could close.
+fn check_distant_ends() {
+  for at, part in ["a <!--", "a<!--", "a `<!--` ", "e\n> e <b><!--", "e <kbd><kbd></kbd>\n"] {
+    close = "--> {"</kbd>".repeat(size / part.size)}"
+    for end in [close, "\n```\n{close}"] {
+      text = "a {filled(part)}{end}"
+      timed("distant end {at}", () => article.correct(text).text.size >= text.size)
+    }
+  }
+}
+
 // No two runs have the same length, so nothing closes any of them.
 fn check_unclosed_spans() {
   var text = ""
@@ -122,6 +137,7 @@ fn check_tables() {
 fn main() {
   check_prose()
   check_hostile_text()
+  check_distant_ends()
   check_unclosed_spans()
   check_tables()
 }
