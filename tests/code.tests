@@ -224,3 +224,8 @@ test "a comment starts at its first mark" {
   expect corrected("<!-- old: a apple <!-- note --> It is a egg.")
     == "<!-- old: a apple <!-- note --> It is an egg."
 }
+
+test "a backtick that's alone in its cell starts no span" {
+  expect corrected("| ` | Starts `f(x, a int)` here | a egg |")
+    == "| ` | Starts `f(x, a int)` here | an egg |"
+}
