@@ -220,3 +220,57 @@ test "marks that nothing closes, or only a fenced block does, hide nothing" {
 
   expect correct(page.replace("@", "a")).text == page.replace("@", "an")
 }
+
+// What a cell can hold. Each @ is prose.
+const cells = [
+  "`",
+  "``",
+  "```",
+  "Ctrl+` is @ egg",
+  "`x a egg` or ` @ egg",
+  "\\| ` \\| @ egg",
+  "is @ egg",
+  "",
+  "`f(x, a int)`",
+  "So ``x ` a egg`` is @ egg",
+  "So ```x a egg```",
+  "`ls | grep a egg`",
+  "`` x | a egg ``",
+  "` x \\| a egg `",
+  "`\\| a egg`",
+  "x `|` is @ egg",
+]
+
+type Cell = Int where 0 <= it < 16
+
+expect cells.size == 16
+
+table Row  | start: Str | bar: Str | end: Str {
+  spaced   | "| "       | " | "    | " |\n"
+  tight    | "|"        | "|"      | "|\n"
+  quoted   | "> |\t"    | "  |\t"  | " | \r\n"
+  open_end | "  | "     | " | "    | "\n"
+}
+
+fn expect_cells_apart(rows: [(Row, List<Cell>)]) {
+  var page = "Type `x` or so:\n"
+  for (row, drawn) in rows {
+    page.add("{row.start}x{drawn.map(at => "{row.bar}{cells[at]}").join("")}{row.end}")
+  }
+
+  page.add("So `x a egg` is @ egg.")
+  expect correct(page.replace("@", "a")).text == page.replace("@", "an")
+}
+
+test "no backtick in one cell opens up another" (rows: List<(Row, List<Cell>)>) {
+  expect_cells_apart(rows)
+}
+
+test "any two cells can be side by side" {
+  (row, first) = (each(Row.all), each(0..16))
+  for second in 0..16 { expect_cells_apart([(row, [first, second, 8, 6])]) }
+}
+
+test "outside a table, a span may start between bars" {
+  expect correct("So x | ` | a egg ` or a owl").text == "So x | ` | a egg ` or an owl"
+}
