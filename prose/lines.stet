@@ -183,11 +183,13 @@ fn starts_item(above: Str, line: Str) -> Bool {
   }
 
   // A table's rows each start with a bar, unlike the two lines of a shell's pipe.
-  if rest.starts_with("|") { return without_margin(above).starts_with("|") }
+  if is_row(line) { return is_row(above) }
 
   (first, _) = rest.bytes.decode_char(0) else return false
   is_bullet(first) or after_list_marker(rest) is not none
 }
+
+pub fn is_row(line: Str) -> Bool { without_margin(line).starts_with("|") }
 
 fn is_numbered(text: Str) -> Bool { after_list_marker(text) is not none and text[0].is_digit() }
 

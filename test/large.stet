@@ -43,6 +43,7 @@ fn check_hostile_text() {
     "a `<!--` ",
     "a `",
     "a ``x` ",
+    "| ` ",
     "a *",
     "a *e ",
     `a "_e `,
@@ -113,6 +114,11 @@ fn check_unclosed_spans() {
   timed("6,000 unclosed spans", () => article.correct(text).text == text.replace("a egg", "an egg"))
 }
 
+fn check_long_row() {
+  row = filled("| ` | `a egg` | is @ egg ")
+  timed("one long row", () => article.correct(row.replace("@", "a")).text == row.replace("@", "an"))
+}
+
 fn check_tables() {
   var rng = random.new(1), examples = List<Example>()
   for number in 0..300_000 {
@@ -139,5 +145,6 @@ fn main() {
   check_hostile_text()
   check_distant_ends()
   check_unclosed_spans()
+  check_long_row()
   check_tables()
 }

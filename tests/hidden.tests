@@ -226,19 +226,19 @@ const cells = [
   "`",
   "``",
   "```",
-  "Ctrl+` is @ egg",
-  "`x a egg` or ` @ egg",
-  "\\| ` \\| @ egg",
-  "is @ egg",
+  "Ctrl+` is @ egg.",
+  "`x a egg` or ` @ egg.",
+  "\\| ` \\| @ egg.",
+  "is @ egg.",
   "",
   "`f(x, a int)`",
-  "So ``x ` a egg`` is @ egg",
+  "So ``x ` a egg`` is @ egg.",
   "So ```x a egg```",
   "`ls | grep a egg`",
   "`` x | a egg ``",
   "` x \\| a egg `",
   "`\\| a egg`",
-  "x `|` is @ egg",
+  "x `|` is @ egg.",
 ]
 
 type Cell = Int where 0 <= it < 16
