@@ -11,6 +11,9 @@ pub data Correction {
   text: Text,
   changes: List<Change>,
   kept: List<Kept>,  // Those that don't suit the next word, and were left all the same.
+
+  // Where a fence or a code element starts that's never closed, and so hides the rest of the text.
+  unclosed: Size? = none,
 }
 
 // `at` counts bytes in the text that was passed in.
