@@ -137,6 +137,9 @@ test "nothing that's left open above a block is closed inside it" {
 }
 
 test "an unclosed fence runs to the end of its quotation, or else of the text" (block: Block) {
+  expect article.correct(block.unclosed()).unclosed
+    == lead_ins[block.lead_in].size + 1 + block.place.first.size
+
   text = "{block.unclosed()}\nIt is a egg."
   if block.is_quoted() {
     expect is_stepped_over("{block.unclosed()}\n")
