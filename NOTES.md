@@ -1,11 +1,10 @@
 # Notes
 
 ## Open questions about the spec
-In the first three, `correct` changes text that was right.
+In each, `correct` changes text that was right.
 1. Should a sentence's opening "A" be safer? "A agreed." and "A often wins" get an "An". Keeping them takes grammar, or else never correcting an opening "A".
 2. Should names and jargon be uncertain? Spelling misleads in "an Umayyad caliph", "a Unabomber letter", "an Fe atom" and "a urllib call", and each is changed unless my table has it. Doubting every such word would also keep "an Ukrainian" and "an Ferrari".
 3. Is more markup worth parsing? Text is changed in a link's title, and in the block after a fence that a list item left unclosed.
-4. Should I be told when the rest of my text is skipped? "Use the `<script>` to load it", without its backticks, or a title underlined with tildes, opens code that never closes. Nothing after it is corrected or reported.
 
 ## Rules that must always hold
 1. Every example that I build a prefix table from gets its own article back.
@@ -18,6 +17,7 @@ In the first three, `correct` changes text that was right.
 8. Nothing inside a fenced block is changed, whatever the block holds, and the prose after it is still corrected.
 9. Where a choice is uncertain, the article that I wrote stays.
 10. Nothing in an indented block or a formula is changed.
+11. If unclosed code hides the rest of my text, I'm told where it starts, and no change or kept article lies after that.
 
 ## Other rules that a user would notice
 Choosing
@@ -37,6 +37,7 @@ Correcting
 - An indented block starts at a line with four or more columns of indentation that starts the text, or follows a blank line or a heading. A heading starts with "#", or is underlined with "=" or "-". The block goes on through blank lines and other lines with four or more. Tabs stop at every fourth column. In a quotation, columns and tab stops count from after the last ">" and one space, but a ">" that's itself four columns in is code, as in Python's ">>>".
 - A formula runs from "$$" to the next "$$" in its paragraph. Or it runs from a "$" with no whitespace after it to the next "$" in its paragraph, if that one has no whitespace before it and no digit after it. Signs are paired from left to right, and if nothing closes a "$$", its second sign may still open a formula. A dollar sign doesn't count if it's escaped, in code, in an indented block, or in a tag or a comment. A paragraph ends as it does for a span, so a line that starts with "+ " or "- " ends it.
 - In an indented block or a formula, an article that would have been changed is kept, with the doubt `code`. Labels, uncertain choices, fences and tags work there as they do elsewhere.
+- `unclosed` is the byte position of the first mark of a fence, or the "<" of an element, that's never closed and so hides everything to the end. That includes a quoted fence with only whitespace after its quotation.
 - A run of backticks that is no fence opens a span if a run of the same length closes it in the same paragraph, and otherwise hides nothing. A blank line, a fence, a heading, a rule, a new list item or a table's next row ends a paragraph. The next cell doesn't, so a span can hold a bar.
 - A table's row is a line that starts with a bar. There, backticks start no span if they're all that their cell holds. Nor does a single one that has whitespace after it and no later backtick in its cell, as in "| Ctrl+` |". An escaped bar ends no cell.
 - A comment or an element such as `pre` that starts its line is HTML, and no fence opens inside it. One that starts in a sentence can't be closed from inside a fenced block.

@@ -12,7 +12,7 @@ import ./prose/labels { is_plain_label }
 import ./prose/next_word { after_spaces }
 import ./report {
   are_apart, are_in_order, has_cause, is_choice_after, is_kept_article, misses_nothing,
-  swap_articles, with_changes, without_n,
+  stops_at_mark, swap_articles, with_changes, without_n,
 }
 import ./speech/numerals { first_group_suffices, starts_with_numeral, suits_numeral }
 import ./speech/reading
@@ -56,8 +56,9 @@ pub fn with_article(phrase: Str, table: PrefixTable = PrefixTable()) -> Text? {
   "{choice.article.name} {phrase}"
 }
 
-// Corrects the articles in plain text, Markdown or HTML. It leaves labels and code alone, and any
-// article whose choice isn't certain.
+// Corrects the articles in plain text, Markdown or HTML. It leaves labels, code and formulas
+// alone, and any article whose choice isn't certain. If `unclosed` isn't none, the text from there
+// on was skipped.
 pub fn correct(text: Str, table: PrefixTable = PrefixTable()) -> Correction {
   claim terminates
   claim swap_articles(text.bytes, result.changes)
@@ -88,6 +89,11 @@ pub fn correct(text: Str, table: PrefixTable = PrefixTable()) -> Correction {
   // taken for a label only before a symbol or a word such as "and", or at the end of its block.
   claim if has_no_code(text.bytes) { misses_nothing(text, table, result.changes, result.kept) }
   claim every kept in result.kept { has_cause(text, kept) }
+
+  // Where unclosed code is reported, its mark is there, and nothing after it is changed or kept.
+  claim if result.unclosed is some(start) {
+    stops_at_mark(text, start, result.changes, result.kept)
+  }
 
   correction.correct(text, table)
 }

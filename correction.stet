@@ -10,22 +10,23 @@ import ./prose/next_word { markup_runs_past, next_word }
 import ./report {
   Change, Correction, Doubt, Kept, are_apart, are_in_order, has_cause, is_choice_after,
   is_kept_article, is_last_in_block, is_reported, is_swap, looks_wrong, misses_nothing,
-  swap_articles, with_changes, without_n,
+  stops_at_mark, swap_articles, with_changes, without_n,
 }
 import ./tables/prefix_table { PrefixTable }
 
 pub fn correct(text: Str, table: PrefixTable) -> Correction {
-  (changes, kept) = review(text, table)
-  Correction { text: apply(text, changes), changes, kept }
+  (changes, kept, unclosed) = review(text, table)
+  Correction { text: apply(text, changes), changes, kept, unclosed }
 }
 
-fn review(text: Str, table: PrefixTable) -> (List<Change>, List<Kept>) {
+fn review(text: Str, table: PrefixTable) -> (List<Change>, List<Kept>, Size?) {
   claim every change in result.0 { is_sound(text, change, table) }
   claim every kept in result.1 { is_kept_article(text, kept, table) }
   claim are_apart(result.0, result.1)
   claim are_in_order(result.0, result.1)
   claim if has_no_code(text.bytes) { misses_nothing(text, table, result.0, result.1) }
   claim every kept in result.1 { has_cause(text, kept) }
+  claim if result.2 is some(start) { stops_at_mark(text, start, result.0, result.1) }
 
   findings = candidates.find(text)
   found = findings.candidates
@@ -52,7 +53,7 @@ fn review(text: Str, table: PrefixTable) -> (List<Change>, List<Kept>) {
     }
   }
 
-  (changes, kept)
+  (changes, kept, findings.unclosed)
 }
 
 spec fn is_due(text: Str, candidate: Candidate, table: PrefixTable) -> Bool {

@@ -108,6 +108,13 @@ pub spec fn is_reported(at: Int, changes: [Change], kept: [Kept]) -> Bool {
   changes.any(change => change.at == at) or kept.any(one => one.at == at)
 }
 
+// A fence or a tag could start here, and every article that's reported comes before it.
+pub spec fn stops_at_mark(text: Str, start: Int, changes: [Change], kept: [Kept]) -> Bool {
+  text.get(start) is some('`' | '~' | '<')
+    and (every change in changes { change.at < start })
+    and every one in kept { one.at < start }
+}
+
 // No change touches an article that's kept.
 pub spec fn are_apart(changes: [Change], kept: [Kept]) -> Bool {
   every change in changes {

@@ -80,6 +80,7 @@ pub spec fn has_spaced_articles(found: [Candidate], text: [u8], end: Int) -> Boo
 pub data Findings {
   candidates: List<Candidate>,
   dollars: List<Size>,  // Where each "$" is, since two of them may hold a formula.
+  unclosed: Size?,      // Where code starts that hides the rest.
 }
 
 pub fn find(text: Str) -> Findings {
@@ -93,6 +94,10 @@ pub fn find(text: Str) -> Findings {
   }
 
   claim every at in result.dollars { text.get(at) == '$' }
+  claim if result.unclosed is some(start) {
+    text.get(start) is some('`' | '~' | '<')
+      and every found in result.candidates { found.at < start }
+  }
 
   // `is_joined` says that a letter here would be part of something longer, as in "Q&A" or "f(a".
   var candidates = List<Candidate>(), before = Context(), at = 0, is_joined = false
@@ -105,9 +110,13 @@ pub fn find(text: Str) -> Findings {
     invariant if has_no_code(text.bytes) { has_spaced_articles(candidates, text.bytes, at) }
     invariant if has_no_code(text.bytes) and (at == 0 or text[at - 1].is_space()) { not is_joined }
 
-    if (at == 0 or text[at - 1] == '\n') and code.fence_end(text, at) is some(end) {
+    if (at == 0 or text[at - 1] == '\n') and code.fenced_block(text, at) is some(block) {
+      if block.hides_rest {
+        return Findings { candidates, dollars, unclosed: block.start }
+      }
+
       before.widen(:paragraph)
-      at = end
+      at = block.end
       continue
     }
 
@@ -133,6 +142,7 @@ pub fn find(text: Str) -> Findings {
         if tag.is_block() { before.widen(:paragraph) }
         if tag.name == "br" { before.widen(:lead_in) }
         if elements.end(text, at, piece) is some(code_end) {
+          if code_end == text.size { return Findings { candidates, dollars, unclosed: at } }
           before.pass_code()
           end = code_end
         }
@@ -158,7 +168,7 @@ pub fn find(text: Str) -> Findings {
     at = end
   }
 
-  Findings { candidates, dollars }
+  Findings { candidates, dollars, unclosed: none }
 }
 
 // In prose, a whole comment is one piece. A tag or a comment that would end in a fenced block is

@@ -3,27 +3,34 @@
 import ./lines { line_end }
 import ./markup { Piece, Tag, is_escaped, piece_at }
 
-// If the line that starts here opens a fenced block, returns where its last line ends. A
-// fence that's never closed runs to the end of its quotation, or else of the text.
-pub fn fence_end(text: Str, at: Size) -> Size? {
-  require text.is_boundary(at)
-  claim if result is some(end) {
-    at < end <= text.size and (end == text.size or text[end] == '\n')
-  }
+pub data FencedBlock {
+  start: Size,       // Where its first mark is.
+  end: Size,         // Where its last line ends.
+  hides_rest: Bool,  // It's never closed, and nothing but whitespace comes after it.
+}
 
-  claim if result is not none { text.has('`') or text.has('~') }
+// The fenced block that the line which starts here opens, if it does. A fence that's never closed
+// runs to the end of its quotation, or else of the text.
+pub fn fenced_block(text: Str, at: Size) -> FencedBlock? {
+  require text.is_boundary(at)
+  claim if result is some(block) {
+    at <= block.start < block.end <= text.size
+      and text[block.start] is '`' | '~'
+      and (block.end == text.size or text[block.end] == '\n')
+  }
 
   var end = line_end(text, at)
   fence = try lines.opening_fence(text[at..end])
+  start = at + fence.offset
   while end < text.size {
     next_end = line_end(text, end + 1)
     line = text[end + 1..next_end]
     if fence.is_left_by(line) { break }
     end = next_end
-    if fence.is_closed_by(line) { break }
+    if fence.is_closed_by(line) { return FencedBlock { start, end, hides_rest: false } }
   }
 
-  end
+  FencedBlock { start, end, hides_rest: text[end..].trim_start().is_empty() }
 }
 
 // Knows where a paragraph's last run of backticks of each size starts, so that runs which nothing
@@ -197,7 +204,7 @@ fn interrupting_fence(text: Str, start: Size, end: Size) -> Size? {
   if at == end or opens_html_block(text, start) { return none }
   while at < end {
     line_start = at + 1
-    block_end = fence_end(text, line_start)
+    block_end = fenced_block(text, line_start)?.end
     at = block_end else line_end(text, line_start)
     if block_end is not none and at >= end { return line_start }
   }

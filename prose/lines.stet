@@ -69,19 +69,20 @@ pub fn paragraph_end(text: Str, at: Size) -> Size {
 }
 
 // The backticks or tildes that open a fenced block, and where they stand on their line.
-pub type Fence { marks: Str, column: Int, quote_depth: Size } where not marks.is_empty()
+pub type Fence { marks: Str, pub readonly offset: Size, column: Int, quote_depth: Size }
+  where not marks.is_empty()
 
 pub fn opening_fence(line: Str) -> Fence? {
-  claim if result is not none { line.has('`') or line.has('~') }
+  claim if result is some(fence) { line.get(fence.offset) is some('`' | '~') }
 
   rest = content(line)
   marks = try fence_marks(rest)
   before = line.bytes[..line.size - rest.size]
-  Fence { marks, column: width(before), quote_depth: quote_depth(before) }
+  Fence { marks, offset: before.size, column: width(before), quote_depth: quote_depth(before) }
 }
 
 fn fence_marks(text: Str) -> Str? {
-  claim if result is some(marks) { not marks.is_empty() and (text.has('`') or text.has('~')) }
+  claim if result is some(marks) { not marks.is_empty() and text.get(0) is some('`' | '~') }
 
   if text.starts_with("~~~") { return text[..text.bytes.skip(0, "~")] }
   size = text.bytes.skip(0, "`")
