@@ -1,5 +1,5 @@
 import article { correct }
-import ./helpers { changed_among, corrected }
+import ./helpers { changed_among, corrected, doubts }
 
 test "a capital A in the middle of a sentence is a label" {
   expect changed_among("""
@@ -174,4 +174,35 @@ test "a word or a symbol that's being named gets its article" {
 test "a label stays after a shortened word that takes one" {
   text = "See {each("vit", "Ex", "Exh", "Apt", "Bldg", "ch", "Pt", "Sect")}. A above."
   expect corrected(text) == text
+}
+
+test "a label before a past verb stays" {
+  text = each("A opened his mail.", "A ordered a pizza.")
+  expect corrected(text) == text
+  expect doubts(text) == ["0 label"]
+}
+
+test "a past verb is known by each word that can start its object" {
+  object = each("a box", "an urn", "the box", "his box", "her box", "its box", "their box")
+  (before, letter) = each(("", "A"), ("It ends. ", "A"), ("option ", "a"), ("So if ", "a"))
+  text = "{before}{letter} {each("opened", "emptied")} {object}."
+  expect corrected(text) == text
+  expect doubts(text) == ["{before.size} label"]
+}
+
+test "a quoted label stays after an article or a joining word" {
+  before = each("He got an ", "He got a ", "He got B and ", "He got B or ", "An ")
+  (open, close) = each((`"`, `"`), ("'", "'"), ("“", "”"))
+  text = "{before}{open}A average{close} twice."
+  expect corrected(text).ends_with("{open}A average{close} twice.")
+  expect doubts(text) == ["{before.size + open.size} label"]
+}
+
+expect corrected(`He got an "A average" twice.`) == `He got an "A average" twice.`
+
+test "a sentence's first article is corrected after each kind of full stop" {
+  before = each("Why?", "Stop!", "It ends.", "Well…", "What?!", `"Why?"`, "(Stop!)", "**Stop!**")
+  space = each(" ", "\n")
+  expect corrected("{before}{space}A error occurred.") == "{before}{space}An error occurred."
+  expect corrected("{before}{space}An user left.") == "{before}{space}A user left."
 }
