@@ -8,11 +8,12 @@ must not panic
 import ./choice as choosing
 import ./correction
 import ./prose/candidates { has_no_code }
+import ./prose/indented { is_plainly_indented }
 import ./prose/labels { is_plain_label }
 import ./prose/next_word { after_spaces }
 import ./report {
-  are_apart, are_in_order, has_cause, is_choice_after, is_kept_article, misses_nothing,
-  stops_at_mark, swap_articles, with_changes, without_n,
+  are_apart, are_in_order, has_cause, is_choice_after, is_kept_article, may_have_block_or_formula,
+  misses_nothing, stops_at_mark, swap_articles, with_changes, without_n,
 }
 import ./speech/numerals { first_group_suffices, starts_with_numeral, suits_numeral }
 import ./speech/reading
@@ -73,6 +74,12 @@ pub fn correct(text: Str, table: PrefixTable = PrefixTable()) -> Correction {
   // Labels such as those of "vitamin A" and "Company A immediately" stay.
   claim every change in result.changes {
     not is_plain_label(text.bytes, change.at, change.from, change.choice.word)
+  }
+
+  // So does indented code. With no indentation and no dollar sign, nothing is taken for code.
+  claim every change in result.changes { not is_plainly_indented(text.bytes, change.at) }
+  claim every kept in result.kept {
+    if kept.doubt is :code { may_have_block_or_formula(text.bytes) }
   }
 
   // Each change goes by the word that follows it, and by the caller's table.

@@ -3,14 +3,14 @@
 import ./choice { Choice, choice_for, choose }
 import ./prose/candidates { Candidate, Spelling, has_no_code }
 import ./prose/formulas
-import ./prose/indented
+import ./prose/indented { is_plainly_indented }
 import ./prose/labels { is_label, is_plain_label, is_shouted }
 import ./prose/lines
 import ./prose/next_word { markup_runs_past, next_word }
 import ./report {
   Change, Correction, Doubt, Kept, are_apart, are_in_order, has_cause, is_choice_after,
-  is_kept_article, is_last_in_block, is_reported, is_swap, looks_wrong, misses_nothing,
-  stops_at_mark, swap_articles, with_changes, without_n,
+  is_kept_article, is_last_in_block, is_reported, is_swap, looks_wrong, may_have_block_or_formula,
+  misses_nothing, stops_at_mark, swap_articles, with_changes, without_n,
 }
 import ./tables/prefix_table { PrefixTable }
 
@@ -26,6 +26,10 @@ fn review(text: Str, table: PrefixTable) -> (List<Change>, List<Kept>, Size?) {
   claim are_in_order(result.0, result.1)
   claim if has_no_code(text.bytes) { misses_nothing(text, table, result.0, result.1) }
   claim every kept in result.1 { has_cause(text, kept) }
+  claim every kept in result.1 {
+    if kept.doubt is :code { may_have_block_or_formula(text.bytes) }
+  }
+
   claim if result.2 is some(start) { stops_at_mark(text, start, result.0, result.1) }
 
   findings = candidates.find(text)
@@ -38,6 +42,7 @@ fn review(text: Str, table: PrefixTable) -> (List<Change>, List<Kept>, Size?) {
         and every one in kept { one.at + one.written.size < found[index].at }
     }
 
+    invariant if index < found.size { blocks.is_ready(text.bytes, found[index].at) }
     invariant every done in found[..index] {
       if is_due(text, done, table) { is_reported(done.at, changes, kept) }
     }
@@ -72,6 +77,7 @@ fn judge(
   table: PrefixTable,
 ) -> Verdict {
   proved require candidate.is_in(text) and text.is_boundary(horizon)
+  proved require if is_plainly_indented(text.bytes, candidate.at) { is_in_code }
   claim if result is :change(change) {
     change.at == candidate.at
       and change.from == candidate.spelling.written
@@ -83,6 +89,7 @@ fn judge(
       and kept.written == candidate.spelling.written
       and is_kept_article(text, kept, table)
       and has_cause(text, kept)
+      and if kept.doubt is :code { is_in_code }
   }
 
   claim if is_due(text, candidate, table) { result is not :pass }
@@ -119,6 +126,7 @@ fn judge(
 spec fn is_sound(text: Str, change: Change, table: PrefixTable) -> Bool {
   is_swap(text.bytes, change)
     and change.choice.is_certain
+    and not is_plainly_indented(text.bytes, change.at)
     and not is_plain_label(text.bytes, change.at, change.from, change.choice.word)
     and is_choice_after(text, change.at + change.from.size, table, change.choice)
 }

@@ -3,7 +3,7 @@
 import ./choice { Choice, choose }
 import ./prose/candidates { has_word_at, is_spaced_article }
 import ./prose/labels { suggests_label }
-import ./prose/lines { is_wrap }
+import ./prose/lines { has_indent, is_wrap }
 import ./prose/next_word { next_word }
 import ./tables/prefix_table { PrefixTable }
 
@@ -61,7 +61,8 @@ pub spec fn is_kept_article(text: Str, kept: Kept, table: PrefixTable) -> Bool {
       :a => kept.written is "an" | "An" | "AN"
       :an => kept.written is "a" | "A"
     }
-    and if kept.doubt is :pronunciation { not kept.choice.is_certain }
+    and (if kept.doubt is :pronunciation { not kept.choice.is_certain })
+    and if kept.doubt is :code { kept.choice.is_certain }
 }
 
 // A small "an" is taken for a label only where no article would stand.
@@ -70,6 +71,9 @@ pub spec fn has_cause(text: Str, kept: Kept) -> Bool {
     suggests_label(kept.choice.word) or is_last_in_block(text, kept.at + 2)
   }
 }
+
+// The text has something that could start an indented block or a formula.
+pub spec fn may_have_block_or_formula(text: [u8]) -> Bool { has_indent(text) or text.has('$') }
 
 // Between the article that ends here and the end of the next word, a line breaks that isn't
 // merely wrapped.

@@ -94,6 +94,7 @@ pub fn find(text: Str) -> Findings {
   }
 
   claim every at in result.dollars { text.get(at) == '$' }
+  claim result.dollars.is_sorted()
   claim if result.unclosed is some(start) {
     text.get(start) is some('`' | '~' | '<')
       and every found in result.candidates { found.at < start }
@@ -107,6 +108,7 @@ pub fn find(text: Str) -> Findings {
     invariant text.is_boundary(at) and before.is_within(text, at) and spans.is_ready(text, at)
     invariant before.is_current(text.bytes, at) and brackets.are_within(text, at)
     invariant every found in candidates { found.at < at }
+    invariant dollars.is_sorted() and every dollar in dollars { dollar < at }
     invariant if has_no_code(text.bytes) { has_spaced_articles(candidates, text.bytes, at) }
     invariant if has_no_code(text.bytes) and (at == 0 or text[at - 1].is_space()) { not is_joined }
 

@@ -8,17 +8,25 @@ import ./markup { is_escaped }
 // The positions of each formula's first and last dollar sign, in the order of the text.
 pub type Formulas { ends: List<(Size, Size)> }
 
+pub spec fn Formulas.is_empty(self) -> Bool { @ends.is_empty() }
+
 pub fn Formulas.has(self, at: Size) -> Bool {
+  claim if result { not @is_empty() }
+
   @ends.get(@ends.partition_point(((_, last)) => last < at)) is some((first, _)) and first < at
 }
 
 // `dollars` has the position of each "$" that's outside spans, fences, elements and tags, in order.
 pub fn find(text: Str, dollars: [Size]) -> Formulas {
   proved require every at in dollars { text.get(at) == '$' }
+  proved require dollars.is_sorted()
+  claim if dollars.is_empty() { result.is_empty() }
 
   var ends = List<(Size, Size)>(), blocks = indented.Blocks()
   var paragraph = List<Size>(), paragraph_end: Size = 0
-  for at in dollars {
+  for index, at in dollars {
+    invariant if index < dollars.size { blocks.is_ready(text.bytes, dollars[index]) }
+
     if is_escaped(text, at) or blocks.has(text, at) { continue }
     if at >= paragraph_end {
       ends.append(pair(text, paragraph))

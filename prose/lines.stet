@@ -7,8 +7,7 @@ import ./markup { piece_at }
 // A line's margin is its indentation, with any ">" of a quotation.
 pub const margin = ascii_set(" \t>")
 
-pub const blanks = ascii_set(" \t")
-
+const blanks = ascii_set(" \t")
 const digits = ascii_set("0123456789")
 const rule_marks = ascii_set("=-*_~^+ ")
 
@@ -119,11 +118,24 @@ fn width(start: [u8]) -> Int {
   columns
 }
 
+// A tab or four spaces come next.
+pub spec fn starts_with_indent(text: [u8], at: Int) -> Bool {
+  text.get(at) == '\t' or appears_at(text, "    ".bytes, at)
+}
+
+pub spec fn has_indent(text: [u8]) -> Bool {
+  any at in 0..text.size { starts_with_indent(text, at) }
+}
+
 // Whether a line has four or more columns of indentation. In a quotation, they count from after the
 // ">" and one space. A ">" that's indented that far is code itself, as in Python's ">>>".
 pub fn is_indented(line: Str) -> Bool {
+  claim if starts_with_indent(line.bytes, 0) { result }
+  claim if result { has_indent(line.bytes) }
+
   var rest = line.trim_prefix("\u{feff}")
-  while width(rest.bytes[..rest.bytes.skip(0, blanks)]) < 4 {
+  while not has_four_columns(rest) {
+    invariant line.ends_with(rest)
     decreases rest.size
 
     rest = rest.trim_start_chars(blanks)
@@ -134,9 +146,18 @@ pub fn is_indented(line: Str) -> Bool {
   true
 }
 
+// With a stop at every fourth column, any tab reaches one.
+fn has_four_columns(text: Str) -> Bool {
+  claim if starts_with_indent(text.bytes, 0) { result }
+  claim if result { has_indent(text.bytes) }
+
+  text.starts_with("    ") or text.get(text.bytes.skip(0, " ")) == '\t'
+}
+
 // Whether the line that a position is in is blank, a heading or a heading's underline.
 pub fn is_blank_or_heading(text: Str, at: Size) -> Bool {
   require at <= text.size
+  claim if text.get(at) == '\n' and (at == 0 or text[at - 1] == '\n') { result }
 
   line = line_around(text, at)
   rest = unicode.trim(without_margin(line))
