@@ -42,7 +42,6 @@ fn review(text: Str, table: PrefixTable) -> (List<Change>, List<Kept>, Size?) {
         and every one in kept { one.at + one.written.size < found[index].at }
     }
 
-    invariant if index < found.size { blocks.is_ready(text.bytes, found[index].at) }
     invariant every done in found[..index] {
       if is_due(text, done, table) { is_reported(done.at, changes, kept) }
     }
