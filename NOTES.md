@@ -1,10 +1,7 @@
 # Notes
 
 ## Open questions about the spec
-In each, `correct` changes text that was right.
-1. Should a sentence's opening "A" be safer? "A agreed." and "A often wins" get an "An". Keeping them takes grammar, or else never correcting an opening "A".
-2. Should names and jargon be uncertain? Spelling misleads in "an Umayyad caliph", "a Unabomber letter", "an Fe atom" and "a urllib call", and each is changed unless my table has it. Doubting every such word would also keep "an Ukrainian" and "an Ferrari".
-3. Is more markup worth parsing? Text is changed in a link's title, and in the block after a fence that a list item left unclosed.
+1. Should an indented block also start right below a rule or a closing fence? Markdown starts one there. The rule below names only a blank line and a heading, so today such a line is corrected as prose.
 
 ## Rules that must always hold
 1. Every example that I build a prefix table from gets its own article back.
