@@ -36,8 +36,8 @@ Correcting
 - In an indented block or a formula, an article that would have been changed is kept, with the doubt `code`. Labels, uncertain choices, fences and tags work there as they do elsewhere.
 - `unclosed` is the byte position of the first mark of a fence, or the "<" of an element, that's never closed and so hides everything to the end. That includes a quoted fence with only whitespace after its quotation.
 - A run of backticks that is no fence opens a span if a run of the same length closes it in the same paragraph, and otherwise hides nothing. A blank line, a fence, a heading, a rule, a new list item or a table's next row ends a paragraph. The next cell doesn't, so a span can hold a bar.
-- A table's row is a line that starts with a bar. There, backticks start no span if they're all that their cell holds. Nor does a single one that has whitespace after it and no later backtick in its cell, as in "| Ctrl+` |". An escaped bar ends no cell.
-- A comment or an element such as `pre` that starts its line is HTML, and no fence opens inside it. One that starts in a sentence can't be closed from inside a fenced block.
+- A table's row is a line that starts with a bar. There, backticks start no span if they're all that their cell holds. Nor does a single one that has whitespace after it and no later backtick in its cell, as in "| Ctrl+` |". An escaped bar ends no cell. A span that starts with a bar, as in "| `|x| x + 1` |", is still code if whitespace comes before it, and its closing backtick has no whitespace before it and no letter or digit after it.
+- A comment or an element such as `pre` that starts its line is HTML, and no fence opens inside it. One that starts in a sentence can't be closed from inside a fenced block. Inside a comment that's void for that reason, only one that holds no second "<!--" counts.
 - A capital "A" or "An" in the middle of a sentence is a label, except after a word such as "Is" or "Make" in a title. A sentence can start after a colon, a dash or an opening quote, and after brackets that start one, as in "(1) A error". Closing quotes, a link's target and brackets in mid-sentence are looked past, as in "Patient[1] A".
 - A line break counts as a space, along with the indentation and any ">" after it. That holds whatever the line ends in, so a label is safe after "B;" too. A sentence can still start after a blank line, a heading, a rule, a `<br>` or a line's final backslash, and at a new heading, list item or HTML block. A bullet or an emoji marks a list item too.
 - An "a" or "A" is a label before a word such as "and" or "is", before an operator, or where the words around it suggest one ("option a offers", "A owes B"). The exceptions are a quoted word or symbol, and a few set phrases such as "an if statement" and "an & sign". Grammar isn't parsed, so a variable elsewhere can be taken for an article.

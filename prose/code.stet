@@ -94,6 +94,7 @@ pub fn Spans.end(edit self, text: Str, at: Size) -> Size? {
 fn is_alone_in_cell(text: Str, start: Size, end: Size) -> Bool {
   require start < end <= text.size
 
+  if opens_span_with_bar(text, start, end) { return false }
   for at in end..text.size {
     if text[at] == '`' { return false }
     if text[at] == '\n' or text[at] == '|' and not is_escaped(text, at) {
@@ -104,6 +105,17 @@ fn is_alone_in_cell(text: Str, start: Size, end: Size) -> Bool {
   }
 
   false
+}
+
+// In "| `|x| x + 1` |", the backtick is joined to a bar that belongs to its code. The next backtick
+// shows that, by standing as a closing one does.
+fn opens_span_with_bar(text: Str, start: Size, end: Size) -> Bool {
+  require start < end <= text.size
+
+  if start == 0 or not text[start - 1].is_space() or text.get(end) != '|' { return false }
+  next = end + (text.bytes[end..].find('`') else return false)
+  is_before_word = text.get(next + 1) is some(byte) and (byte.is_letter() or byte.is_digit())
+  not (text.bytes[end..next].has('\n') or text[next - 1].is_space() or is_before_word)
 }
 
 // The size of the run of backticks that starts at this position, if one does.

@@ -44,6 +44,7 @@ fn check_hostile_text() {
     "a `",
     "a ``x` ",
     "| ` ",
+    "| `| ",
     "a *",
     "a *e ",
     `a "_e `,

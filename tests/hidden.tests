@@ -271,6 +271,16 @@ test "any two cells can be side by side" {
   for second in 0..16 { expect_cells_apart([(row, [first, second, 8, 6])]) }
 }
 
+test "a span that starts with a bar is still code at the start of a cell" {
+  cell = each("`|x| f(x, a int)`", "`| grep a egg`", "`||` or `f(x, a int)`", "`|=`, `x a egg`")
+  expect correct("| {cell} | a egg |").text == "| {cell} | an egg |"
+}
+
+test "a backtick is alone in its cell however that's padded" {
+  row = "|{each("", " ")}`{each("", " ")}|{each("", " ", "Starts ", "(")}`f(x, a int)` | @ egg |"
+  expect correct(row.replace("@", "a")).text == row.replace("@", "an")
+}
+
 test "outside a table, a span may start between bars" {
   expect correct("So x | ` | a egg ` or a owl").text == "So x | ` | a egg ` or an owl"
 }
