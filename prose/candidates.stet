@@ -1,6 +1,7 @@
 // Finds each "a" and "an" in a text that's a word of its own and is outside code and tags.
 
 import ../speech/reading { Article }
+import ./cells { Cells }
 import ./code
 import ./context { Brackets, Context }
 import ./lines
@@ -103,7 +104,7 @@ pub fn find(text: Str) -> Findings {
   // `is_joined` says that a letter here would be part of something longer, as in "Q&A" or "f(a".
   var candidates = List<Candidate>(), before = Context(), at = 0, is_joined = false
   var spans = code.Spans(), elements = code.Elements(), comments = code.Comments()
-  var brackets = Brackets(), dollars = List<Size>()
+  var cells = Cells(), brackets = Brackets(), dollars = List<Size>()
   while at < text.size {
     invariant text.is_boundary(at) and before.is_within(text, at) and spans.is_ready(text, at)
     invariant before.is_current(text.bytes, at) and brackets.are_within(text, at)
@@ -122,7 +123,7 @@ pub fn find(text: Str) -> Findings {
       continue
     }
 
-    if spans.end(text, at) is some(end) {
+    if not cells.has_lone_run(text, at) and spans.end(text, at) is some(end) {
       before.pass_code()
       at = end
       is_joined = true

@@ -34,14 +34,8 @@ pub fn fenced_block(text: Str, at: Size) -> FencedBlock? {
 }
 
 // Knows where a paragraph's last run of backticks of each size starts, so that runs which nothing
-// closes don't each search the rest of it. For the same reason, it knows if the line is a table's
-// row.
-pub type Spans {
-  paragraph_end: Size = 0,
-  last_runs: Map<Size, Size> = Map(),
-  line_end: Size = 0,
-  is_in_row: Bool = false,
-}
+// closes don't each search the rest of it.
+pub type Spans { paragraph_end: Size = 0, last_runs: Map<Size, Size> = Map() }
 
 pub fn Spans.new() -> Spans { Spans {} }
 
@@ -71,13 +65,6 @@ pub fn Spans.end(edit self, text: Str, at: Size) -> Size? {
     }
   }
 
-  if at >= @line_end {
-    @line_end = line_end(text, at)
-    @is_in_row = lines.is_row(lines.line_around(text, at))
-  }
-
-  if @is_in_row and is_alone_in_cell(text, at, at + run) { return none }
-
   // A backslash takes the first backtick from a run that opens a span, but not from one that
   // closes.
   size = if is_escaped(text, at) { run - 1 } else { run }
@@ -87,35 +74,6 @@ pub fn Spans.end(edit self, text: Str, at: Size) -> Size? {
   }
 
   none
-}
-
-// Whether the backticks from `start` to `end` are all that their cell holds, or are a single one
-// that has a space after it and no partner in the cell. "`ls | wc`" is still a span.
-fn is_alone_in_cell(text: Str, start: Size, end: Size) -> Bool {
-  require start < end <= text.size
-
-  if opens_span_with_bar(text, start, end) { return false }
-  for at in end..text.size {
-    if text[at] == '`' { return false }
-    if text[at] == '\n' or text[at] == '|' and not is_escaped(text, at) {
-      is_all =
-        text.bytes[..start].trim_end().ends_with("|") and text.bytes[end..at].trim().is_empty()
-      return is_all or end == start + 1 and text[end].is_space()
-    }
-  }
-
-  false
-}
-
-// In "| `|x| x + 1` |", the backtick is joined to a bar that belongs to its code. The next backtick
-// shows that, by standing as a closing one does.
-fn opens_span_with_bar(text: Str, start: Size, end: Size) -> Bool {
-  require start < end <= text.size
-
-  if start == 0 or not text[start - 1].is_space() or text.get(end) != '|' { return false }
-  next = end + (text.bytes[end..].find('`') else return false)
-  is_before_word = text.get(next + 1) is some(byte) and (byte.is_letter() or byte.is_digit())
-  not (text.bytes[end..next].has('\n') or text[next - 1].is_space() or is_before_word)
 }
 
 // The size of the run of backticks that starts at this position, if one does.
