@@ -1,7 +1,8 @@
 # Notes
 
 ## Open questions about the spec
-1. Should an indented block also start right below a rule or a closing fence? Markdown starts one there. The rule below names only a blank line and a heading, so today such a line is corrected as prose.
+1. Is a later mark a word? Today it is, since it stands for an article. So `{a} {x} {a} {y}`, with both values empty, fails at the second mark and not at the first.
+2. Is a guess acceptable where over a hundred marks run into each other, as in a thousand copies of `{a} <!--` or of `{a}`? Hearing each of them in full takes time, and for one long word memory, that grows with the square of the size. Rule 7 forbids that, so they're heard in part, as "Filling" says below.
 
 ## Rules that must always hold
 1. Every example that I build a prefix table from gets its own article back.
@@ -15,6 +16,8 @@
 9. Where a choice is uncertain, the article that I wrote stays.
 10. Nothing in an indented block or a formula is changed.
 11. If unclosed code hides the rest of my text, I'm told where it starts, and no change or kept article lies after that.
+12. A filled message is my template with each slot replaced by exactly its value, each mark by an article, and each doubled brace by one. Nothing else differs, whatever the values hold.
+13. Each mark's article suits what follows it, so correcting the message by the same table changes none of them.
 
 ## Other rules that a user would notice
 Choosing
@@ -31,7 +34,7 @@ Correcting
 - Emphasis may close anywhere in its paragraph. A mark in a later one doesn't close it.
 - Code is what's in backticks, a fence, or a `code`, `kbd`, `math`, `pre`, `samp`, `script`, `style`, `tt` or `var` element. An element ends at its matching closing tag, or at the first with its name if none matches. An unclosed fence or element runs to the end. A bare tag before the word "tag" or "element" is only a mention, unless its closing tag is the next one. Tags, with their attributes, and comments are left alone too. A comment runs from its first "<!--" to the next "-->". In prose, a backslash escapes the "<", the backtick or the backslash after it, which then starts nothing.
 - A fence opens where three or more backticks or tildes start a line, after any indentation, ">" or list marker, unless it's of backticks and the line has more of them later. It closes at a line that has at least as many of the same mark, nothing else but whitespace and as many leading ">" as the opening line, and no more than three further columns of indentation. A quoted block also ends with its quotation, but one in a list doesn't end with its item.
-- An indented block starts at a line with four or more columns of indentation that starts the text, or follows a blank line or a heading. A heading starts with "#", or is underlined with "=" or "-". The block goes on through blank lines and other lines with four or more. Tabs stop at every fourth column. In a quotation, columns and tab stops count from after the last ">" and one space, but a ">" that's itself four columns in is code, as in Python's ">>>".
+- An indented block starts at a line with four or more columns of indentation that starts the text, or follows a blank line, a heading, a rule or a closing fence. A heading starts with "#", or is underlined with "=" or "-". A rule is three or more of "*", of "-" or of "_", with any spaces between them. The block goes on through blank lines and other lines with four or more. Tabs stop at every fourth column. In a quotation, columns and tab stops count from after the last ">" and one space, but a ">" that's itself four columns in is code, as in Python's ">>>".
 - A formula runs from "$$" to the next "$$" in its paragraph. Or it runs from a "$" with no whitespace after it to the next "$" in its paragraph, if that one has no whitespace before it and no digit after it. Signs are paired from left to right, and if nothing closes a "$$", its second sign may still open a formula. A dollar sign doesn't count if it's escaped, in code, in an indented block, or in a tag or a comment. A paragraph ends as it does for a span, so a line that starts with "+ " or "- " ends it.
 - In an indented block or a formula, an article that would have been changed is kept, with the doubt `code`. Labels, uncertain choices, fences and tags work there as they do elsewhere.
 - `unclosed` is the byte position of the first mark of a fence, or the "<" of an element, that's never closed and so hides everything to the end. That includes a quoted fence with only whitespace after its quotation.
@@ -42,6 +45,17 @@ Correcting
 - A line break counts as a space, along with the indentation and any ">" after it. That holds whatever the line ends in, so a label is safe after "B;" too. A sentence can still start after a blank line, a heading, a rule, a `<br>` or a line's final backslash, and at a new heading, list item or HTML block. A bullet or an emoji marks a list item too.
 - An "a" or "A" is a label before a word such as "and" or "is", before an operator, or where the words around it suggest one ("option a offers", "A owes B"). The exceptions are a quoted word or symbol, and a few set phrases such as "an if statement" and "an & sign". Grammar isn't parsed, so a variable elsewhere can be taken for an article.
 - "A" becomes "AN" among capitals, and "An" otherwise.
+
+Reading a template
+- A slot's name is one or more ASCII letters, digits or underscores, and case matters. Only `a`, `an`, `A`, `An` and `AN` are marks, so `{aN}` is a slot. Braces are read from left to right, so `{{x}` is refused at its last byte.
+- A plain article is listed as unmarked, right or wrong, if its next word starts with a slot, past quotes, markup and a currency sign. Any other sign is part of the word, so "a #{n}" and "a {{{x}}}" aren't listed.
+- Labels and code are left out of that list, as correction would judge them with "thing" in each slot. Code includes indented blocks, formulas and whatever unclosed code hides.
+
+Filling
+- A mark gets the choice for all of the finished message after it, which includes the articles of later marks. A lone symbol is a word, as it is for `choose`, so `Take {a} {x}.` with x empty gives "Take a ." and doesn't fail.
+- Markup that closes right after a mark is passed over, unless a letter or a digit comes next. That's any run of "*", "_", "~", backticks, closing tags that only style text, color codes, and the "](target)" of a link.
+- A slot with no value is reported ahead of a mark with no word, wherever they stand.
+- A mark overlaps the next one if that's inside its word, or inside markup before or within its word. If a mark would have to be heard past a hundred marks that overlap their next, it's heard only that far, and its choice is uncertain. If its word lies beyond there, it shares the word that a later mark found behind the same markup.
 
 Tables
 - An example counts by its first word, with any hyphenated parts, and case matters: "US" isn't "us".
