@@ -34,7 +34,7 @@ fn review(text: Str, table: PrefixTable) -> (List<Change>, List<Kept>, Size?) {
 
   findings = candidates.find(text)
   found = findings.candidates
-  math = formulas.find(text, findings.dollars)
+  math = formulas.find(text, findings.dollars, findings.fence_ends)
   var changes = List<Change>(), kept = List<Kept>(), blocks = indented.Blocks()
   for index, candidate in found {
     invariant if index < found.size {
@@ -49,7 +49,7 @@ fn review(text: Str, table: PrefixTable) -> (List<Change>, List<Kept>, Size?) {
     // Only the next two words matter, and each candidate is a word. Seeking them no further keeps
     // the work linear, even where one candidate's markup overlaps the next one's.
     horizon = found.get(index + 2)?.gap_at else text.size
-    is_in_code = blocks.has(text, candidate.at) or math.has(candidate.at)
+    is_in_code = blocks.has(text, findings.fence_ends, candidate.at) or math.has(candidate.at)
     match take judge(text, candidate, horizon, is_in_code, table) {
       :pass => {}
       :change(change) => changes.push(change)

@@ -80,8 +80,9 @@ pub spec fn has_spaced_articles(found: [Candidate], text: [u8], end: Int) -> Boo
 // What a text has outside its code and tags.
 pub data Findings {
   candidates: List<Candidate>,
-  dollars: List<Size>,  // Where each "$" is, since two of them may hold a formula.
-  unclosed: Size?,      // Where code starts that hides the rest.
+  dollars: List<Size>,    // Where each "$" is, since two of them may hold a formula.
+  fence_ends: Set<Size>,  // Where the line of each closing fence ends.
+  unclosed: Size?,        // Where code starts that hides the rest.
 }
 
 pub fn find(text: Str) -> Findings {
@@ -104,7 +105,7 @@ pub fn find(text: Str) -> Findings {
   // `is_joined` says that a letter here would be part of something longer, as in "Q&A" or "f(a".
   var candidates = List<Candidate>(), before = Context(), at = 0, is_joined = false
   var spans = code.Spans(), elements = code.Elements(), comments = code.Comments()
-  var cells = Cells(), brackets = Brackets(), dollars = List<Size>()
+  var cells = Cells(), brackets = Brackets(), dollars = List<Size>(), fence_ends = Set<Size>()
   while at < text.size {
     invariant text.is_boundary(at) and before.is_within(text, at) and spans.is_ready(text, at)
     invariant before.is_current(text.bytes, at) and brackets.are_within(text, at)
@@ -115,9 +116,10 @@ pub fn find(text: Str) -> Findings {
 
     if (at == 0 or text[at - 1] == '\n') and code.fenced_block(text, at) is some(block) {
       if block.hides_rest {
-        return Findings { candidates, dollars, unclosed: block.start }
+        return Findings { candidates, dollars, fence_ends, unclosed: block.start }
       }
 
+      if block.is_closed { fence_ends.add(block.end) }
       before.widen(:paragraph)
       at = block.end
       continue
@@ -145,7 +147,10 @@ pub fn find(text: Str) -> Findings {
         if tag.is_block() { before.widen(:paragraph) }
         if tag.name == "br" { before.widen(:lead_in) }
         if elements.end(text, at, piece) is some(code_end) {
-          if code_end == text.size { return Findings { candidates, dollars, unclosed: at } }
+          if code_end == text.size {
+            return Findings { candidates, dollars, fence_ends, unclosed: at }
+          }
+
           before.pass_code()
           end = code_end
         }
@@ -171,7 +176,7 @@ pub fn find(text: Str) -> Findings {
     at = end
   }
 
-  Findings { candidates, dollars, unclosed: none }
+  Findings { candidates, dollars, fence_ends, unclosed: none }
 }
 
 // In prose, a whole comment is one piece. A tag or a comment that would end in a fenced block is

@@ -6,6 +6,7 @@ import ./markup { Piece, Tag, is_escaped, piece_at }
 pub data FencedBlock {
   start: Size,       // Where its first mark is.
   end: Size,         // Where its last line ends.
+  is_closed: Bool,   // Its last line is a closing fence.
   hides_rest: Bool,  // It's never closed, and nothing but whitespace comes after it.
 }
 
@@ -27,10 +28,12 @@ pub fn fenced_block(text: Str, at: Size) -> FencedBlock? {
     line = text[end + 1..next_end]
     if fence.is_left_by(line) { break }
     end = next_end
-    if fence.is_closed_by(line) { return FencedBlock { start, end, hides_rest: false } }
+    if fence.is_closed_by(line) {
+      return FencedBlock { start, end, is_closed: true, hides_rest: false }
+    }
   }
 
-  FencedBlock { start, end, hides_rest: text[end..].trim_start().is_empty() }
+  FencedBlock { start, end, is_closed: false, hides_rest: text[end..].trim_start().is_empty() }
 }
 
 // Knows where a paragraph's last run of backticks of each size starts, so that runs which nothing

@@ -17,7 +17,7 @@ pub fn Formulas.has(self, at: Size) -> Bool {
 }
 
 // `dollars` has the position of each "$" that's outside spans, fences, elements and tags, in order.
-pub fn find(text: Str, dollars: [Size]) -> Formulas {
+pub fn find(text: Str, dollars: [Size], fence_ends: Set<Size>) -> Formulas {
   proved require every at in dollars { text.get(at) == '$' }
   proved require dollars.is_sorted()
   claim if dollars.is_empty() { result.is_empty() }
@@ -27,7 +27,7 @@ pub fn find(text: Str, dollars: [Size]) -> Formulas {
   for index, at in dollars {
     invariant if index < dollars.size { blocks.is_ready(text.bytes, dollars[index]) }
 
-    if is_escaped(text, at) or blocks.has(text, at) { continue }
+    if is_escaped(text, at) or blocks.has(text, fence_ends, at) { continue }
     if at >= paragraph_end {
       ends.append(pair(text, paragraph))
       paragraph.clear()

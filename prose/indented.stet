@@ -1,4 +1,5 @@
-// Finds Markdown's indented blocks of code. They go by the shape of lines alone.
+// Finds Markdown's indented blocks of code. They go by the shape of lines, and by where fences
+// close.
 
 import ./lines { has_indent, is_indented, line_around, line_end, starts_with_indent }
 
@@ -29,7 +30,7 @@ pub spec fn Blocks.is_ready(self, text: [u8], at: Int) -> Bool {
 }
 
 // Whether a position is in an indented block. Positions have to be asked about in order.
-pub fn Blocks.has(edit self, text: Str, at: Size) -> Bool {
+pub fn Blocks.has(edit self, text: Str, fence_ends: Set<Size>, at: Size) -> Bool {
   require at < text.size
   proved require @is_ready(text.bytes, at)
   claim @is_ready(text.bytes, at)
@@ -43,9 +44,18 @@ pub fn Blocks.has(edit self, text: Str, at: Size) -> Bool {
 
     // A block that goes on after a blank line is the same as a new one that starts there.
     is_inside = is_indented(line_around(text, start))
-      and (@is_inside or start == 0 or lines.is_blank_or_heading(text, start - 1))
+      and (@is_inside or start == 0 or may_start_below(text, fence_ends, start - 1))
     self = Blocks { next_line: line_end(text, start) + 1, is_inside }
   }
 
   @is_inside
+}
+
+// Whether a block may start below the line that ends here.
+fn may_start_below(text: Str, fence_ends: Set<Size>, end: Size) -> Bool {
+  require end <= text.size
+
+  lines.is_blank_or_heading(text, end)
+    or lines.is_rule(line_around(text, end))
+    or fence_ends.has(end)
 }

@@ -169,6 +169,18 @@ pub fn is_blank_or_heading(text: Str, at: Size) -> Bool {
   text.bytes[..at].find_last('\n') is some(feed) and not stands_alone(line_around(text, feed))
 }
 
+// Whether a line is a rule such as "***" or "- - -", after its margin and any list markers.
+pub fn is_rule(line: Str) -> Bool {
+  rest = without_margin(line).trim_end()
+  mark = rest.bytes.last() else return false
+  if mark is not '*' | '-' | '_' { return false }
+
+  // A rule's first marks can look like list markers, so it's read from its end.
+  start = rest.bytes.find_last_where(byte => byte != mark and not blanks.has(byte))
+  marks = rest.bytes[start.map(last => last + 1) else 0..]
+  marks.count(byte => byte == mark) >= 3 and content(rest).size <= marks.size
+}
+
 // What a line has after its margin and any list markers.
 pub fn content(line: Str) -> Str {
   claim line.ends_with(result)

@@ -48,6 +48,7 @@ table Body | written: Str {
   item     | "- Take @ egg."
   heading  | "## Take @ egg"
   hash     | "#5 is @ egg."
+  rule     | "* * *"
 }
 
 data Line { quotation: Quotation, indentation: Indentation, body: Body }
@@ -57,7 +58,7 @@ fn Line.is_indented(self) -> Bool { @indentation.columns >= 4 }
 // Whether the last of these lines is in a block, by the words of the rule.
 fn ends_in_block(page: [Line]) -> Bool {
   for start, line in page {
-    may_start = start == 0 or page[start - 1].body is :blank | :heading
+    may_start = start == 0 or page[start - 1].body is :blank | :heading | :rule
     goes_on = page[start..].all(later => later.is_indented() or later.body is :blank)
     if may_start and line.is_indented() and goes_on { return true }
   }
@@ -117,8 +118,48 @@ test "a block starts after any heading or quotation mark, and can hold a > of it
   expect doubts(text) == ["{before.size + 5} code"]
 }
 
+test "a block starts right below a rule or a closing fence" {
+  text = each("Run:\n\n***\n    f(x, a int)", "~~~\nx\n~~~\n    f(x, a int)")
+  expect corrected(text) == text
+  expect doubts(text) == ["19 code"]
+}
+
+test "any rule or closing fence will do" {
+  before = each(
+    "Run\n\n---\n    ",
+    "~~~\n~~~\n    ",
+    "Run\n___\n\t",
+    "Run\r\n - -\t- - \r\n    ",
+    "> Run\n> *****\n>     ",
+    "1. ***\n       ",
+    "- * * *\n      ",
+    "```c\r\nx\r\n```` \r\n    g()\r\n    ",
+    "> ```\n> x\n> ```\n>     ",
+  )
+
+  text = "{before}f(x, a int)\nIt is @ egg."
+  expect corrected(text.replace("@", "a")) == text.replace("@", "an")
+  expect doubts(text.replace("@", "a")) == ["{before.size + 5} code"]
+}
+
+test "a dollar sign in such a block opens no formula" {
+  text = "{each("***", "~~~\n~~~")}\n    echo $x\nIt is @ egg for 5$."
+  expect corrected(text.replace("@", "a")) == text.replace("@", "an")
+}
+
 test "no other line starts a block" {
-  before = each("Run\n\n---\n    ", "Run\n=-=\n    ", "~~~\n~~~\n    ", "-     ", "So >     ")
+  before = each(
+    "Run\n=-=\n    ",
+    "-     ",
+    "So >     ",
+    "Run\n**\n    ",
+    "Run\n*-*\n    ",
+    "Run ***\n    ",
+    "Run\n+++\n    ",
+    "> ~~~\n    ",
+    "<pre>\n~~~\n~~~\n    </pre> So ",
+  )
+
   expect corrected("{before}it is a egg.") == "{before}it is an egg."
 }
 
