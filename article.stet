@@ -20,6 +20,8 @@ import ./speech/reading
 import ./tables/examples as example_list
 import ./tables/prefix_table
 import ./tables/propose
+import ./templates/parts
+import ./templates/template as templates
 
 pub type Article = reading.Article
 pub type Reason = reading.Reason
@@ -32,6 +34,8 @@ pub type Example = example_list.Example
 pub type ExampleError = example_list.ExampleError
 pub type PrefixTable = prefix_table.PrefixTable
 pub type Entry = prefix_table.Entry
+pub type Template = templates.Template
+pub type TemplateError = parts.TemplateError
 
 // Chooses the article that goes before a phrase, looking past quotes and markup. Returns none if
 // the phrase has no word. A table overrules the built-in rules for the words that it covers.
@@ -103,6 +107,14 @@ pub fn correct(text: Str, table: PrefixTable = PrefixTable()) -> Correction {
   }
 
   correction.correct(text, table)
+}
+
+// Reads a template such as "You found {a} {item}.", which has a mark for an article and a slot for
+// a value. "{{" and "}}" each stand for one brace, and any other brace is refused.
+pub fn parse_template(text: Str) -> Template fails TemplateError {
+  claim terminates
+
+  templates.parse(text)
 }
 
 // Reads one example from each line, such as "an hour". Blank lines are skipped.
