@@ -20,6 +20,7 @@ import ./speech/reading
 import ./tables/examples as example_list
 import ./tables/prefix_table
 import ./tables/propose
+import ./templates/filling
 import ./templates/parts
 import ./templates/template as templates
 
@@ -36,6 +37,9 @@ pub type PrefixTable = prefix_table.PrefixTable
 pub type Entry = prefix_table.Entry
 pub type Template = templates.Template
 pub type TemplateError = parts.TemplateError
+pub type Message = filling.Message
+pub type Placed = filling.Placed
+pub type FillError = filling.FillError
 
 // Chooses the article that goes before a phrase, looking past quotes and markup. Returns none if
 // the phrase has no word. A table overrules the built-in rules for the words that it covers.
@@ -115,6 +119,18 @@ pub fn parse_template(text: Str) -> Template fails TemplateError {
   claim terminates
 
   templates.parse(text)
+}
+
+// Copies each slot's value as it is, and gives each mark the article that suits what follows it.
+// Fails if a slot has no value, or else if a mark has no word after it.
+pub fn fill(
+  template: Template,
+  values: Map<Text, Text>,
+  table: PrefixTable = PrefixTable(),
+) -> Message fails FillError {
+  claim terminates
+
+  template.fill(values, table)
 }
 
 // Reads one example from each line, such as "an hour". Blank lines are skipped.

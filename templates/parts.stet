@@ -3,8 +3,8 @@
 import ../prose/candidates { Spelling }
 
 pub type Kind =
-  | plain(Text)   // It has no brace.
-  | brace(Ascii)  // It's written twice.
+  | plain(Text)  // It has no brace.
+  | brace(Text)  // It's written twice.
   | slot(Text)
   | mark(Spelling)
 
@@ -40,7 +40,7 @@ fn first_part(text: Str) -> (Kind, Size)? {
 
   plain_size = text.bytes.find_in(braces) else text.size
   if plain_size > 0 { return (:plain(text[..plain_size]), plain_size) }
-  if text.get(1) == text[0] { return (:brace(Ascii(text[0])), 2) }
+  if text.get(1) == text[0] { return (:brace(text[..1]), 2) }
 
   name_end = text.bytes.skip(1, name_bytes)
   if text[0] != '{' or name_end == 1 or text.get(name_end) != '}' { return none }

@@ -1,5 +1,7 @@
 // A template that has been read, and can be filled any number of times.
 
+import ../tables/prefix_table { PrefixTable }
+import ./filling { FillError, Message }
 import ./parts { Part, TemplateError }
 
 pub type Template {
@@ -15,4 +17,8 @@ pub fn parse(source: Str) -> Template fails TemplateError {
   }
 
   Template { parts: found, slots: names.keys() }
+}
+
+pub fn Template.fill(self, values: Map<Text, Text>, table: PrefixTable) -> Message fails FillError {
+  filling.fill(@parts, values, table)
 }

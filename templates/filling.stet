@@ -1,0 +1,62 @@
+// Fills a template's parts. It goes from last to first, since a mark depends on all that follows.
+
+import ../choice { Choice, choose }
+import ../prose/candidates { Spelling }
+import ../speech/reading { Article }
+import ../tables/prefix_table { PrefixTable }
+import ./parts { Part }
+import ./tail { Tail }
+
+// `articles` has one for each mark, in order.
+pub data Message { text: Text, articles: List<Placed> }
+
+// `at` counts bytes in the message.
+pub data Placed { at: Size, choice: Choice }
+
+pub type FillError =
+  | no_value(Text)  // The name of the first slot that has none.
+  | no_word(Size)   // The byte position, in the template, of the first mark with no word after it.
+
+pub FillError is Shown {
+  fn text(self) -> Text {
+    match self {
+      :no_value(name) => "the slot \"{name}\" has no value"
+      :no_word(at) => "the mark at byte {at} of the template has no word after it"
+    }
+  }
+}
+
+pub fn fill(parts: [Part], values: Map<Text, Text>, table: PrefixTable) -> Message fails FillError {
+  for part in parts {
+    if part.kind is :slot(name) and not values.has(name) { fail :no_value(name) }
+  }
+
+  // Until the message is finished, an article's place is counted from its end.
+  var tail = Tail(), from_end = List<(Size, Choice)>(), wordless: Size? = none
+  for part in reverse parts {
+    match part.kind {
+      :plain(text) | :brace(text) => tail.prepend(text)
+      :slot(name) => tail.prepend(values.get(name) else never)
+      :mark(mark) => if choose(tail.text(), table) is some(choice) {
+        tail.prepend(spell(mark, choice.article).written)
+        from_end.push((tail.text().size, choice))
+      } else {
+        wordless = part.at
+        tail.prepend(mark.written)  // It's still a word for the marks before it.
+      }
+    }
+  }
+
+  if wordless is some(at) { fail :no_word(at) }
+  text = tail.text()
+  articles = from_end.reversed().map(((size, choice)) => Placed { at: text.size - size, choice })
+  Message { text, articles }
+}
+
+table spell(mark: Spelling, article: Article) -> Spelling {
+  :a or :an                 | :a  => :a
+  :a or :an                 | :an => :an
+  _                         | :a  => :capital_a
+  :capital_a or :capital_an | :an => :capital_an
+  :shouted_an               | :an => :shouted_an
+}
