@@ -4,6 +4,7 @@ import ../choice { Choice, choose }
 import ../prose/candidates { Spelling }
 import ../speech/reading { Article }
 import ../tables/prefix_table { PrefixTable }
+import ./closing { after_closing_markup }
 import ./parts { Part }
 import ./tail { Tail }
 
@@ -37,7 +38,7 @@ pub fn fill(parts: [Part], values: Map<Text, Text>, table: PrefixTable) -> Messa
     match part.kind {
       :plain(text) | :brace(text) => tail.prepend(text)
       :slot(name) => tail.prepend(values.get(name) else never)
-      :mark(mark) => if choose(tail.text(), table) is some(choice) {
+      :mark(mark) => if choose(after_closing_markup(tail.text()), table) is some(choice) {
         tail.prepend(spell(mark, choice.article).written)
         from_end.push((tail.text().size, choice))
       } else {

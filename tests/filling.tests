@@ -31,6 +31,37 @@ test "a word that's made of several parts is heard as one" {
   expect filled(`{a} h{x}r`, [("x", "ou")]).text == "an hour"
 }
 
+test "markup that closes right after a mark is passed over" {
+  (open, close) = each(
+    ("**", "**"),
+    ("__", "__"),
+    ("*", "*"),
+    ("_", "_"),
+    ("***", "***"),
+    ("~~", "~~"),
+    ("`", "`"),
+    ("**Take ", "**"),
+    ("<i>", "</i>"),
+    ("**<b>", "</b>**"),
+    ("<b>**", "**</b><!-- so -->"),
+    ("*\u{1b}[1m", "\u{1b}[0m*"),
+    ("[", "](/wiki/Article_(grammar))"),
+  )
+
+  for (word, expected) in [("pear", "a"), ("owl", "an")] {
+    message = filled("{open}\{an}{close} \{x}", [("x", word)])
+    expect message.text == "{open}{expected}{close} {word}"
+    expect places(message) == [(open.size, true)]
+  }
+
+  expect filled("{open}\{an}{close}", []) fails FillError.no_word(at) and at == open.size
+}
+
+test "what doesn't close right after a mark is heard" {
+  after = each(" ** sign", "~8", "*pointer", "</td> owl", "] owl", "](x owl", "](x\n) owl")
+  expect filled("\{a}{after}", []).articles[0].choice == choose(after)
+}
+
 test "each mark has its own capitals" {
   source = `{a} {x} {an} {x} {A} {x} {An} {x} {AN} {x}`
   expect filled(source, [("x", "owl")]).text == "an owl an owl An owl An owl AN owl"
@@ -186,4 +217,20 @@ fn expect_filled_as_written(steps: [Step], table: PrefixTable) {
 test "drawn templates are filled as written, and correction changes no mark" (steps: List<Step>) {
   expect_filled_as_written(steps, PrefixTable())
   expect_filled_as_written(steps, article.house_style(article.parse_examples("an h\na o\na 8")))
+}
+
+// Here a mark may have anything right after it.
+test "correction changes no mark, whatever is around it" (drawn: List<(Sample, Sample, Sample)>) {
+  var source = "", values = Map<Text, Text>()
+  for index, (around, closing, after) in drawn {
+    values["around{index}"] = texts[around]
+    values["closing{index}"] = texts[closing]
+    values["after{index}"] = texts[after]
+    source.add(`{around#}{a}{around#}{closing#} {after#}`.replace("#", "{index}"))
+  }
+
+  message = fill(parse_template("{source} '> --> owl"), values)
+  for change in correct(message.text).changes {
+    expect not message.articles.any(placed => placed.at == change.at)
+  }
 }

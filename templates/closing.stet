@@ -1,0 +1,45 @@
+// Passes the markup that closes right after a mark. Its signs would otherwise be read as a word.
+
+import ../prose/markup { is_emphasis, piece_at }
+import ../speech/speech { is_letter_or_number }
+
+// Takes the text that follows a mark, and returns what's left after such markup. Where a letter or
+// a digit comes next, the markup opens instead, and is left.
+pub fn after_closing_markup(text: Str) -> Str {
+  var at = 0
+  while at < text.size {
+    piece = piece_at(text, at)
+    match piece.kind {
+      :invisible => if text[at] == '<' { break }  // A comment may hold marks, which each read it.
+      :tag(tag) => if not (tag.is_closing and tag.is_styling()) { break }
+      :character(']') => {
+        at += link_end_size(text[at..]) else break
+        continue
+      }
+      :character(c) if is_letter_or_number(c) => return text
+      :character(c) => if not (is_emphasis(c) or c == '`') { break }
+    }
+
+    at = piece.end
+  }
+
+  text[at..]
+}
+
+// The size of the "](target)" that a text starts with. Giving up at another "]" keeps a text full
+// of unclosed ones from being read over and over.
+fn link_end_size(text: Str) -> Size? {
+  if not text.starts_with("](") { return none }
+  var depth = 0
+  for at in 1..text.size {
+    match text[at] {
+      '(' => depth += 1
+      ')' if depth == 1 => return at + 1
+      ')' => depth -= 1
+      ']' | '\n' => return none
+      else => {}
+    }
+  }
+
+  none
+}
