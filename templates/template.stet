@@ -3,10 +3,14 @@
 import ../tables/prefix_table { PrefixTable }
 import ./filling { FillError, Message }
 import ./parts { Part, TemplateError }
+import ./unmarked
 
 pub type Template {
   parts: List<Part>,
   pub readonly slots: List<Text>,  // Each name once, in the order of first use.
+
+  // The byte position of each plain article before a slot, which may have been meant as a mark.
+  pub readonly unmarked: List<Size>,
 }
 
 pub fn parse(source: Str) -> Template fails TemplateError {
@@ -16,7 +20,7 @@ pub fn parse(source: Str) -> Template fails TemplateError {
     if part.kind is :slot(name) { names.add(name) }
   }
 
-  Template { parts: found, slots: names.keys() }
+  Template { slots: names.keys(), unmarked: unmarked.find(found), parts: found }
 }
 
 pub fn Template.fill(self, values: Map<Text, Text>, table: PrefixTable) -> Message fails FillError {
