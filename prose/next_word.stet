@@ -103,6 +103,26 @@ pub fn markup_runs_past(phrase: Str, limit: Int) -> Bool {
   true
 }
 
+// Whether reading a phrase's first word could go past `limit`, through markup or the word itself.
+// It starts to read nothing beyond there.
+pub fn look_runs_past(phrase: Str, limit: Int) -> Bool {
+  if limit >= phrase.size { return false }
+  var at = 0, has_letters = false
+  while at <= limit {
+    piece = piece_at(phrase, at)
+    match piece.kind {
+      :invisible => {}
+      :tag(tag) => if has_letters and not tag.is_styling() { return false }
+      :character(c) if is_in_word(c) => has_letters = true
+      :character(c) => if has_letters and not (is_joiner(c) or c == '*') { return false }
+    }
+
+    at = piece.end
+  }
+
+  true
+}
+
 // The size of the marks that open "**bold**" or "_'this'_". It's 0 where they're a symbol instead,
 // as in "* sign", "*.txt" and "~8".
 fn emphasis_size(text: Str) -> Size {
@@ -158,8 +178,7 @@ fn read_word(text: Str, start: Size) -> (Text, Size) {
     match piece.kind {
       :invisible => {}
       :tag(tag) => if not tag.is_styling() { break }
-      :character(c)
-          if is_letter_or_number(c) or unicode.category(c) is :nonspacing_mark | :spacing_mark => {
+      :character(c) if is_in_word(c) => {
         if joiner.take() is some(mark) { word.push_char(mark) }
         word.push_char(c)
         end = piece.end
@@ -181,6 +200,10 @@ fn read_word(text: Str, start: Size) -> (Text, Size) {
   }
 
   (word, end)
+}
+
+fn is_in_word(c: Char) -> Bool {
+  is_letter_or_number(c) or unicode.category(c) is :nonspacing_mark | :spacing_mark
 }
 
 fn is_joiner(c: Char) -> Bool {

@@ -1,10 +1,10 @@
 // Fills a template's parts. It goes from last to first, since a mark depends on all that follows.
 
-import ../choice { Choice, choose }
+import ../choice { Choice }
 import ../prose/candidates { Spelling }
 import ../speech/reading { Article }
 import ../tables/prefix_table { PrefixTable }
-import ./closing { after_closing_markup }
+import ./hearing { Hearing }
 import ./parts { Part }
 import ./tail { Tail }
 
@@ -34,11 +34,12 @@ pub fn fill(parts: [Part], values: Map<Text, Text>, table: PrefixTable) -> Messa
 
   // Until the message is finished, an article's place is counted from its end.
   var tail = Tail(), from_end = List<(Size, Choice)>(), wordless: Size? = none
+  var hearing = Hearing()
   for part in reverse parts {
     match part.kind {
       :plain(text) | :brace(text) => tail.prepend(text)
       :slot(name) => tail.prepend(values.get(name) else never)
-      :mark(mark) => if choose(after_closing_markup(tail.text()), table) is some(choice) {
+      :mark(mark) => if hearing.choose(tail.text(), table) is some(choice) {
         tail.prepend(spell(mark, choice.article).written)
         from_end.push((tail.text().size, choice))
       } else {

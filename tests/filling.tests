@@ -125,6 +125,51 @@ test "each failure prints as a sentence" {
   expect "{FillError.no_word(5)}" == "the mark at byte 5 of the template has no word after it"
 }
 
+// The choices that the marks of a message would get if each were heard in full.
+fn full_choices(message: Message) -> List<article.Choice> {
+  message.articles.map(placed => {
+    end = placed.at + placed.choice.article.name.size
+    choose(message.text[end..]) else panic("each mark has a word")
+  })
+}
+
+test "any number of marks are heard in full, if they don't run into each other" {
+  source = each(
+    `{a} owl, `.repeat(500),
+    `{a}owl;`.repeat(500),
+    `{a}<b>owl</b><br>`.repeat(500),
+    `{a} <b title="{a} cat, {a} cat, {a} cat">owl</b> `.repeat(500),
+    "\{a} <!-- {`{a} cat `.repeat(500)} --> owl",
+  )
+
+  message = filled(source, [])
+  expect message.articles.map(placed => placed.choice) == full_choices(message)
+}
+
+test "a hundred marks that run into each other are heard in full" {
+  message = filled("{each(`{a} <!--`, `{a} 1<!--`, `{a}`).repeat(100)}8 -->8 owl", [])
+  expect message.articles.map(placed => placed.choice) == full_choices(message)
+}
+
+test "past that, marks get a sensible guess" {
+  run = each(`{a} <!--`, `{a} owl<!--`, `{a} pear {a} <!--`, `<!-- {a} <!-- -->`, `{a}-`)
+  message = filled(
+    "{run.repeat(300)}s --> egg. {run.repeat(300)}s --> cat. {run.repeat(300)}s --> egg.",
+    [],
+  )
+
+  expect message.articles.map(placed => placed.choice.article)
+    == full_choices(message).map(choice => choice.article)
+  expect not message.articles[1].choice.is_certain
+  expect correct(message.text).changes == []
+}
+
+test "marks before such a run are heard in full" {
+  message = filled("\{a} <b title='\{a} x'>owl</b>, {`{a} <!--`.repeat(300)} --> cat", [])
+  expect message.articles[0].choice == full_choices(message)[0]
+  expect filled("\{a} owl {`{a} <!--`.repeat(300)} -->", []) fails FillError.no_word(8)
+}
+
 const texts = [
   " ",
   " ",
