@@ -36,6 +36,8 @@ pub fn fill(parts: [Part], values: Map<Text, Text>, table: PrefixTable) -> Messa
   var tail = Tail(), from_end = List<(Size, Choice)>(), wordless: Size? = none
   var hearing = Hearing()
   for part in reverse parts {
+    invariant every placed in from_end { placed.0 <= tail.text().size }
+
     match part.kind {
       :plain(text) | :brace(text) => tail.prepend(text)
       :slot(name) => tail.prepend(values.get(name) else never)

@@ -24,6 +24,10 @@ const braces = ascii_set("\{}")
 const name_bytes = ascii_set_where(c => c is 'a'..='z' | 'A'..='Z' | '0'..='9' | '_')
 
 pub fn split(source: Str) -> List<Part> fails TemplateError {
+  claim if succeeds {
+    every part in result { part.at < source.size }
+  }
+
   var parts = List<Part>(), at: Size = 0
   while at < source.size {
     (kind, size) = first_part(source[at..]) else fail :stray_brace(at)

@@ -17,13 +17,16 @@ const other_noun = "chair"
 
 // Returns their positions in the template. Labels and code are left out, as correction judges them.
 pub fn find(parts: [Part]) -> List<Size> {
-  (text, starts) = sample(parts, noun)
-  (other_text, _) = sample(parts, other_noun)
+  proved require every part in parts { part.at < 1 << 48 }  // No text is longer.
+
+  (text, other_text, starts) = samples(parts)
   findings = candidates.find(text)
   found = findings.candidates
   math = formulas.find(text, findings.dollars, findings.fence_ends)
   var unmarked = List<Size>(), blocks = indented.Blocks()
   for index, candidate in found {
+    invariant if index < found.size { blocks.is_ready(text.bytes, found[index].at) }
+
     part = starts.partition_point(start => start <= candidate.at) - 1
     if parts[part].kind is not :plain(_) { continue }
     if blocks.has(text, findings.fence_ends, candidate.at) or math.has(candidate.at) { continue }
@@ -46,19 +49,35 @@ pub fn find(parts: [Part]) -> List<Size> {
   unmarked
 }
 
-// The text that the parts make with this in each slot, and where each part starts in it.
-fn sample(parts: [Part], value: Str) -> (Text, List<Size>) {
-  var text = "", starts = List<Size>()
-  for part in parts {
+// The texts that the parts make with each of the nouns, and where each part starts in them.
+fn samples(parts: [Part]) -> (Text, Text, List<Size>) {
+  claim are_aligned(result.0.bytes, result.1.bytes)
+  claim result.2.size == parts.size
+  claim result.0.is_empty() or result.2.get(0) == 0
+
+  var text = "", other_text = "", starts = List<Size>()
+  for index, part in parts {
+    invariant are_aligned(text.bytes, other_text.bytes) and starts.size == index
+    invariant if index == 0 { text.is_empty() } else { starts[0] == 0 }
+
     starts.push(text.size)
-    match part.kind {
-      :plain(written) | :brace(written) => text.add(written)
-      :slot(_) => text.add(value)
-      :mark(mark) => text.add(mark.written)
+    (one, other) = match part.kind {
+      :plain(written) | :brace(written) => (written[..], written[..])
+      :slot(_) => (noun, other_noun)
+      :mark(mark) => (mark.written, mark.written)
     }
+
+    text.add(one)
+    other_text.add(other)
   }
 
-  (text, starts)
+  (text, other_text, starts)
+}
+
+// They differ only in ASCII bytes, so their characters start at the same positions.
+spec fn are_aligned(one: [u8], other: [u8]) -> Bool {
+  one.size == other.size
+    and every at in 0..one.size { one[at] == other[at] or one[at] < 128 and other[at] < 128 }
 }
 
 // Whether a word starts so, past any currency sign and the emphasis that follows one.
