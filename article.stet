@@ -21,7 +21,7 @@ import ./tables/examples as example_list
 import ./tables/prefix_table
 import ./tables/propose
 import ./templates/filling
-import ./templates/parts
+import ./templates/parts { first_stray }
 import ./templates/template as templates
 
 pub type Article = reading.Article
@@ -117,6 +117,11 @@ pub fn correct(text: Str, table: PrefixTable = PrefixTable()) -> Correction {
 // a value. "{{" and "}}" each stand for one brace, and any other brace is refused.
 pub fn parse_template(text: Str) -> Template fails TemplateError {
   claim terminates
+  claim if succeeds {
+    result.is_read_from(text) and first_stray(text.bytes, 0) is none
+  }
+
+  claim if fails :stray_brace(at) { first_stray(text.bytes, 0) == at }
 
   templates.parse(text)
 }

@@ -2,7 +2,7 @@
 
 import ../tables/prefix_table { PrefixTable }
 import ./filling { FillError, Message }
-import ./parts { Part, TemplateError }
+import ./parts { Part, TemplateError, spell_out }
 import ./unmarked
 
 pub type Template {
@@ -12,6 +12,8 @@ pub type Template {
   // The byte position of each plain article before a slot, which may have been meant as a mark.
   pub readonly unmarked: List<Size>,
 }
+
+pub spec fn Template.is_read_from(self, source: Str) -> Bool { spell_out(@parts, source.bytes) }
 
 pub fn parse(source: Str) -> Template fails TemplateError {
   found = parts.split(source)
