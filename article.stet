@@ -21,6 +21,7 @@ import ./tables/examples as example_list
 import ./tables/prefix_table
 import ./tables/propose
 import ./templates/filling
+import ./templates/message as messages { is_spaced_and_heard, suits_what_follows }
 import ./templates/parts { first_stray }
 import ./templates/template as templates
 
@@ -37,8 +38,8 @@ pub type PrefixTable = prefix_table.PrefixTable
 pub type Entry = prefix_table.Entry
 pub type Template = templates.Template
 pub type TemplateError = parts.TemplateError
-pub type Message = filling.Message
-pub type Placed = filling.Placed
+pub type Message = messages.Message
+pub type Placed = messages.Placed
 pub type FillError = filling.FillError
 
 // Chooses the article that goes before a phrase, looking past quotes and markup. Returns none if
@@ -134,8 +135,37 @@ pub fn fill(
   table: PrefixTable = PrefixTable(),
 ) -> Message fails FillError {
   claim terminates
+  claim if succeeds {
+    template.gives(values, result) and suits_what_follows(result, table)
+  }
+
+  claim if fails :no_value(name) { template.first_missing(values) == name }
+  claim if succeeds or fails :no_word(_) { template.first_missing(values) is none }
+  claim if fails :no_word(at) { template.has_mark_at(at) }
 
   template.fill(values, table)
+}
+
+// Correction changes no mark of a filled message that whitespace follows.
+pub proof fn marks_need_no_correction(message: Message, table: PrefixTable) {
+  require suits_what_follows(message, table)
+  claim if correct(message.text, table) returns corrected {
+    every change in corrected.changes {
+      every placed in message.articles {
+        if is_spaced_and_heard(message, placed) { change.at != placed.at }
+      }
+    }
+  }
+
+  if correct(message.text, table) returns corrected {
+    prove every change in corrected.changes {
+      every placed in message.articles {
+        if is_spaced_and_heard(message, placed) { change.at != placed.at }
+      }
+    } by {
+      messages.change_is_elsewhere(message, placed, change, table)
+    }
+  }
 }
 
 // Reads one example from each line, such as "an hour". Blank lines are skipped.

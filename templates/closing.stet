@@ -6,6 +6,9 @@ import ../speech/speech { is_letter_or_number }
 // Takes the text that follows a mark, and returns what's left after such markup. Where a letter or
 // a digit comes next, the markup opens instead, and is left.
 pub fn after_closing_markup(text: Str) -> Str {
+  claim text.ends_with(result)
+  claim if text.get(0) is some(first) and first.is_space() { result == text }
+
   var at = 0
   while at < text.size {
     piece = piece_at(text, at)

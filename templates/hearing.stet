@@ -4,11 +4,12 @@ import ../choice { Choice, choose }
 import ../prose/next_word { look_runs_past }
 import ../tables/prefix_table { PrefixTable }
 import ./closing { after_closing_markup }
+import ./message { is_heard }
 
 // A mark overlaps the next if that's in its word, or in the markup around its word. In a long run
 // of such marks, as in copies of "{a}" or "{a} <!--", hearing each in full would take time that
 // grows with the square of the run. So no mark is heard past more of them than this.
-pub const max_overlaps = 100
+const max_overlaps = 100
 
 // It gives a mark's place as the size of the text after it, which stays as the message grows.
 pub type Hearing {
@@ -21,8 +22,15 @@ pub type Hearing {
 
 pub fn Hearing.new() -> Hearing { Hearing {} }
 
+pub spec fn Hearing.count(self) -> Int { @overlapping.size }
+
 // `after` is all of the message that follows a mark. Returns none if it has no word.
 pub fn Hearing.choose(edit self, after: Str, table: PrefixTable) -> Choice? {
+  claim @count() <= (old self).count() + 1
+  claim if result is some(choice) and (choice.is_certain or (old self).count() < max_overlaps) {
+    is_heard(choice, after, table)
+  }
+
   phrase = after_closing_markup(after)
   next_mark = replace(edit @latest, after.size)
   if not look_runs_past(phrase, phrase.size - next_mark) { return choose(phrase, table) }

@@ -1,7 +1,8 @@
 // A template that has been read, and can be filled any number of times.
 
 import ../tables/prefix_table { PrefixTable }
-import ./filling { FillError, Message }
+import ./filling { FillError }
+import ./message { Message, is_made_of }
 import ./parts { Part, TemplateError, spell_out }
 import ./unmarked
 
@@ -14,6 +15,16 @@ pub type Template {
 }
 
 pub spec fn Template.is_read_from(self, source: Str) -> Bool { spell_out(@parts, source.bytes) }
+
+pub spec fn Template.gives(self, values: Map<Text, Text>, message: Message) -> Bool {
+  is_made_of(message, @parts, values)
+}
+
+pub spec fn Template.first_missing(self, values: Map<Text, Text>) -> Text? {
+  filling.first_missing(@parts, values)
+}
+
+pub spec fn Template.has_mark_at(self, at: Int) -> Bool { filling.has_mark_at(@parts, at) }
 
 pub fn parse(source: Str) -> Template fails TemplateError {
   found = parts.split(source)
