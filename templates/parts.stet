@@ -80,6 +80,7 @@ pub fn split(source: Str) -> List<Part> fails TemplateError {
 
   var parts = List<Part>(), at: Size = 0
   while at < source.size {
+    // The parts so far are all of the template up to here, and no stray brace has been passed.
     invariant source.is_boundary(at) and spell_out(parts, source.bytes[..at])
     invariant first_stray(source.bytes, at) == first_stray(source.bytes, 0)
 

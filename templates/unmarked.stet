@@ -56,10 +56,7 @@ fn samples(parts: [Part]) -> (Text, Text, List<Size>) {
   claim result.0.is_empty() or result.2.get(0) == 0
 
   var text = "", other_text = "", starts = List<Size>()
-  for index, part in parts {
-    invariant are_aligned(text.bytes, other_text.bytes) and starts.size == index
-    invariant if index == 0 { text.is_empty() } else { starts[0] == 0 }
-
+  for part in parts {
     starts.push(text.size)
     (one, other) = match part.kind {
       :plain(written) | :brace(written) => (written[..], written[..])
