@@ -2,7 +2,7 @@
 
 ## Open questions about the spec
 1. Is a later mark a word? Today it is, since it stands for an article. So `{a} {x} {a} {y}`, with both values empty, fails at the second mark and not at the first.
-2. Is a guess acceptable where over a hundred marks run into each other, as in a thousand copies of `{a} <!--` or of `{a}`? Hearing each of them in full takes time, and for one long word memory, that grows with the square of the size. Rule 7 forbids that, so they're heard in part, as "Filling" says below.
+2. Is a guess acceptable where over a hundred marks run into each other, as in a thousand copies of `{a} <!--` or of `{a}`? Hearing each of them in full takes time, and for one long word memory, that grows with the square of the size. Rule 7 forbids that, so they're heard in part, as "Filling" says below, and rule 13 may not hold for them.
 
 ## Rules that must always hold
 1. Every example that I build a prefix table from gets its own article back.

@@ -19,6 +19,12 @@ fn main() {
   style = article.house_style(article.parse_examples("an herb\na SQL"))
   Console.print("  {article.correct("a herbal tea and an SQL query", style).text}")
 
+  Console.print("Filling a template")
+  template = article.parse_template(`You found {a} {item}.`)
+  for item in ["umbrella", "unicorn"] {
+    Console.print("  {article.fill(template, Map.of_pairs([("item", "{item}")])).text}")
+  }
+
   Console.print("Condensing")
   examples = article.parse_examples("""
     a hat
