@@ -32,6 +32,8 @@ pub fn after_closing_markup(text: Str) -> Str {
 // The size of the "](target)" that a text starts with. Giving up at another "]" keeps a text full
 // of unclosed ones from being read over and over.
 fn link_end_size(text: Str) -> Size? {
+  claim if result is some(size) { 0 < size <= text.size }
+
   if not text.starts_with("](") { return none }
   var depth = 0
   for at in 1..text.size {

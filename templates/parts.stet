@@ -95,9 +95,9 @@ pub fn split(source: Str) -> List<Part> fails TemplateError {
 // The part that starts at a position, and where it ends. It's none at a stray brace.
 fn part_at(source: Str, at: Size) -> (Kind, Size)? {
   require at < source.size and source.is_boundary(at)
+  claim if result is some((_, end)) { at < end <= source.size }
   claim if result is some((kind, end)) {
-    at < end
-      and source.is_boundary(end)
+    source.is_boundary(end)
       and is_written_as(kind, source.bytes[at..end])
       and first_stray(source.bytes, at) == first_stray(source.bytes, end)
   }
