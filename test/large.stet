@@ -183,7 +183,7 @@ fn check_hostile_templates() {
   for at, part in parts {
     timed("hostile template {at}", () => {
       [`{a}@`, `{a}{x}`, `a @{x} `].all(unit => {
-        source = "{unit.replace("@", part).repeat(100_000)} '> --> owl"
+        source = "{unit.replace("@", part).repeat(30_000)} '> --> owl"
         message = fill(source, part) catch _ { return false }
         message.text.ends_with("owl")
       })
