@@ -1,8 +1,7 @@
 # Notes
 
 ## Open questions about the spec
-1. Is a later mark a word? Today it is, since it stands for an article. So `{a} {x} {a} {y}`, with both values empty, fails at the second mark and not at the first.
-2. Is a guess acceptable where over a hundred marks run into each other, as in a thousand copies of `{a} <!--` or of `{a}`? Hearing each of them in full takes time, and for one long word memory, that grows with the square of the size. Rule 7 forbids that, so they're heard in part, as "Filling" says below, and rule 13 may not hold for them.
+1. If two examples cover the same capitals and disagree, which wins? Today the longer one does, as it does in small letters. So with "a SQL" and "an sqlite", `SQLITE` gets "an". "Tables" below says how ties are settled.
 
 ## Rules that must always hold
 1. Every example that I build a prefix table from gets its own article back.
@@ -17,7 +16,9 @@
 10. Nothing in an indented block or a formula is changed.
 11. If unclosed code hides the rest of my text, I'm told where it starts, and no change or kept article lies after that.
 12. A filled message is my template with each slot replaced by exactly its value, each mark by an article, and each doubled brace by one. Nothing else differs, whatever the values hold.
-13. Each mark's article suits what follows it, so correcting the message by the same table changes none of them.
+13. Each mark's article suits what follows it, so correcting the message by the same table changes none of them. The one limit is where over a hundred marks run into each other, and there an uncertain guess will do.
+14. A word that my house style doesn't cover, as written or in capitals, gets the answer that it gets with no table.
+15. A table made from my house style's saved entries answers just as the house style does.
 
 ## Other rules that a user would notice
 Choosing
@@ -52,12 +53,15 @@ Reading a template
 - Labels and code are left out of that list, as correction would judge them with "thing" in each slot. Code includes indented blocks, formulas and whatever unclosed code hides.
 
 Filling
-- A mark gets the choice for all of the finished message after it, which includes the articles of later marks. A lone symbol is a word, as it is for `choose`, so `Take {a} {x}.` with x empty gives "Take a ." and doesn't fail.
+- A mark gets the choice for all of the finished message after it, which includes the articles of later marks. So a later mark counts as a word, and `{a} {x} {a} {y}` with both values empty fails at the second mark. A lone symbol is a word, as it is for `choose`, so `Take {a} {x}.` with x empty gives "Take a ." and doesn't fail.
 - Markup that closes right after a mark is passed over, unless a letter or a digit comes next. That's any run of "*", "_", "~", backticks, closing tags that only style text, color codes, and the "](target)" of a link.
 - A slot with no value is reported ahead of a mark with no word, wherever they stand.
 - A mark overlaps the next one if that's inside its word, or inside markup before or within its word. If a mark would have to be heard past a hundred marks that overlap their next, it's heard only that far, and its choice is uncertain. If its word lies beyond there, it shares the word that a later mark found behind the same markup.
 
 Tables
-- An example counts by its first word, with any hyphenated parts, and case matters: "US" isn't "us".
+- An example counts by its first word, with any hyphenated parts, and case matters: "US" and "us" may be given different articles.
 - `condense` makes no prefix of a numeral or a symbol. It stores one as a whole word, and only if the built-in rules get it wrong or are unsure of it.
 - In a house style, a numeral, a symbol or a word of one or two letters covers only itself and its hyphenated compounds.
+- In a house style, a word that starts with a small letter and has no capital also covers itself with a capital first, and in all capitals if it has four or more letters. Each form reaches as far as the word does. Digits, hyphens and accents aren't letters, so "a utf8" says nothing of "UTF8".
+- All capitals are Unicode's, so "straße" covers "STRASSE". A first letter that has no single capital, such as "ß" or the ligature "ﬁ", gives no form with a capital first.
+- Where examples overlap, the longest wins. An example that's written with a capital wins over the same form of a small one, so "an herb" and "a Herb" don't conflict. If two small words have the same form, as "maße" and "masse" do, the first one listed wins.
