@@ -190,7 +190,7 @@ pub fn condense(examples: [Example]) -> PrefixTable fails ExampleError {
   prefix_table.fit(propose.fewest(articles), articles)
 }
 
-// Makes a table for a few words that you say your own way. "an herb" covers "herbs" and "herbal"
+// Makes a table for a few words that you say your own way. "an herb" covers "herbal" and "Herb"
 // too, but leaves "house" to the built-in rules.
 pub fn house_style(examples: [Example]) -> PrefixTable fails ExampleError {
   claim terminates
@@ -202,5 +202,5 @@ pub fn house_style(examples: [Example]) -> PrefixTable fails ExampleError {
   }
 
   articles = example_list.by_word(examples)
-  prefix_table.fit(propose.stems(articles), articles)
+  prefix_table.fit(propose.house_style(articles), articles)
 }

@@ -64,25 +64,21 @@ fn Prefixes.read(self, word: Str) -> Reading {
   speech.read_aloud(word)
 }
 
-// Makes a table from some prefixes, and adds a whole word for each example that they get wrong or
-// leave in doubt. So whatever proposes the prefixes affects only the table's size and reach.
-pub fn fit(prefixes: [Entry], examples: Map<Text, Article>) -> PrefixTable {
+// Makes a table from some entries, and adds a whole word for each example that they get wrong or
+// leave in doubt. So whatever proposes the entries affects only the table's size and reach.
+pub fn fit(proposed: [Entry], examples: Map<Text, Article>) -> PrefixTable {
   claim every word, article in examples {
     if read_with(result, word) returns reading { reading.is_surely(article) }
   }
 
-  proposed = PrefixTable(prefixes).prefixes
-  var whole_words = Map<Text, Article>()
+  var table = PrefixTable(proposed)
   for word, article in examples {
-    invariant every added, given in whole_words { examples.get(added) == given }
     invariant every done, given in examples {
-      _rest.has(done)
-        or whole_words.has(done)
-        or if proposed.read(done) returns reading { reading.is_surely(given) }
+      _rest.has(done) or if read_with(table, done) returns reading { reading.is_surely(given) }
     }
 
-    if not proposed.read(word).is_surely(article) { whole_words[word] = article }
+    if not read_with(table, word).is_surely(article) { table.whole_words[word] = article }
   }
 
-  PrefixTable { prefixes: proposed, whole_words }
+  table
 }

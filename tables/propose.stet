@@ -1,8 +1,9 @@
-// Proposes the prefixes for a table.
+// Proposes the entries for a table.
 
 import unicode
 import ../speech/reading { Article }
 import ../speech/speech
+import ./capitals
 import ./prefix_table { Entry }
 
 // A prefix in a tree of the examples' letters.
@@ -47,8 +48,23 @@ pub fn fewest(examples: Map<Text, Article>) -> List<Entry> {
   entries
 }
 
+// Returns the entries of a house style. Capitals get entries of their own, so a table is read the
+// same way whatever made it.
+pub fn house_style(examples: Map<Text, Article>) -> List<Entry> {
+  forms = capitals.articles_of_forms(examples)
+  var words = examples
+  for form, article in forms { words[form] = article }
+
+  // No stem covers a short form, whose reasoning should name the table even if the rules agree.
+  short_forms = forms
+    .filter((form, _) => not is_own_stem(form))
+    .map((start, article) => Entry { start, article, is_whole_word: true })
+
+  stems(words) + short_forms
+}
+
 // Returns prefixes that reach only the examples' own words and longer ones that start with them.
-pub fn stems(examples: Map<Text, Article>) -> List<Entry> {
+fn stems(examples: Map<Text, Article>) -> List<Entry> {
   // In sorted order, the stems that a word starts with are on top of the stack.
   var entries = List<Entry>(), enclosing = List<Entry>()
   for (start, article) in examples
@@ -68,8 +84,10 @@ pub fn stems(examples: Map<Text, Article>) -> List<Entry> {
 
 // A numeral or a very short word starts too many unrelated words, so it covers only its compounds.
 fn stem_of(word: Str) -> Text {
-  if starts_with_letter(word) and word.char_count() > 2 { word } else { "{word}-" }
+  if is_own_stem(word) { word } else { "{word}-" }
 }
+
+fn is_own_stem(word: Str) -> Bool { starts_with_letter(word) and word.char_count() > 2 }
 
 fn letter_tree(examples: Map<Text, Article>) -> List<Node> {
   claim is_tree(result, examples.size)

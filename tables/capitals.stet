@@ -1,0 +1,26 @@
+// The forms with capitals that a house style's word also covers.
+
+import unicode
+import ../speech/reading { Article }
+
+// Gives each form the article of the first word that has it, unless it's an example itself.
+pub fn articles_of_forms(examples: Map<Text, Article>) -> Map<Text, Article> {
+  var forms = Map<Text, Article>()
+  for word, article in examples {
+    for form in forms_of(word) {
+      if not forms.has(form) { forms[form] = examples.get(form) else article }
+    }
+  }
+
+  forms
+}
+
+// Only a word that starts with a small letter, and has no capital, has any.
+fn forms_of(word: Str) -> List<Text> {
+  (first, size) = word.bytes.decode_char(0) else return []
+  if unicode.category(first) is not :lowercase_letter or word.chars.any(is_capital) { return [] }
+
+  ["{unicode.title_char(first)}{word[size..]}"].filter(form => form != word)
+}
+
+fn is_capital(c: Char) -> Bool { unicode.category(c) is :uppercase_letter | :titlecase_letter }

@@ -1,0 +1,88 @@
+import article {
+  Entry, PrefixTable, choose, condense, correct, fill, house_style, parse_examples, parse_template,
+}
+import json
+
+fn style_of(list: Str) -> PrefixTable { house_style(parse_examples(list.replace(", ", "\n"))) }
+
+fn reloaded(table: PrefixTable) -> PrefixTable {
+  PrefixTable(json.decode<List<Entry>>(json.encode(table.entries())))
+}
+
+// Gives "an" for a certain choice that names the table, and "an by rule" for the same choice as
+// with no table. An uncertain one has a question mark, as in "an? by rule".
+fn answer(phrase: Str, table: PrefixTable) -> Text {
+  choice = choose(phrase, table) else panic("no word")
+  given = "{choice.article.name}{if choice.is_certain { "" } else { "?" }}"
+  if choice.reason is :table_prefix(_) | :table_word { return given }
+  if choice == choose(phrase) { "{given} by rule" } else { "{choice}" }
+}
+
+test "a small word covers itself with a capital first" {
+  style = style_of("an herb")
+  expect answer(each("Herb", "Herbal tea"), style) == "an"
+  expect answer("House", style) == "a by rule"
+  expect choose("Herbal", style)?.reason == :table_prefix("Herb")
+}
+
+test "a title is corrected and filled by the style, or by its saved entries" {
+  style = if each(false, true) { reloaded(style_of("an herb")) } else { style_of("an herb") }
+  expect correct("A Herb Garden", style).text == "An Herb Garden"
+
+  message = fill(parse_template(`{A} {x} Garden`), Map.of_pairs([("x", "Herb")]), style)
+  expect message.text == "An Herb Garden"
+  expect message.articles.map(placed => placed.choice.is_certain) == [true]
+}
+
+test "a title that follows the style is left alone" {
+  style = style_of("a urllib")
+  right = correct("Write a Urllib Client", style)
+  expect right.text == "Write a Urllib Client" and right.kept.is_empty()
+  expect correct("Write an Urllib Client", style).text == "Write a Urllib Client"
+}
+
+test "a short word's form reaches only itself and its compounds" {
+  style = style_of("an ls")
+  expect answer(each("Ls", "Ls-style"), style) == "an"
+  expect choose("Lsof", style) == choose("Lsof")
+}
+
+test "a short form names the table even where the rules agree" {
+  style = style_of(each("an ox, an x", "an ox, an x, an Ox"))
+  expect answer(each("Ox", "X", "X-ray"), style) == "an"
+  expect answer(each("ox", "Oxen", "OX"), style) == "an by rule"
+}
+
+test "letters outside ASCII have capitals too" {
+  expect answer(each("Über", "U\u{308}ber"), style_of("a über, a u\u{308}ber")) == "a"
+  expect answer(each("Ώρα", "ǅep"), style_of("an ώρα, an ǆep")) == "an"
+}
+
+test "a word that has a capital, or starts with no small letter, covers no other form" {
+  style = style_of("an Umayyad, a iPhone, a eǅa, a 8ball, a .exe")
+  expect answer("umayyad", style) == "a by rule"
+  expect choose("UMAYYAD", style)?.article == :a
+
+  word = each("UMAYYAD", "IPhone", "IPHONE", "Eǅa", "8Ball", "8BALL", ".Exe", ".EXE")
+  expect choose(word, style) == choose(word)
+}
+
+test "an example with a capital wins over the same form of a small one" {
+  style = style_of(each("an herb, a Herb, an ls, a Ls", "a Herb, an herb, a Ls, an ls"))
+  expect answer(each("Herb", "Herbal", "Ls", "Ls-style"), style) == "a"
+  expect answer(each("herb", "herbal", "ls-style"), style) == "an"
+}
+
+test "the longest example wins, whatever its case" {
+  style = style_of("an herb, a Herbert, a Uma, an umami")
+  expect answer(each("Herberts", "Umayyad"), style) == "a"
+  expect answer(each("Herbs", "Umami"), style) == "an"
+}
+
+test "condensed tables and saved prefixes cover no other form" {
+  saved = json.decode<List<Entry>>(`[{"start":"herb","article":"an","is_whole_word":false}]`)
+  for table in [condense(parse_examples("an herb")), PrefixTable(saved)] {
+    expect answer("Herb", table) == "a? by rule"
+    expect choose("HERB", table) == choose("HERB")
+  }
+}
