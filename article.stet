@@ -190,8 +190,8 @@ pub fn condense(examples: [Example]) -> PrefixTable fails ExampleError {
   prefix_table.fit(propose.fewest(articles), articles)
 }
 
-// Makes a table for a few words that you say your own way. "an herb" covers "herbal" and "Herb"
-// too, but leaves "house" to the built-in rules.
+// Makes a table for a few words that you say your own way. "an herb" covers "herbal", "Herb" and
+// "HERB" too, but leaves "house" to the built-in rules.
 pub fn house_style(examples: [Example]) -> PrefixTable fails ExampleError {
   claim terminates
   claim if fails { not example_list.are_consistent(examples) }

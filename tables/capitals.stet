@@ -3,6 +3,9 @@
 import unicode
 import ../speech/reading { Article }
 
+// A shorter word in capitals is often spelled out, as "SQL" is.
+const min_shouted_letters = 4
+
 // Gives each form the article of the first word that has it, unless it's an example itself.
 pub fn articles_of_forms(examples: Map<Text, Article>) -> Map<Text, Article> {
   var forms = Map<Text, Article>()
@@ -20,7 +23,12 @@ fn forms_of(word: Str) -> List<Text> {
   (first, size) = word.bytes.decode_char(0) else return []
   if unicode.category(first) is not :lowercase_letter or word.chars.any(is_capital) { return [] }
 
-  ["{unicode.title_char(first)}{word[size..]}"].filter(form => form != word)
+  var forms: List<Text> = ["{unicode.title_char(first)}{word[size..]}"]
+  if word.char_list().count(unicode.is_letter) >= min_shouted_letters {
+    forms.push(unicode.upper(word))
+  }
+
+  forms.filter(form => form != word)  // A few small letters have no capital.
 }
 
 fn is_capital(c: Char) -> Bool { unicode.category(c) is :uppercase_letter | :titlecase_letter }

@@ -25,9 +25,39 @@ test "a small word covers itself with a capital first" {
   expect choose("Herbal", style)?.reason == :table_prefix("Herb")
 }
 
+test "a word of four or more letters covers itself in all capitals" {
+  style = style_of("an herb")
+  expect answer(each("HERB", "**HERBS**"), style) == "an"
+  expect choose("HERBS", style)?.reason == :table_prefix("HERB")
+
+  word = each("HOUSE", "HER", "hERB", "HErb")
+  expect choose(word, style) == choose(word)
+}
+
+test "a shorter word says nothing of its capitals" {
+  style = style_of("a sql")
+  expect answer("Sql", style) == "a"
+  expect answer("SQL", style) == "an? by rule"
+}
+
+test "only letters count toward the four" {
+  style = style_of("an utf8, a e-ar, a e\u{301}te\u{301}, a été, a x-ray")
+  expect answer("X-RAY", style) == "a"
+
+  word = each("UTF8", "E-AR", "E\u{301}TE\u{301}", "ÉTÉ")
+  expect choose(word, style) == choose(word)
+}
+
+test "a word has its own capitals though a shorter example covers it" {
+  style = style_of("a sql, a sqlite")
+  expect answer("SQLITE", style) == "a"
+  expect answer("SQL", style) == "an? by rule"
+}
+
 test "a title is corrected and filled by the style, or by its saved entries" {
   style = if each(false, true) { reloaded(style_of("an herb")) } else { style_of("an herb") }
   expect correct("A Herb Garden", style).text == "An Herb Garden"
+  expect correct("A HERB GARDEN", style).text == "AN HERB GARDEN"
 
   message = fill(parse_template(`{A} {x} Garden`), Map.of_pairs([("x", "Herb")]), style)
   expect message.text == "An Herb Garden"
@@ -54,8 +84,14 @@ test "a short form names the table even where the rules agree" {
 }
 
 test "letters outside ASCII have capitals too" {
-  expect answer(each("Über", "U\u{308}ber"), style_of("a über, a u\u{308}ber")) == "a"
-  expect answer(each("Ώρα", "ǅep"), style_of("an ώρα, an ǆep")) == "an"
+  expect answer(each("Über", "ÜBER"), style_of("a über")) == "a"
+  expect answer(each("U\u{308}ber", "U\u{308}BER"), style_of("a u\u{308}ber")) == "a"
+  expect answer(each("Ώρα", "ǅep", "STRASSE"), style_of("an ώρα, an ǆep, an straße")) == "an"
+}
+
+test "where two words have the same capitals, the first one listed wins" {
+  expect answer("MASSE", style_of("an maße, a masse")) == "an"
+  expect answer("MASSE", style_of("a masse, an maße")) == "a"
 }
 
 test "a word that has a capital, or starts with no small letter, covers no other form" {
@@ -70,13 +106,15 @@ test "a word that has a capital, or starts with no small letter, covers no other
 test "an example with a capital wins over the same form of a small one" {
   style = style_of(each("an herb, a Herb, an ls, a Ls", "a Herb, an herb, a Ls, an ls"))
   expect answer(each("Herb", "Herbal", "Ls", "Ls-style"), style) == "a"
-  expect answer(each("herb", "herbal", "ls-style"), style) == "an"
+  expect answer(each("herb", "herbal", "HERB", "ls-style"), style) == "an"
+  expect answer("HERBS", style_of("an herb, a HERB")) == "a"
 }
 
 test "the longest example wins, whatever its case" {
   style = style_of("an herb, a Herbert, a Uma, an umami")
   expect answer(each("Herberts", "Umayyad"), style) == "a"
   expect answer(each("Herbs", "Umami"), style) == "an"
+  expect answer("SQLITE", style_of("a SQL, an sqlite")) == "an"
 }
 
 test "condensed tables and saved prefixes cover no other form" {

@@ -98,7 +98,8 @@ test "a table can be written by hand" {
 test "a house style reaches its own words and their endings, and no others" {
   table = house_style(examples_of("an herbal, an herb, a herbivore, a SQL, an historic"))
   expect listing(table)
-    == "an Herb-, a Herbivore-, an Historic-, a SQL-, an herb-, a herbivore-, an historic-"
+    == "an HERB-, a HERBIVORE-, an HISTORIC-, an Herb-, a Herbivore-, an Historic-, a SQL-, "
+      + "an herb-, a herbivore-, an historic-"
   expect choose(each("herbs", "historical", "SMS", "hour"), table)?.article == :an
   expect choose(each("house", "history", "herbivores", "SQL-based"), table)?.article == :a
 }
@@ -114,5 +115,6 @@ test "an example settles a word that the built-in rules are unsure of" {
 }
 
 expect json.encode(house_style(examples_of("an herb")).entries())
-  == `[{"start":"Herb","article":"an","is_whole_word":false},`
+  == `[{"start":"HERB","article":"an","is_whole_word":false},`
+    + `{"start":"Herb","article":"an","is_whole_word":false},`
     + `{"start":"herb","article":"an","is_whole_word":false}]`
