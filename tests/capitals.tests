@@ -1,5 +1,6 @@
 import article {
-  Entry, PrefixTable, choose, condense, correct, fill, house_style, parse_examples, parse_template,
+  Article, Entry, Example, PrefixTable, choose, condense, correct, fill, house_style,
+  parse_examples, parse_template,
 }
 import json
 
@@ -122,5 +123,62 @@ test "condensed tables and saved prefixes cover no other form" {
   for table in [condense(parse_examples("an herb")), PrefixTable(saved)] {
     expect answer("Herb", table) == "a? by rule"
     expect choose("HERB", table) == choose("HERB")
+  }
+}
+
+// These start one another and differ in case, in length and in what the built-in rules say.
+const words: [Text; 24] = [
+  "h", "H", "he", "He", "HE", "her", "Her", "HER", "herb", "Herb", "HERB", "hERB", "herbs", "Herbs",
+  "h-e", "he-r", "he-rb", "He-r", "her8", "é", "ét", "été", "étés", "8",
+]
+
+fn shouted(word: Str) -> Text { word.upper_ascii().replace("é", "É") }
+
+fn titled(word: Str) -> Text {
+  shouted(word.first_chars(1)) + word.trim_prefix(word.first_chars(1))
+}
+
+// A plain model, from the ticket's words. It gives the size of the example's form that covers a
+// word, if one does.
+fn reach(example: Str, word: Str) -> Int? {
+  var forms: List<Text> = [example]
+  if example != "8" and example == example.lower_ascii() {
+    forms.push(titled(example))
+    if example.replace("-", "").replace("8", "").char_count() >= 4 { forms.push(shouted(example)) }
+  }
+
+  ending = if example.char_count() <= 2 { "-" } else { "" }
+  forms.first_where(form => word == form or word.starts_with(form + ending))?.size
+}
+
+test "a style and its saved entries answer as a plain model does" (articles: [Article?; 24]) {
+  var examples = List<Example>()
+  for at, drawn in articles {
+    if drawn is some(given) { examples.push(Example { article: given, phrase: words[at] }) }
+  }
+
+  style = house_style(examples)
+  saved = reloaded(style)
+  for start in words.flat_map(word => [word, titled(word), shouted(word)]) {
+    for word in [start, "{start}s", "{start}-x"] {
+      expect choose(word, saved) == choose(word, style)
+
+      // The longest example wins, and then one that's written as the word is.
+      winner = examples
+        .filter(example => reach(example.phrase, word) is not none)
+        .max_by(example => (reach(example.phrase, word) else 0, word.starts_with(example.phrase)))
+
+      if winner is some(example) {
+        expect choose(word, style) is some(choice)
+          and choice.article == example.article
+          and choice.is_certain
+
+        if not word.starts_with(example.phrase) {
+          expect answer(word, style) == example.article.name
+        }
+      } else {
+        expect choose(word, style) == choose(word)
+      }
+    }
   }
 }
