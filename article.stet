@@ -10,7 +10,7 @@ import ./correction
 import ./prose/candidates { has_no_code }
 import ./prose/indented { is_plainly_indented }
 import ./prose/labels { is_plain_label }
-import ./prose/next_word { after_spaces }
+import ./prose/next_word { after_spaces, next_word }
 import ./report {
   are_apart, are_in_order, has_cause, is_choice_after, is_kept_article, may_have_block_or_formula,
   misses_nothing, stops_at_mark, swap_articles, with_changes, without_n,
@@ -203,4 +203,11 @@ pub fn house_style(examples: [Example]) -> PrefixTable fails ExampleError {
 
   articles = example_list.by_word(examples)
   prefix_table.fit(propose.house_style(articles), articles)
+}
+
+// A table that's made from another's entries gives the same choice and reasoning.
+pub proof fn entries_answer_alike(table: PrefixTable, phrase: Str) {
+  claim choose(phrase, PrefixTable(table.entries())) == choose(phrase, table)
+
+  if next_word(phrase, 0) returns some(next) { prefix_table.entries_read_alike(table, next.word) }
 }

@@ -13,9 +13,18 @@ pub type PrefixTable { prefixes: Prefixes, whole_words: Map<Text, Article> }
 
 // `sizes` has each size of prefix once, longest first, so a long word costs no more to look up.
 type Prefixes { articles: Map<Text, Article>, sizes: List<Size> }
+  claim every start, _ in @articles { @sizes.has(start.size) }
+  claim every later in 0..@sizes.size {
+    every at in 0..later { @sizes[at] >= @sizes[later] }
+  }
 
 pub spec fn PrefixTable.is_empty(self) -> Bool {
   @whole_words.is_empty() and @prefixes.sizes.is_empty()
+}
+
+pub spec fn PrefixTable.has(self, entry: Entry) -> Bool {
+  articles = if entry.is_whole_word { @whole_words } else { @prefixes.articles }
+  articles.get(entry.start) == entry.article
 }
 
 // Makes a table from entries, such as those of an earlier table. If two cover exactly the same
@@ -23,9 +32,28 @@ pub spec fn PrefixTable.is_empty(self) -> Bool {
 pub fn PrefixTable.new(entries: [Entry] = []) -> PrefixTable {
   claim terminates
   claim if entries.is_empty() { result.is_empty() }
+  claim every entry: Entry {
+    if result.has(entry) { entries.has(entry) }
+  }
+
+  claim every entry in entries {
+    result.has(Entry { ..entry, article: :a }) or result.has(Entry { ..entry, article: :an })
+  }
 
   var articles = Map<Text, Article>(), whole_words = Map<Text, Article>(), sizes = Set<Size>()
-  for entry in entries {
+  for at, entry in entries {
+    invariant every start, article in articles {
+      sizes.has(start.size) and entries.has(Entry { start, article })
+    }
+
+    invariant every start, article in whole_words {
+      entries.has(Entry { start, article, is_whole_word: true })
+    }
+
+    invariant every done in entries[..at] {
+      if done.is_whole_word { whole_words.has(done.start) } else { articles.has(done.start) }
+    }
+
     if entry.is_whole_word {
       whole_words[entry.start] = entry.article
     } else {
@@ -41,6 +69,7 @@ pub fn PrefixTable.new(entries: [Entry] = []) -> PrefixTable {
 // Lists the entries in order of their text.
 pub fn PrefixTable.entries(self) -> List<Entry> {
   claim terminates
+  claim every entry: Entry { result.has(entry) == @has(entry) }
 
   prefixes = @prefixes.articles.map((start, article) => Entry { start, article })
   whole_words = @whole_words.map((start, article) => Entry { start, article, is_whole_word: true })
@@ -53,8 +82,33 @@ pub fn read_with(table: PrefixTable, word: Str) -> Reading {
   Reading { article, reason: :table_word }
 }
 
+spec fn Prefixes.is_read_as(self, word: Str, reading: Reading) -> Bool {
+  if reading.reason is :table_prefix(prefix)
+      and @articles.has(prefix)
+      and word.starts_with(prefix) {
+    reading.is_certain
+      and @articles.get(prefix) == reading.article
+      and every start, _ in @articles {
+        if word.starts_with(start) { start.size <= prefix.size }
+      }
+  } else {
+    reading == speech.read_aloud(word)
+      and every start, _ in @articles { not word.starts_with(start) }
+  }
+}
+
 fn Prefixes.read(self, word: Str) -> Reading {
-  for size in @sizes {
+  claim @is_read_as(word, result)
+
+  for at, size in @sizes {
+    invariant every start, _ in @articles {
+      if word.starts_with(start) { not @sizes[..at].has(start.size) }
+    }
+
+    prove every start, _ in @articles {
+      if word.starts_with(start) { start.size <= size and word.slice(0, start.size) == start }
+    }
+
     prefix = word.slice(0, size) else continue
     if @articles.get(prefix) is some(article) {
       return Reading { article, reason: :table_prefix(prefix) }
@@ -81,4 +135,31 @@ pub fn fit(proposed: [Entry], examples: Map<Text, Article>) -> PrefixTable {
   }
 
   table
+}
+
+pub proof fn entries_read_alike(table: PrefixTable, word: Str) {
+  claim read_with(PrefixTable(table.entries()), word) == read_with(table, word)
+
+  if PrefixTable(table.entries()) returns saved {
+    prove every entry: Entry { saved.has(entry) == table.has(entry) }
+    same_entries_read_alike(saved, table, word)
+  }
+}
+
+proof fn same_entries_read_alike(one: PrefixTable, other: PrefixTable, word: Str) {
+  require every entry: Entry { one.has(entry) == other.has(entry) }
+  claim read_with(one, word) == read_with(other, word)
+
+  prove every start, article in one.whole_words {
+    other.has(Entry { start, article, is_whole_word: true })
+  }
+
+  prove every start, article in other.whole_words {
+    one.has(Entry { start, article, is_whole_word: true })
+  }
+
+  prove every start, article in one.prefixes.articles { other.has(Entry { start, article }) }
+  prove every start, article in other.prefixes.articles { one.has(Entry { start, article }) }
+  prove one.whole_words.get(word) == other.whole_words.get(word)
+  prove one.prefixes.read(word) == other.prefixes.read(word)
 }
