@@ -20,6 +20,7 @@ import ./speech/reading
 import ./tables/examples as example_list
 import ./tables/prefix_table
 import ./tables/propose
+import ./tables/styles { follows_style }
 import ./templates/filling
 import ./templates/message as messages { is_spaced_and_heard, suits_what_follows }
 import ./templates/parts { first_stray }
@@ -201,8 +202,27 @@ pub fn house_style(examples: [Example]) -> PrefixTable fails ExampleError {
     }
   }
 
+  // A word that an example covers goes by the style, and any other is as it is with no table.
+  claim if succeeds {
+    every phrase: Text {
+      if choose(phrase, result) returns styled and choose(phrase) returns plain {
+        follows_style(styled, plain, phrase, examples)
+      }
+    }
+  }
+
   articles = example_list.by_word(examples)
-  prefix_table.fit(propose.house_style(articles), articles)
+  entries = propose.house_style(articles)
+  style = prefix_table.fit(entries, articles)
+  prove every phrase: Text {
+    if choose(phrase, style) returns styled and choose(phrase) returns plain {
+      follows_style(styled, plain, phrase, examples)
+    }
+  } by {
+    styles.style_is_followed(style, entries, articles, examples, phrase)
+  }
+
+  style
 }
 
 // A table that's made from another's entries gives the same choice and reasoning.

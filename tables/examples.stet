@@ -43,6 +43,12 @@ pub fn by_word(examples: [Example]) -> Map<Text, Article> fails ExampleError {
     }
   }
 
+  claim if succeeds {
+    every word, article in result {
+      any example in examples { example.word() == word and example.article == article }
+    }
+  }
+
   var articles = Map<Text, Article>()
   for at, example in examples {
     invariant every word, article in articles {

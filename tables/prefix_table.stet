@@ -9,6 +9,10 @@ pub data Entry { start: Text, article: Article, is_whole_word: Bool = false }
 
 pub Entry is Json
 
+pub spec fn Entry.covers(self, word: Str) -> Bool {
+  if @is_whole_word { word == @start } else { word.starts_with(@start) }
+}
+
 pub type PrefixTable { prefixes: Prefixes, whole_words: Map<Text, Article> }
 
 // `sizes` has each size of prefix once, longest first, so a long word costs no more to look up.
@@ -27,6 +31,15 @@ pub spec fn PrefixTable.has(self, entry: Entry) -> Bool {
   articles.get(entry.start) == entry.article
 }
 
+// It has this entry, or the same one with the other article.
+spec fn PrefixTable.has_start(self, entry: Entry) -> Bool {
+  if entry.is_whole_word {
+    @whole_words.has(entry.start)
+  } else {
+    @prefixes.articles.has(entry.start)
+  }
+}
+
 // Makes a table from entries, such as those of an earlier table. If two cover exactly the same
 // words, the later one wins.
 pub fn PrefixTable.new(entries: [Entry] = []) -> PrefixTable {
@@ -36,9 +49,7 @@ pub fn PrefixTable.new(entries: [Entry] = []) -> PrefixTable {
     if result.has(entry) { entries.has(entry) }
   }
 
-  claim every entry in entries {
-    result.has(Entry { ..entry, article: :a }) or result.has(Entry { ..entry, article: :an })
-  }
+  claim every entry in entries { result.has_start(entry) }
 
   var articles = Map<Text, Article>(), whole_words = Map<Text, Article>(), sizes = Set<Size>()
   for at, entry in entries {
@@ -82,6 +93,10 @@ pub fn read_with(table: PrefixTable, word: Str) -> Reading {
   Reading { article, reason: :table_word }
 }
 
+pub spec fn is_by_rule(word: Str, reading: Reading) -> Bool {
+  speech.read_aloud(word) returns _ and reading == speech.read_aloud(word)
+}
+
 spec fn Prefixes.is_read_as(self, word: Str, reading: Reading) -> Bool {
   if reading.reason is :table_prefix(prefix)
       and @articles.has(prefix)
@@ -92,8 +107,7 @@ spec fn Prefixes.is_read_as(self, word: Str, reading: Reading) -> Bool {
         if word.starts_with(start) { start.size <= prefix.size }
       }
   } else {
-    reading == speech.read_aloud(word)
-      and every start, _ in @articles { not word.starts_with(start) }
+    is_by_rule(word, reading) and every start, _ in @articles { not word.starts_with(start) }
   }
 }
 
@@ -118,6 +132,15 @@ fn Prefixes.read(self, word: Str) -> Reading {
   speech.read_aloud(word)
 }
 
+// It covers what's proposed, and adds only whole examples.
+pub spec fn PrefixTable.is_fitted(self, proposed: [Entry], examples: Map<Text, Article>) -> Bool {
+  (every entry in proposed { @has_start(entry) }) and every entry: Entry {
+    if @has(entry) {
+      proposed.has(entry) or entry.is_whole_word and examples.get(entry.start) == entry.article
+    }
+  }
+}
+
 // Makes a table from some entries, and adds a whole word for each example that they get wrong or
 // leave in doubt. So whatever proposes the entries affects only the table's size and reach.
 pub fn fit(proposed: [Entry], examples: Map<Text, Article>) -> PrefixTable {
@@ -125,8 +148,11 @@ pub fn fit(proposed: [Entry], examples: Map<Text, Article>) -> PrefixTable {
     if read_with(result, word) returns reading { reading.is_surely(article) }
   }
 
+  claim result.is_fitted(proposed, examples)
+
   var table = PrefixTable(proposed)
   for word, article in examples {
+    invariant table.is_fitted(proposed, examples)
     invariant every done, given in examples {
       _rest.has(done) or if read_with(table, done) returns reading { reading.is_surely(given) }
     }
@@ -137,11 +163,66 @@ pub fn fit(proposed: [Entry], examples: Map<Text, Article>) -> PrefixTable {
   table
 }
 
+pub proof fn empty_reading(table: PrefixTable, word: Str) {
+  require table.is_empty()
+  claim if read_with(table, word) returns reading { is_by_rule(word, reading) }
+}
+
+// A fitted table goes by a proposed entry if one covers the word, unless that's an example.
+pub proof fn fitted_reading(
+  table: PrefixTable,
+  proposed: [Entry],
+  examples: Map<Text, Article>,
+  word: Str,
+) {
+  require table.is_fitted(proposed, examples)
+  claim if read_with(table, word) returns reading {
+    if any entry in proposed { entry.covers(word) } {
+      reading.is_certain
+        and reading.reason is :table_prefix(_) | :table_word
+        and (examples.get(word) == reading.article
+          or any entry in proposed { entry.covers(word) and entry.article == reading.article })
+    } else {
+      examples.has(word) or is_by_rule(word, reading)
+    }
+  }
+
+  prove every start, article in table.prefixes.articles {
+    proposed.has(Entry { start, article })
+  } by {
+    prove table.has(Entry { start, article })
+  }
+
+  if table.whole_words.get(word) is some(article) {
+    spec entry = Entry { start: word, article, is_whole_word: true }
+    prove table.has(entry) and entry.covers(word)
+  } else if table.prefixes.read(word) returns reading {
+    if reading.reason is :table_prefix(start)
+        and table.prefixes.articles.has(start)
+        and word.starts_with(start) {
+      spec entry = Entry { start, article: reading.article }
+      prove proposed.has(entry) and entry.covers(word)
+    } else {
+      prove every entry in proposed { not entry.covers(word) }
+    }
+  }
+}
+
 pub proof fn entries_read_alike(table: PrefixTable, word: Str) {
   claim read_with(PrefixTable(table.entries()), word) == read_with(table, word)
 
   if PrefixTable(table.entries()) returns saved {
-    prove every entry: Entry { saved.has(entry) == table.has(entry) }
+    prove every entry: Entry {
+      if saved.has(entry) { table.has(entry) }
+    }
+
+    prove every entry: Entry {
+      if table.has(entry) { saved.has(entry) }
+    } by {
+      prove saved.has_start(entry)
+      prove saved.has(Entry { ..entry, article: :a }) or saved.has(Entry { ..entry, article: :an })
+    }
+
     same_entries_read_alike(saved, table, word)
   }
 }

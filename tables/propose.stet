@@ -4,6 +4,7 @@ import unicode
 import ../speech/reading { Article }
 import ../speech/speech
 import ./capitals
+import ./coverage { are_for, has_stem, has_word, is_for, is_listed, stem }
 import ./prefix_table { Entry }
 
 // A prefix in a tree of the examples' letters.
@@ -51,25 +52,64 @@ pub fn fewest(examples: Map<Text, Article>) -> List<Entry> {
 // Returns the entries of a house style. Capitals get entries of their own, so a table is read the
 // same way whatever made it.
 pub fn house_style(examples: Map<Text, Article>) -> List<Entry> {
+  claim are_for(result, examples)
+
   forms = capitals.articles_of_forms(examples)
   var words = examples
-  for form, article in forms { words[form] = article }
+  for form, article in forms {
+    invariant every word, _ in examples { words.has(word) }
+    invariant every done, _ in forms { _rest.has(done) or words.has(done) }
+    invariant every start, given in words { is_listed(start, given, examples) }
+
+    words[form] = article
+  }
 
   // No stem covers a short form, whose reasoning should name the table even if the rules agree.
   short_forms = forms
     .filter((form, _) => not is_own_stem(form))
     .map((start, article) => Entry { start, article, is_whole_word: true })
 
-  stems(words) + short_forms
+  prove every form, article in forms {
+    is_own_stem(form) or short_forms.has(Entry { start: form, article, is_whole_word: true })
+  }
+
+  entries = stems(words) + short_forms
+  prove every start, article in words { is_listed(start, article, examples) }
+  prove every entry in entries { is_for(entry, examples) }
+  prove every start, _ in words { has_stem(entries, start) }
+  prove every word, _ in examples { has_stem(entries, word) } by { prove words.has(word) }
+  prove every form, _ in forms { has_stem(entries, form) } by { prove words.has(form) }
+  prove every form, article in forms { has_word(entries, form) } by {
+    if is_own_stem(form) {
+      prove stem(form) == form
+    } else {
+      spec entry = Entry { start: form, article, is_whole_word: true }
+      prove entries.has(entry) and entry.covers(form)
+    }
+  }
+
+  entries
 }
 
 // Returns prefixes that reach only the examples' own words and longer ones that start with them.
 fn stems(examples: Map<Text, Article>) -> List<Entry> {
+  claim every entry in result {
+    not entry.is_whole_word
+      and any word, article in examples { entry.start == stem(word) and entry.article == article }
+  }
+
+  claim every word, _ in examples { has_stem(result, word) }
+
   // In sorted order, the stems that a word starts with are on top of the stack.
   var entries = List<Entry>(), enclosing = List<Entry>()
-  for (start, article) in examples
-      .map((word, article) => (stem_of(word), article))
-      .sorted_by(pair => pair.0[..]) {
+  sorted = examples.map((word, article) => (stem_of(word), article)).sorted_by(pair => pair.0[..])
+  prove every word, article in examples { sorted.has((stem(word), article)) }
+  for at, (start, article) in sorted {
+    invariant every outer in enclosing { entries.has(outer) }
+    invariant every done in sorted[..at] {
+      any entry in entries { done.0.starts_with(entry.start) }
+    }
+
     while enclosing.last() is some(outer) and not start.starts_with(outer.start) {
       _ = enclosing.pop()
     }
@@ -84,10 +124,16 @@ fn stems(examples: Map<Text, Article>) -> List<Entry> {
 
 // A numeral or a very short word starts too many unrelated words, so it covers only its compounds.
 fn stem_of(word: Str) -> Text {
+  claim result == stem(word)
+
   if is_own_stem(word) { word } else { "{word}-" }
 }
 
-fn is_own_stem(word: Str) -> Bool { starts_with_letter(word) and word.char_count() > 2 }
+fn is_own_stem(word: Str) -> Bool {
+  claim stem(word) == if result { word } else { "{word}-" }
+
+  starts_with_letter(word) and word.char_count() > 2
+}
 
 fn letter_tree(examples: Map<Text, Article>) -> List<Node> {
   claim is_tree(result, examples.size)

@@ -1,0 +1,89 @@
+// What a house style promises of each choice, and why that holds.
+
+import ../choice { Choice, choose }
+import ../prose/next_word { next_word }
+import ../speech/reading { Article, Reason }
+import ../speech/speech
+import ./coverage { covers, covers_in_capitals }
+import ./examples { Example }
+import ./prefix_table { Entry, PrefixTable, is_by_rule, read_with }
+
+// `styled` is a phrase's choice by the style, and `plain` is its choice with no table. Only markup
+// can leave a covered word in doubt.
+pub spec fn follows_style(
+  styled: Choice?,
+  plain: Choice?,
+  phrase: Str,
+  examples: [Example],
+) -> Bool {
+  if styled is some(choice) and is_covered(choice.word, examples) {
+    is_styled(choice.word, choice.article, choice.reason, examples)
+      and choice.is_certain == next_word(phrase, 0)?.is_clear
+  } else {
+    styled == plain
+  }
+}
+
+spec fn is_covered(word: Str, examples: [Example]) -> Bool {
+  opaque
+
+  any example in examples { example.word() is some(given) and covers(given, word) }
+}
+
+// The article is that of an example that covers the word. For capitals, the reason names the table.
+spec fn is_styled(word: Str, article: Article, reason: Reason, examples: [Example]) -> Bool {
+  opaque
+
+  (any example in examples {
+    example.word() is some(given) and covers(given, word) and example.article == article
+  })
+    and every example in examples {
+      if example.word() is some(given) and covers_in_capitals(given, word) {
+        reason is :table_prefix(_) | :table_word
+      }
+    }
+}
+
+pub proof fn style_is_followed(
+  style: PrefixTable,
+  entries: [Entry],
+  articles: Map<Text, Article>,
+  examples: [Example],
+  phrase: Str,
+) {
+  require coverage.are_for(entries, articles) and style.is_fitted(entries, articles)
+  require every example in examples {
+    example.word() is some(given) and articles.get(given) == example.article
+  }
+
+  require every given, article in articles {
+    any example in examples { example.word() == given and example.article == article }
+  }
+
+  require every given, article in articles {
+    if read_with(style, given) returns reading { reading.is_surely(article) }
+  }
+
+  claim if choose(phrase, style) returns styled and choose(phrase, PrefixTable()) returns plain {
+    follows_style(styled, plain, phrase, examples)
+  }
+
+  if next_word(phrase, 0) returns some(next) and read_with(style, next.word) returns reading {
+    spec word = next.word
+    coverage.same_reach(entries, articles, word)
+    prefix_table.fitted_reading(style, entries, articles, word)
+    prove is_covered(word, examples) == any given, _ in articles { covers(given, word) }
+    if is_covered(word, examples) {
+      prove reading.is_certain
+      prove any given, article in articles { covers(given, word) and article == reading.article }
+      prove is_styled(word, reading.article, reading.reason, examples)
+    } else if PrefixTable() returns empty {
+      prove is_by_rule(word, reading)
+      prefix_table.empty_reading(empty, word)
+      prove if read_with(empty, word) returns plain { plain == reading }
+      prove if choose(phrase, style) returns styled and choose(phrase, empty) returns plain {
+        styled == plain
+      }
+    }
+  }
+}
