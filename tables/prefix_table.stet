@@ -93,10 +93,12 @@ pub fn read_with(table: PrefixTable, word: Str) -> Reading {
   Reading { article, reason: :table_word }
 }
 
+// It's what the built-in rules say.
 pub spec fn is_by_rule(word: Str, reading: Reading) -> Bool {
   speech.read_aloud(word) returns _ and reading == speech.read_aloud(word)
 }
 
+// It goes by the word's longest prefix, or by the built-in rules if it has none.
 spec fn Prefixes.is_read_as(self, word: Str, reading: Reading) -> Bool {
   if reading.reason is :table_prefix(prefix)
       and @articles.has(prefix)
@@ -114,11 +116,7 @@ spec fn Prefixes.is_read_as(self, word: Str, reading: Reading) -> Bool {
 fn Prefixes.read(self, word: Str) -> Reading {
   claim @is_read_as(word, result)
 
-  for at, size in @sizes {
-    invariant every start, _ in @articles {
-      if word.starts_with(start) { not @sizes[..at].has(start.size) }
-    }
-
+  for size in @sizes {
     prove every start, _ in @articles {
       if word.starts_with(start) { start.size <= size and word.slice(0, start.size) == start }
     }
@@ -213,13 +211,8 @@ pub proof fn entries_read_alike(table: PrefixTable, word: Str) {
 
   if PrefixTable(table.entries()) returns saved {
     prove every entry: Entry {
-      if saved.has(entry) { table.has(entry) }
-    }
-
-    prove every entry: Entry {
       if table.has(entry) { saved.has(entry) }
     } by {
-      prove saved.has_start(entry)
       prove saved.has(Entry { ..entry, article: :a }) or saved.has(Entry { ..entry, article: :an })
     }
 
@@ -241,6 +234,4 @@ proof fn same_entries_read_alike(one: PrefixTable, other: PrefixTable, word: Str
 
   prove every start, article in one.prefixes.articles { other.has(Entry { start, article }) }
   prove every start, article in other.prefixes.articles { one.has(Entry { start, article }) }
-  prove one.whole_words.get(word) == other.whole_words.get(word)
-  prove one.prefixes.read(word) == other.prefixes.read(word)
 }

@@ -58,7 +58,6 @@ pub fn house_style(examples: Map<Text, Article>) -> List<Entry> {
   var words = examples
   for form, article in forms {
     invariant every word, _ in examples { words.has(word) }
-    invariant every done, _ in forms { _rest.has(done) or words.has(done) }
     invariant every start, given in words { is_listed(start, given, examples) }
 
     words[form] = article
@@ -69,20 +68,12 @@ pub fn house_style(examples: Map<Text, Article>) -> List<Entry> {
     .filter((form, _) => not is_own_stem(form))
     .map((start, article) => Entry { start, article, is_whole_word: true })
 
-  prove every form, article in forms {
-    is_own_stem(form) or short_forms.has(Entry { start: form, article, is_whole_word: true })
-  }
-
   entries = stems(words) + short_forms
-  prove every start, article in words { is_listed(start, article, examples) }
   prove every entry in entries { is_for(entry, examples) }
   prove every start, _ in words { has_stem(entries, start) }
-  prove every word, _ in examples { has_stem(entries, word) } by { prove words.has(word) }
   prove every form, _ in forms { has_stem(entries, form) } by { prove words.has(form) }
   prove every form, article in forms { has_word(entries, form) } by {
-    if is_own_stem(form) {
-      prove stem(form) == form
-    } else {
+    if not is_own_stem(form) {
       spec entry = Entry { start: form, article, is_whole_word: true }
       prove entries.has(entry) and entry.covers(form)
     }
