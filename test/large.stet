@@ -139,6 +139,14 @@ fn check_tables() {
       article.choose(example.phrase, table)?.article == example.article
     }))
   })
+
+  timed("the capitals of 300,000 examples, from saved entries", () => {
+    style = article.house_style(examples) catch _ { return false }
+    saved = article.PrefixTable(style.entries())
+    examples.all(example => {
+      article.choose(example.phrase.upper_ascii(), saved)?.article == example.article
+    })
+  })
 }
 
 fn fill(source: Str, value: Str) -> article.Message {
