@@ -2,6 +2,7 @@
 
 ## Open questions about the spec
 1. If two examples cover the same capitals and disagree, which wins? Today the longer one does, as it does in small letters. So with "a SQL" and "an sqlite", `SQLITE` gets "an". "Tables" below says how ties are settled.
+2. May a table's word count as an acronym when "A" is corrected? Today it never does. So where a sentence starts with "A", a covered word in capitals and then no word with letters, "A" becomes "AN": "A HTML 5 page" gets "AN" under "an HTML", and now under "an html" too, but "An" with no table. Asking the built-in rules would mend that, but would change what condensed and saved tables do, and those are to stay as they are.
 
 ## Rules that must always hold
 1. Every example that I build a prefix table from gets its own article back.

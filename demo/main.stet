@@ -18,6 +18,7 @@ fn main() {
   Console.print("Using a house style")
   style = article.house_style(article.parse_examples("an herb\na SQL"))
   Console.print("  {article.correct("a herbal tea and an SQL query", style).text}")
+  Console.print("  {article.correct("A Herb Garden", style).text}")
 
   Console.print("Filling a template")
   template = article.parse_template(`You found {a} {item}.`)
