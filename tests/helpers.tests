@@ -20,6 +20,13 @@ pub fn explain(phrase: Str) -> Text {
 
 pub fn corrected(text: Str) -> Text { article.correct(text).text }
 
+// Each @ of this page is an "a" that should become "an". Nothing else is changed or kept.
+pub fn expect_corrected(page: Str) {
+  correction = article.correct(page.replace("@", "a"))
+  expect correction.text == page.replace("@", "an")
+  expect correction.kept == []
+}
+
 // Where each kept article is, and why it was kept, as in "8 label".
 pub fn doubts(text: Str) -> List<Text> {
   article.correct(text).kept.map(kept => "{kept.at} {kept.doubt.name}")
