@@ -27,3 +27,84 @@ test "a tag may hold a backtick or a blank line in a value, or anywhere if it st
     )
   )
 }
+
+const comparisons = ["i<n", "$i<n$", "(t<T)", "f(x)<b,", "α<em", "i<pre", "i<n && s='x'", "x <y"]
+
+// Each has a ">" that could seem to end a tag.
+const spans = ["`sort > a out`", "`p->next` or `grep a input`", "``x ` > a egg``", "`i>n, a egg`"]
+const later_signs = ["i>n", "x -> y", "<b>x</b>", "\n> so"]
+
+const blank_lines = ["\n\n", "\r\n\r\n", "\n \t\n", "\n\u{a0}\n"]
+const other_breaks = ["\n- ", "\n1. ", "\n• ", "\n# ", "\n# Title\n", "\n---\n", "\n~~~\n~~~\n"]
+
+type Comparison = Int where 0 <= it < 8
+type Four = Int where 0 <= it < 4
+type OtherBreak = Int where 0 <= it < 7
+
+expect comparisons.size == 8 and other_breaks.size == 7
+expect spans.size == 4 and later_signs.size == 4 and blank_lines.size == 4
+
+type Sequel = span(Four) | blank_line(Four, Four) | other_break(OtherBreak, Four)
+
+fn expect_comparisons(drawn: [(Comparison, Sequel)]) {
+  var page = ""
+  for (at, sequel) in drawn {
+    rest = match sequel {
+      :span(span) => " run {spans[span]}"
+      :blank_line(gap, sign) => "{blank_lines[gap]}It is @ egg, {later_signs[sign]}"
+      :other_break(gap, sign) => "{other_breaks[gap]}It is @ egg, {later_signs[sign]}"
+    }
+
+    // A "<" after a space starts most tags, so only a backtick or a blank line rules that out.
+    if sequel is :other_break(_, _) and comparisons[at].contains(" <") { continue }
+    page.add("If {comparisons[at]} it is @ owl{rest} or @ ant.\n")
+  }
+
+  expect_corrected(page)
+}
+
+test "after any comparison, spans stay and prose is corrected" (drawn: List<(Comparison, Sequel)>) {
+  expect_comparisons(drawn)
+}
+
+test "no comparison reaches a sign in a span or a later paragraph" {
+  (at, sign) = (each(0..8), each(0..4))
+  expect_comparisons([(at, :span(sign))])
+  for gap in 0..4 { expect_comparisons([(at, :blank_line(gap, sign))]) }
+  for gap in 0..7 { expect_comparisons([(at, :other_break(gap, sign))]) }
+}
+
+test "a comparison doesn't reach out of its heading, row or numbered item" {
+  expect_corrected(
+    each(
+      "# If i<n\nIt is @ egg if i>n.",
+      "| i<n | x |\n| @ egg | i>n |",
+      "1. If i<n, go.\n2. It is @ egg if i>n.",
+    )
+  )
+}
+
+test "the word after a variable isn't sought behind a comparison" {
+  rest = each("run `sort > out`", "stop.\n\nIf x > eight")
+  expect_corrected("If a <b then {rest}")
+  expect choose(" <b then {rest}")?.word == "<b"
+}
+
+test "a tag starts its line past any margin" {
+  margin = each("", "  ", "\t", "> ", " >> ")
+  before = each("", "\u{feff}", "So\n", "So\r\n")
+  expect_corrected("{before}{margin}<input {each("`x`", "\n\n")} value='grep a input'>\n\n@ egg")
+}
+
+test "a tag in mid-line may be wrapped, and its values may hold anything" {
+  tag = each(
+    "<img\n  alt='grep a input'\n/>",
+    "<a\r\n  title='grep a input'\r\n  >",
+    "<a title='grep a input'\n>",
+    "<img alt='`x`\n\n- a input\n# a input'>",
+  )
+
+  expect_corrected("See{each("", " ")}{tag} for @ egg.")
+}
+
+expect correct("See <input\n- value='grep a input'>").changes == []
