@@ -185,10 +185,10 @@ fn prose_piece_at(text: Str, at: Size, edit comments: code.Comments) -> Piece {
   require at < text.size and text.is_boundary(at)
   claim at < result.end <= text.size
   claim text.is_boundary(result.end)
-  claim if text[at] != '<' { result == piece_at(text, at) }
+  claim if text[at] != '<' { result == piece_at(text, at, is_document: true) }
   claim result.end == at + 1 or not ends_word(text.bytes, result.end)
 
-  piece = piece_at(text, at)
+  piece = piece_at(text, at, is_document: true)
   if text[at] != '<' { return piece }
 
   bracket = Piece { kind: :character('<'), end: at + 1 }

@@ -192,7 +192,7 @@ fn opens_html_block(text: Str, at: Size) -> Bool {
 
   before = lines.content(lines.line_around(text[..at], at)).trim_end()
   if not (before.is_empty() or before.starts_with("<") and before.ends_with(">")) { return false }
-  piece = piece_at(text, at)
+  piece = piece_at(text, at, is_document: true)
   :tag(tag) = piece.kind else return true  // It's a comment.
   tag.is_block() or text[piece.end..line_end(text, piece.end)].is_blank()
 }

@@ -47,6 +47,14 @@ pub fn line_around(text: Str, at: Size) -> Str {
   text[start..line_end(text, at)]
 }
 
+// Whether only its line's margin comes before this position.
+pub fn starts_line(text: Str, at: Size) -> Bool {
+  require text.is_boundary(at)
+
+  before = text[..at].trim_end_chars(margin)
+  before is "" | "\u{feff}" or before.ends_with("\n")
+}
+
 pub fn line_end(text: Str, at: Size) -> Size {
   require at <= text.size
   claim at <= result <= text.size and (result == text.size or text[result] == '\n')
@@ -191,9 +199,14 @@ pub fn content(line: Str) -> Str {
 }
 
 fn share_paragraph(above: Str, below: Str) -> Bool {
-  not (stands_alone(above) or stands_alone(below) or starts_item(above, below))
+  not are_set_apart(above, below)
     and opening_fence(below) is none
     and not starts_with_block_tag(without_margin(below))
+}
+
+// Whether their shape alone puts two lines in different paragraphs, leaving fences and tags aside.
+pub fn are_set_apart(above: Str, below: Str) -> Bool {
+  stands_alone(above) or stands_alone(below) or starts_item(above, below)
 }
 
 // Whether it's blank, a heading, a heading's underline or a rule.

@@ -4,6 +4,7 @@
 import html
 import unicode
 import ../speech/reading { word_set }
+import ./comparisons { is_comparison }
 
 pub data Tag {
   name: Text,  // In lower case.
@@ -61,8 +62,8 @@ pub spec fn ends_word(text: [u8], end: Int) -> Bool {
       or text[end - 1].is_letter() and (text[end - 2].is_letter() or text[end - 2].is_space()))
 }
 
-// Returns the piece that starts at a position.
-pub fn piece_at(text: Str, at: Size) -> Piece {
+// Returns the piece that starts at a position in a phrase, or else in a whole document.
+pub fn piece_at(text: Str, at: Size, is_document: Bool = false) -> Piece {
   require at < text.size and text.is_boundary(at)
   claim at < result.end <= text.size
   claim text.is_boundary(result.end)
@@ -89,6 +90,10 @@ pub fn piece_at(text: Str, at: Size) -> Piece {
   }
 
   piece = special else plain_character(rest)
+  if piece.kind is :tag(_) and is_comparison(text, at, at + piece.end, is_document) {
+    return Piece { kind: :character('<'), end: at + 1 }
+  }
+
   Piece { kind: piece.kind, end: at + piece.end }
 }
 

@@ -88,6 +88,10 @@ fn check_hostile_text() {
     "`<b --><!--` a ",
     "e`<b --><!--` a ",
     "a</b \n```\n--><!--\n```\n",
+    "a e<n ",
+    "a e<n `> ",
+    "a e<n\n- >",
+    "a e<b x=\"e<b y='\n'\" ",
   ]
 
   for at, part in parts {
