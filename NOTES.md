@@ -1,8 +1,7 @@
 # Notes
 
 ## Open questions about the spec
-1. If two examples cover the same capitals and disagree, which wins? Today the longer one does, as it does in small letters. So with "a SQL" and "an sqlite", `SQLITE` gets "an". "Tables" below says how ties are settled.
-2. May a table's word count as an acronym when "A" is corrected? Today it never does. So where a sentence starts with "A", a covered word in capitals and then no word with letters, "A" becomes "AN": "A HTML 5 page" gets "AN" under "an HTML", and now under "an html" too, but "An" with no table. Asking the built-in rules would mend that, but would change what condensed and saved tables do, and those are to stay as they are.
+None.
 
 ## Rules that must always hold
 1. Every example that I build a prefix table from gets its own article back.
@@ -48,7 +47,8 @@ Correcting
 - A capital "A" or "An" in the middle of a sentence is a label, except after a word such as "Is" or "Make" in a title. A sentence can start after a colon, a dash or an opening quote, and after brackets that start one, as in "(1) A error". Closing quotes, a link's target and brackets in mid-sentence are looked past, as in "Patient[1] A".
 - A line break counts as a space, along with the indentation and any ">" after it. That holds whatever the line ends in, so a label is safe after "B;" too. A sentence can still start after a blank line, a heading, a rule, a `<br>` or a line's final backslash, and at a new heading, list item or HTML block. A bullet or an emoji marks a list item too.
 - An "a" or "A" is a label before a word such as "and" or "is", before an operator, or where the words around it suggest one ("option a offers", "A owes B"). The exceptions are a quoted word or symbol, and a few set phrases such as "an if statement" and "an & sign". Grammar isn't parsed, so a variable elsewhere can be taken for an article.
-- "A" becomes "AN" among capitals, and "An" otherwise.
+- "A" becomes "AN" among capitals, and "An" otherwise. Where it opens a sentence, it becomes "An" if any word of that sentence has a small letter. No table alters this choice.
+- For that, a sentence ends with its block or its table's cell, at a `<br>`, or at ".", "!", "?" or "…" before whitespace, past any closing marks. A period before a small letter doesn't end it, as in "A.M. meeting". Code counts as words, but tags, comments and a link's target don't.
 
 Reading a template
 - A slot's name is one or more ASCII letters, digits or underscores, and case matters. Only `a`, `an`, `A`, `An` and `AN` are marks, so `{aN}` is a slot. Braces are read from left to right, so `{{x}` is refused at its last byte.

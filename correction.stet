@@ -7,6 +7,7 @@ import ./prose/indented { is_plainly_indented }
 import ./prose/labels { is_label, is_plain_label, is_shouted }
 import ./prose/lines
 import ./prose/next_word { markup_runs_past, next_word }
+import ./prose/sentences { Sentences }
 import ./report {
   Change, Correction, Doubt, Kept, are_apart, are_in_order, has_cause, is_choice_after,
   is_kept_article, is_last_in_block, is_reported, is_swap, looks_wrong, may_have_block_or_formula,
@@ -36,6 +37,7 @@ fn review(text: Str, table: PrefixTable) -> (List<Change>, List<Kept>, Size?) {
   found = findings.candidates
   math = formulas.find(text, findings.dollars, findings.fence_ends)
   var changes = List<Change>(), kept = List<Kept>(), blocks = indented.Blocks()
+  var sentences = Sentences()
   for index, candidate in found {
     invariant if index < found.size {
       (every change in changes { change.at + change.from.size < found[index].at })
@@ -50,7 +52,7 @@ fn review(text: Str, table: PrefixTable) -> (List<Change>, List<Kept>, Size?) {
     // the work linear, even where one candidate's markup overlaps the next one's.
     horizon = found.get(index + 2)?.gap_at else text.size
     is_in_code = blocks.has(text, findings.fence_ends, candidate.at) or math.has(candidate.at)
-    match take judge(text, candidate, horizon, is_in_code, table) {
+    match take judge(text, candidate, horizon, is_in_code, table, edit sentences) {
       :pass => {}
       :change(change) => changes.push(change)
       :keep(one) => kept.push(one)
@@ -74,6 +76,7 @@ fn judge(
   horizon: Size,
   is_in_code: Bool,
   table: PrefixTable,
+  edit sentences: Sentences,
 ) -> Verdict {
   proved require candidate.is_in(text) and text.is_boundary(horizon)
   proved require if is_plainly_indented(text.bytes, candidate.at) { is_in_code }
@@ -117,7 +120,7 @@ fn judge(
 
   if is_in_code { return :keep(Kept { at, written, doubt: :code, choice }) }
 
-  is_in_capitals = is_shouted(text, candidate, next, following, choice.reason is :letter(_))
+  is_in_capitals = is_shouted(text, candidate, next, following, edit sentences)
   to = opposite(candidate.spelling, is_in_capitals).written
   :change(Change { at, from: written, to, choice })
 }

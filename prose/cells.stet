@@ -4,7 +4,7 @@ import ./lines
 import ./markup { is_escaped }
 
 // Knows if the latest line is a table's row, so that its backticks don't each look for its start.
-pub type Cells { line_end: Size = 0, is_in_row: Bool = false }
+pub type Cells { line_end: Size = 0, is_row: Bool = false }
 
 pub fn Cells.new() -> Cells { Cells {} }
 
@@ -13,12 +13,19 @@ pub fn Cells.has_lone_run(edit self, text: Str, at: Size) -> Bool {
   require at < text.size
 
   if text[at] != '`' or at > 0 and text[at - 1] == '`' { return false }
+  @is_in_row(text, at) and is_alone_in_cell(text, at, text.bytes.skip(at, "`"))
+}
+
+// Positions have to be asked about in order here too.
+pub fn Cells.is_in_row(edit self, text: Str, at: Size) -> Bool {
+  require at < text.size
+
   if at >= @line_end {
-    is_in_row = lines.is_row(lines.line_around(text, at))
-    self = Cells { line_end: lines.line_end(text, at), is_in_row }
+    is_row = lines.is_row(lines.line_around(text, at))
+    self = Cells { line_end: lines.line_end(text, at), is_row }
   }
 
-  @is_in_row and is_alone_in_cell(text, at, text.bytes.skip(at, "`"))
+  @is_row
 }
 
 // Whether the backticks from `start` to `end` are all that their cell holds, or are a single one

@@ -2,10 +2,11 @@
 // does less harm than "vitamin An", so a doubtful one counts as a label.
 
 import ../speech/reading { word_set }
-import ../speech/speech { is_letter_or_number }
+import ../speech/speech { is_letter_or_number, read_aloud }
 import ./candidates { Candidate }
 import ./context { is_word }
 import ./next_word { NextWord }
+import ./sentences { Sentences }
 
 // An article doesn't come before these, but a label often does, as in "a and b".
 const words_after_labels = word_set("""
@@ -161,22 +162,24 @@ fn starts_with_capital(word: Str) -> Bool { word.get(0) is some('A'..='Z') }
 fn is_capitals(word: Str) -> Bool { starts_with_capital(word) and word == word.upper_ascii() }
 
 // Whether a capital A is in a sentence that's all in capitals, and so should become "AN".
-// An acronym doesn't show that, as in "A FBI agent".
+// An acronym doesn't show that, as in "A FBI agent". Only the built-in rules say what one is.
 pub fn is_shouted(
   text: Str,
   candidate: Candidate,
   next: NextWord,
   following: Str,
-  is_acronym: Bool,
+  edit sentences: Sentences,
 ) -> Bool {
-  proved require candidate.before.is_within(text, text.size)
+  proved require candidate.is_in(text)
 
   if next.word != next.word.upper_ascii() { return false }
   if candidate.before.gap is :space { return is_capitals(candidate.before.word(text)) }
 
-  if following.bytes.any(byte => byte.is_letter()) {
+  starts_loudly = if following.bytes.any(byte => byte.is_letter()) {
     is_capitals(following)
   } else {
-    is_capitals(next.word) and not is_acronym
+    is_capitals(next.word) and read_aloud(next.word).reason is not :letter(_)
   }
+
+  starts_loudly and not sentences.has_small_letter(text, candidate.gap_at)
 }

@@ -215,6 +215,26 @@ fn tag_end(text: Str, name_end: Size) -> Size? {
   none
 }
 
+// The size of the "](target)" that a text starts with. Giving up at another "]" keeps a text full
+// of unclosed ones from being read over and over.
+pub fn link_end_size(text: Str) -> Size? {
+  claim if result is some(size) { 0 < size <= text.size }
+
+  if not text.starts_with("](") { return none }
+  var depth = 0
+  for at in 1..text.size {
+    match text[at] {
+      '(' => depth += 1
+      ')' if depth == 1 => return at + 1
+      ')' => depth -= 1
+      ']' | '\n' => return none
+      else => {}
+    }
+  }
+
+  none
+}
+
 // Whether a tag is being talked about, as in "a <div> element", or stands for something, as in
 // "a <name> here". `after` is the text that follows it.
 pub fn Tag.is_mentioned(self, after: Str) -> Bool {

@@ -1,6 +1,6 @@
 // Passes the markup that closes right after a mark. Its signs would otherwise be read as a word.
 
-import ../prose/markup { is_emphasis, piece_at }
+import ../prose/markup { is_emphasis, link_end_size, piece_at }
 import ../speech/speech { is_letter_or_number }
 
 // Takes the text that follows a mark, and returns what's left after such markup. Where a letter or
@@ -27,24 +27,4 @@ pub fn after_closing_markup(text: Str) -> Str {
   }
 
   text[at..]
-}
-
-// The size of the "](target)" that a text starts with. Giving up at another "]" keeps a text full
-// of unclosed ones from being read over and over.
-fn link_end_size(text: Str) -> Size? {
-  claim if result is some(size) { 0 < size <= text.size }
-
-  if not text.starts_with("](") { return none }
-  var depth = 0
-  for at in 1..text.size {
-    match text[at] {
-      '(' => depth += 1
-      ')' if depth == 1 => return at + 1
-      ')' => depth -= 1
-      ']' | '\n' => return none
-      else => {}
-    }
-  }
-
-  none
 }

@@ -88,6 +88,11 @@ fn check_hostile_text() {
     "`<b --><!--` a ",
     "e`<b --><!--` a ",
     "a</b \n```\n--><!--\n```\n",
+    "[A EGG] ",
+    "A EGG IS: ",
+    "[A EGG](",
+    "\n| A EGG IS | A EGG IS ",
+    "A EGG IS | ",
     "a e<n ",
     "a e<n `> ",
     "a e<n\n- >",

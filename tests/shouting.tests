@@ -86,7 +86,8 @@ fn expect_capitals(sentences: [Sentence]) {
   var text = "", expected = ""
   for sentence in sentences {
     before = lead_ins[sentence.lead_in]
-    loud = sentence.parts.map(at => loud_parts[at]).join("")
+    var loud = sentence.parts.map(at => loud_parts[at]).join("")
+    if before == "# " { loud = loud.replace("\n", " ") }  // A heading ends with its line.
     small = if sentence.small is some(at) { small_words[at] } else { "" }
     rest = " XML API{loud}{small} NOW{endings[sentence.ending]}\n\n"
     text.add("{before}A{rest}")
@@ -112,8 +113,10 @@ test "no part hides a small word, and no ending lets a later one in" {
 }
 
 test "each sentence of a paragraph, and each cell of a row, has its own capitals" {
-  page =
-    each("% EGG IS HERE. @ XML API is here. % OWL IS HERE.", "| % EGG IS | @ XML API is | % OWL |")
+  page = each(
+    "% EGG IS HERE. @ XML API is here. % OWL IS HERE.",
+    "| % EGG IS | @ XML API is | % OWL IS |",
+  )
   expect corrected(page.replace("@", "A").replace("%", "A"))
     == page.replace("@", "An").replace("%", "AN")
 }
