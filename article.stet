@@ -7,6 +7,7 @@ must not panic
 
 import ./choice as choosing
 import ./correction
+import ./prose/broken { follows_plain_break }
 import ./prose/candidates { has_no_code }
 import ./prose/indented { is_plainly_indented }
 import ./prose/labels { is_plain_label }
@@ -85,6 +86,9 @@ pub fn correct(text: Str, table: PrefixTable = PrefixTable()) -> Correction {
   claim every change in result.changes {
     not is_plain_label(text.bytes, change.at, change.from, change.choice.word)
   }
+
+  // So does the end of a word that's hyphenated across lines.
+  claim every change in result.changes { not follows_plain_break(text.bytes, change.at) }
 
   // So does indented code. With no indentation and no dollar sign, nothing is taken for code.
   claim every change in result.changes { not is_plainly_indented(text.bytes, change.at) }
