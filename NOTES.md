@@ -20,6 +20,7 @@ None.
 14. A word that my house style doesn't cover, as written or in capitals, gets the answer that it gets with no table.
 15. A table made from my house style's saved entries answers just as the house style does.
 16. A comparison such as "i<n" never gets a code span changed, and never hides a later paragraph.
+17. No part of a broken word is ever changed, and its break never gets a right article before it changed.
 
 ## Other rules that a user would notice
 Choosing
@@ -29,6 +30,7 @@ Choosing
 - A word that starts with x and a vowel, or y and a consonant, is uncertain ("xattr", "yml") unless it's built in ("xenon", "yttrium").
 - Capitals are read as a word if there are four or more and they look like one, though README.md says when that's uncertain. Three that could be a word are spelled out, and are uncertain unless they're on a built-in list.
 - A word in a script other than Latin, or an emoji, gets an uncertain "a". A lone Greek letter goes by its name.
+- A word is broken where a letter, a hyphen or soft hyphen, and one line break come before another letter, past any indentation or ">". It takes the article of its first part. The choice is uncertain unless all of its parts, joined, certainly take the same one, both with their hyphens and without. A table has its say in that too.
 
 Correcting
 - An article is followed by whitespace, so "(a)", "A-list" and "a/an" are never changed. Nor is one whose next word is in another paragraph or block, such as the label of the heading "## A".
@@ -46,6 +48,7 @@ Correcting
 - A comment or an element such as `pre` that starts its line is HTML, and no fence opens inside it. One that starts in a sentence can't be closed from inside a fenced block. Inside a comment that's void for that reason, only one that holds no second "<!--" counts.
 - A capital "A" or "An" in the middle of a sentence is a label, except after a word such as "Is" or "Make" in a title. A sentence can start after a colon, a dash or an opening quote, and after brackets that start one, as in "(1) A error". Closing quotes, a link's target and brackets in mid-sentence are looked past, as in "Patient[1] A".
 - A line break counts as a space, along with the indentation and any ">" after it. That holds whatever the line ends in, so a label is safe after "B;" too. A sentence can still start after a blank line, a heading, a rule, a `<br>` or a line's final backslash, and at a new heading, list item or HTML block. A bullet or an emoji marks a list item too.
+- An "a" or "an" right after a word's break, in capitals or not, is kept as a label if it looks wrong. One right before a break is part of its word, and isn't reported.
 - An "a" or "A" is a label before a word such as "and" or "is", before an operator, or where the words around it suggest one ("option a offers", "A owes B"). The exceptions are a quoted word or symbol, and a few set phrases such as "an if statement" and "an & sign". Grammar isn't parsed, so a variable elsewhere can be taken for an article.
 - "A" becomes "AN" among capitals, and "An" otherwise. Where it opens a sentence, it becomes "An" if any word of that sentence has a small letter. No table alters this choice.
 - For that, a sentence ends with its block or its table's cell, at a `<br>`, or at ".", "!", "?" or "…" before whitespace, past any closing marks. A period before a small letter doesn't end it, as in "A.M. meeting". Code counts as words, but tags, comments and a link's target don't.

@@ -107,7 +107,8 @@ pub fn correct(text: Str, table: PrefixTable = PrefixTable()) -> Correction {
   claim are_in_order(result.changes, result.kept)
 
   // Where there's no code or tag, every article that looks wrong is changed or kept. An "an" is
-  // taken for a label only before a symbol or a word such as "and", or at the end of its block.
+  // taken for a label only before a symbol or a word such as "and", at the end of its block, or
+  // right after a word's break.
   claim if has_no_code(text.bytes) { misses_nothing(text, table, result.changes, result.kept) }
   claim every kept in result.kept { has_cause(text, kept) }
 

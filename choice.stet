@@ -25,6 +25,13 @@ pub fn choose(phrase: Str, table: PrefixTable) -> Choice? {
 
 pub fn choice_for(next: NextWord, table: PrefixTable) -> Choice {
   heard = read_with(table, next.word)
-  is_certain = heard.is_certain and next.is_clear
+  is_certain = heard.is_certain and next.is_clear and suits_whole_word(heard.article, next, table)
   Choice { article: heard.article, word: next.word, reason: heard.reason, is_certain }
+}
+
+// The "hon" of "hon-" above "est" takes "a", but "honest" doesn't.
+fn suits_whole_word(article: Article, next: NextWord, table: PrefixTable) -> Bool {
+  whole = next.whole else return true
+  read_with(table, whole.joined).is_surely(article)
+    and read_with(table, whole.hyphenated).is_surely(article)
 }

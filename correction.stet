@@ -1,6 +1,7 @@
 // Corrects the articles in a text.
 
 import ./choice { Choice, choice_for, choose }
+import ./prose/broken { follows_plain_break }
 import ./prose/candidates { Candidate, Spelling, has_no_code }
 import ./prose/formulas
 import ./prose/indented { is_plainly_indented }
@@ -129,6 +130,7 @@ spec fn is_sound(text: Str, change: Change, table: PrefixTable) -> Bool {
   is_swap(text.bytes, change)
     and change.choice.is_certain
     and not is_plainly_indented(text.bytes, change.at)
+    and not follows_plain_break(text.bytes, change.at)
     and not is_plain_label(text.bytes, change.at, change.from, change.choice.word)
     and is_choice_after(text, change.at + change.from.size, table, change.choice)
 }

@@ -1,6 +1,7 @@
 // What correction reports, and the terms in which its claims describe that.
 
 import ./choice { Choice, choose }
+import ./prose/broken { follows_break }
 import ./prose/candidates { has_word_at, is_spaced_article }
 import ./prose/labels { suggests_label }
 import ./prose/lines { has_indent, is_wrap }
@@ -22,7 +23,7 @@ pub data Kept { at: Size, written: Text, doubt: Doubt, choice: Choice }
 
 // Why an "a" or an "an" was left as it was.
 pub type Doubt =
-  | label          // It may be a label or a variable, as in "vitamin A is".
+  | label          // It may be a label or a variable, as in "vitamin A is", or end a broken word.
   | pronunciation  // The next word might be spoken so that it's right.
   | code           // It would have been changed, but it's in an indented block or a formula.
 
@@ -68,7 +69,9 @@ pub spec fn is_kept_article(text: Str, kept: Kept, table: PrefixTable) -> Bool {
 // A small "an" is taken for a label only where no article would stand.
 pub spec fn has_cause(text: Str, kept: Kept) -> Bool {
   if kept.doubt is :label and kept.written == "an" {
-    suggests_label(kept.choice.word) or is_last_in_block(text, kept.at + 2)
+    suggests_label(kept.choice.word)
+      or is_last_in_block(text, kept.at + 2)
+      or text.is_boundary(kept.at) and follows_break(text, kept.at)
   }
 }
 

@@ -1,5 +1,11 @@
 // Finds where a word is hyphenated across lines, as in text from a PDF.
 
+import unicode
+import ./lines
+
+const hard_hyphens = ["-", "\u{2010}", "\u{2011}"]
+const hyphens = ["-", "\u{2010}", "\u{2011}", "\u{ad}", "&shy;"]
+
 // An ASCII letter, a "-" and one line break come before this position, past any margin.
 pub spec fn follows_plain_break(text: [u8], at: Int) -> Bool {
   any feed in 0..at {
@@ -9,4 +15,50 @@ pub spec fn follows_plain_break(text: [u8], at: Int) -> Bool {
       and text.get(feed) == '\n'
       and every later in feed + 1..at { text.get(later) is some(' ' | '\t' | '>') }
   }
+}
+
+// Whether the letter at this position comes right after a word's break.
+pub fn follows_break(text: Str, at: Size) -> Bool {
+  require text.is_boundary(at)
+  claim if follows_plain_break(text.bytes, at) { result }
+
+  above = text[..at].trim_end_chars(lines.margin).strip_suffix("\n") else return false
+  line = above.trim_suffix("\r")
+  for hyphen in hyphens {
+    if line.strip_suffix(hyphen) is some(before) and ends_with_letter(before) { return true }
+  }
+
+  false
+}
+
+// If a word is broken by a hyphen at this position, returns where its next part starts.
+pub fn next_part(text: Str, at: Size) -> Size? {
+  require text.is_boundary(at)
+  claim if result is some(start) { at < start < text.size and text.is_boundary(start) }
+
+  for hyphen in hyphens {
+    after = text[at..].strip_prefix(hyphen) else continue
+    part = (try after.trim_prefix("\r").strip_prefix("\n")).trim_start_chars(lines.margin)
+    (first, _) = try part.bytes.decode_char(0)
+    if unicode.is_letter(first) and ends_with_letter(text[..at]) { return text.size - part.size }
+  }
+
+  none
+}
+
+// The hyphen that a text starts with, unless that's a soft one, which is never part of a spelling.
+pub fn hard_hyphen(text: Str) -> Str {
+  for hyphen in hard_hyphens {
+    if text.starts_with(hyphen) { return hyphen }
+  }
+
+  ""
+}
+
+fn ends_with_letter(text: Str) -> Bool {
+  (rest, _) = unicode.split_suffix_where(text, c => {
+    unicode.category(c) is :nonspacing_mark | :spacing_mark
+  })
+
+  rest.last_bytes(4).char_list().last() is some(last) and unicode.is_letter(last)
 }

@@ -1,6 +1,7 @@
 // Finds each "a" and "an" in a text that's a word of its own and is outside code and tags.
 
 import ../speech/reading { Article }
+import ./broken
 import ./cells { Cells }
 import ./code
 import ./context { Brackets, Context }
@@ -239,7 +240,7 @@ fn gap_after(text: Str, start: Size, spelling: Spelling, edit comments: code.Com
   while at < text.size {
     piece = prose_piece_at(text, at, edit comments)
     match piece.kind {
-      :invisible => {}
+      :invisible => if broken.next_part(text, at) is not none { return none }  // A soft hyphen.
       :tag(tag) => if not (tag.is_closing and tag.is_styling() and tag.name != "i") { return none }
       :character(c) => return if c.is_space() { at } else { none }
     }

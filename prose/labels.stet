@@ -3,6 +3,7 @@
 
 import ../speech/reading { word_set }
 import ../speech/speech { is_letter_or_number, read_aloud }
+import ./broken { follows_break, follows_plain_break }
 import ./candidates { Candidate }
 import ./context { is_word }
 import ./next_word { NextWord }
@@ -72,9 +73,12 @@ pub fn is_label(text: Str, candidate: Candidate, next: NextWord, following: Str)
     result
   }
 
-  claim if result and candidate.spelling is :an { suggests_label(next.word) }
+  claim if follows_plain_break(text.bytes, candidate.at) { result }
+  claim if result and candidate.spelling is :an {
+    suggests_label(next.word) or follows_break(text, candidate.at)
+  }
 
-  if cannot_follow_article(next, following) { return true }
+  if follows_break(text, candidate.at) or cannot_follow_article(next, following) { return true }
 
   previous = candidate.before.word(text).lower_ascii()
   match candidate.spelling {

@@ -3,6 +3,7 @@
 import unicode
 import ../speech/numerals { digits_end, digits_of, digits_start, starts_with_numeral }
 import ../speech/speech { is_letter_or_number }
+import ./broken
 import ./lines
 import ./markup { is_emphasis, is_opening_mark, is_quote, piece_at }
 
@@ -13,7 +14,11 @@ pub data NextWord {
   // False if the word may not be what's spoken next, as when a picture or a new paragraph comes
   // first.
   is_clear: Bool,
+  whole: WholeWord? = none,  // If the word is only the first part of one that's broken.
 }
+
+// A word that's hyphenated across lines. Its hyphens may or may not belong to its spelling.
+pub data WholeWord { joined: Text, hyphenated: Text }
 
 pub spec fn after_spaces(text: [u8]) -> [u8] { text[text.skip(0, " ")..] }
 
@@ -70,7 +75,8 @@ pub fn next_word(text: Str, from: Size) -> NextWord? {
           (word, word_end) = read_word(text, at)
           if is_cut_short(text[word_end..]) { is_clear = false }
           if emphasis is some(mark) and not is_closed(text, at, word_end, mark) { is_clear = false }
-          return NextWord { word, end: word_end, is_quoted, is_clear }
+          whole = read_whole_word(text, word, word_end)
+          return NextWord { word, end: word_end, is_quoted, is_clear, whole }
         }
 
         emphasis = Ascii(text[at])
@@ -97,7 +103,7 @@ pub fn markup_runs_past(phrase: Str, limit: Int) -> Bool {
       if is_letter_or_number(c) { has_letters = true }
     }
 
-    at = piece.end
+    at = broken.next_part(phrase, at) else piece.end
   }
 
   true
@@ -117,7 +123,7 @@ pub fn look_runs_past(phrase: Str, limit: Int) -> Bool {
       :character(c) => if has_letters and not (is_joiner(c) or c == '*') { return false }
     }
 
-    at = piece.end
+    at = broken.next_part(phrase, at) else piece.end
   }
 
   true
@@ -200,6 +206,22 @@ fn read_word(text: Str, start: Size) -> (Text, Size) {
   }
 
   (word, end)
+}
+
+// If a break follows this word, which ends at `end`, reads on through all of its other parts.
+fn read_whole_word(text: Str, word: Str, end: Size) -> WholeWord? {
+  require text.is_boundary(end)
+
+  _ = try broken.next_part(text, end)
+  var whole = WholeWord { joined: word, hyphenated: word }, at = end
+  while broken.next_part(text, at) is some(start) {
+    (part, part_end) = read_word(text, start)
+    whole.joined.add(part)
+    whole.hyphenated.add("{broken.hard_hyphen(text[at..])}{part}")
+    at = part_end
+  }
+
+  whole
 }
 
 fn is_in_word(c: Char) -> Bool {

@@ -9,16 +9,25 @@ import ./examples { Example }
 import ./prefix_table { Entry, PrefixTable, is_by_rule, read_with }
 
 // `styled` is a phrase's choice by the style, and `plain` is its choice with no table. Only markup
-// can leave a covered word in doubt.
+// or a break can leave a covered word in doubt.
 pub spec fn follows_style(
   styled: Choice?,
   plain: Choice?,
   phrase: Str,
   examples: [Example],
 ) -> Bool {
-  if styled is some(choice) and is_covered(choice.word, examples) {
+  next = next_word(phrase, 0) else return styled == plain
+  choice = styled else return false
+  if is_covered(choice.word, examples) {
     is_styled(choice.word, choice.article, choice.reason, examples)
-      and choice.is_certain == next_word(phrase, 0)?.is_clear
+      and (if choice.is_certain {
+        next.is_clear
+      } else {
+        not next.is_clear or next.whole is not none
+      })
+  } else if next.whole is some(whole)
+      and (is_covered(whole.joined, examples) or is_covered(whole.hyphenated, examples)) {
+    plain is some(other) and choice == Choice { ..other, is_certain: choice.is_certain }
   } else {
     styled == plain
   }

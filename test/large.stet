@@ -88,6 +88,10 @@ fn check_hostile_text() {
     "`<b --><!--` a ",
     "e`<b --><!--` a ",
     "a</b \n```\n--><!--\n```\n",
+    "a e-\n",
+    "e-\n",
+    "a\u{ad}\n",
+    "a e-\ne<!--",
     "[A EGG] ",
     "A EGG IS: ",
     "[A EGG](",
@@ -107,7 +111,8 @@ fn check_hostile_text() {
 
 // Each part opens something that only the far end of the text could close.
 fn check_distant_ends() {
-  for at, part in ["a <!--", "a<!--", "a `<!--` ", "e\n> e <b><!--", "e <kbd><kbd></kbd>\n"] {
+  parts = ["a <!--", "a<!--", "a `<!--` ", "e\n> e <b><!--", "e <kbd><kbd></kbd>\n", " a e-\ne<!--"]
+  for at, part in parts {
     close = "--> {"</kbd>".repeat(size / part.size)}"
     for end in [close, "\n```\n{close}"] {
       text = "a {filled(part)}{end}"
@@ -180,6 +185,9 @@ fn check_hostile_templates() {
   parts = [
     "",
     "-",
+    "-\n",
+    "\u{ad}\n",
+    " e-\ne<!--",
     " <!--",
     "<!--",
     " e<!--",
