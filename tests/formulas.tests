@@ -1,10 +1,25 @@
-import ./helpers { corrected, doubts }
+import ./helpers { corrected, doubts, expect_corrected }
 
 test "a formula stays, and is reported" {
   (page, at) = each(("Then $y = a x^2$ is @ equation.", 10), ("$$\ny = a x^2\n$$\nIt is @ egg.", 7))
 
   expect corrected(page.replace("@", "a")) == page.replace("@", "an")
   expect doubts(page.replace("@", "a")) == ["{at} code"]
+}
+
+test "so does one in backslashed brackets, or with a line that starts with a sign" {
+  (page, at) = each(
+    (`So \(x = a e^t\) is @ equation.`, 9),
+    ("$$\ny = b\n+ a x^2\n$$\nIt is @ egg.", 11),
+    ("\\[\ny = b\n+ a x^2\n\\]\nIt is @ egg.", 11),
+  )
+
+  expect corrected(page.replace("@", "a")) == page.replace("@", "an")
+  expect doubts(page.replace("@", "a")) == ["{at} code"]
+}
+
+test "a lone bracket and the prices of a list make no formula" {
+  expect_corrected(each(`Use \( for @ opening bracket.`, "- Soup, $$\n- @ egg, $$"))
 }
 
 test "prices and variables make no formula" {
