@@ -151,3 +151,83 @@ test "a formula's ends go by the characters next to them" {
 test "labels and guesses work in a formula as they do outside it" {
   expect doubts("$y + a = 1 + an herb$") == ["5 label", "13 pronunciation"]
 }
+
+table Marks | open: Str | close: Str | is_display: Bool {
+  dollar    | "$"       | "$"        | false
+  dollars   | "$$"      | "$$"       | true
+  round     | `\(`      | `\)`       | false
+  square    | `\[`      | `\]`       | true
+}
+
+// Each holds a mark, which M stands for, where it doesn't count.
+const covers = [`\M`, "`M`", "<code>M</code>", "<b id='M'>", "<!-- M -->"]
+
+const margins = ["", "  ", "> ", " >> "]
+const new_lines = ["\n", "\n+ ", "\n- ", "\r\n  + ", "\n> - ", "\n+ \n", "\n- + "]
+
+type Cover = Int where 0 <= it < 5
+type Margin = Int where 0 <= it < 4
+type NewLine = Int where 0 <= it < 7
+
+expect covers.size == 5 and margins.size == 4 and new_lines.size == 7
+
+// With no margin, it starts in mid-line.
+data Formula { marks: Marks, margin: Margin?, lines: List<NewLine> }
+
+fn Formula.written(self) -> Text {
+  start = if @margin is some(at) { "\n{margins[at]}" } else { " " }
+  is_one_paragraph = @lines.all(at => new_lines[at] == "\n")
+  letter = if is_one_paragraph or @marks.is_display and @margin is not none { "%" } else { "@" }
+  inside = @lines.map(at => "{new_lines[at]}y + {letter} x^2").join("")
+  "It is @ egg,{start}{@marks.open}y + {letter} x^2{inside}{@marks.close} or @ owl.\n\n"
+}
+
+test "only a display formula that starts its line goes on through signs" (drawn: List<Formula>) {
+  expect_formulas_kept(drawn.map(formula => formula.written()).join(""))
+}
+
+test "each kind of formula is tried with each margin and new line" {
+  (marks, line) = (each(Marks.all), each(0..7))
+  expect_formulas_kept(Formula { marks, margin: none, lines: [line] }.written())
+  for margin in 0..4 {
+    expect_formulas_kept(Formula { marks, margin, lines: [line, 0] }.written())
+  }
+}
+
+test "any other end of a paragraph ends every formula" {
+  (marks, end) = (each(Marks.all), breaks[each(0..11)])
+  if end == "\n- " { return }
+  expect_formulas_kept("{marks.open}y + @ x^2{each("", "\n+ y")}{end}y + @ x{marks.close}")
+}
+
+test "a bracket doesn't count where a dollar sign wouldn't" {
+  (marks, cover) = (each(Marks.round, Marks.square), each(0..5))
+  (open, close) = (covers[cover].replace("M", marks.open), covers[cover].replace("M", marks.close))
+  expect_formulas_kept("So {open} @ egg {marks.close}")
+  expect_formulas_kept("So {marks.open} @ egg {close}")
+  expect_formulas_kept("So {marks.open} {close} + % x {marks.close} @ egg")
+  expect_formulas_kept("    {marks.open}\nSo @ egg {marks.close}")
+}
+
+test "a bracket is closed by the next one of its kind, whatever marks come between" {
+  expect_formulas_kept(
+    each(
+      `\(y + @ x\] so`,
+      `\) @ egg \(`,
+      `\(y\) @ egg \)`,
+      `\(y + % x \( + % x\) @ egg`,
+      `\[y \) + % x \(y\) + % x\]`,
+      `Pay $5 for \(y$ + % x\) @ egg`,
+      `$y \( + % x$ @ egg`,
+      "So \\[ @ egg\n\\[ y\n+ % x \\] @ egg",
+    )
+  )
+}
+
+test "a line that starts with a closing mark opens nothing, and signs after it end the paragraph" {
+  expect_formulas_kept(each("So $$ y\n$$\n- @ egg, $$", "$$ y\n+ y $$ so $$\n- @ egg, $$"))
+}
+
+test "a formula that's never closed leaves the items below it as they were" {
+  expect_formulas_kept("$$ so $y\n- @ egg, y$\n- $y + % x$")
+}
