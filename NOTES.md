@@ -40,7 +40,9 @@ Correcting
 - A "<" in mid-line starts no tag if a backtick or a blank line comes before its ">", outside an attribute's value. It's in mid-line if anything but indentation and ">" comes before it. If it has no whitespace or ">" just before it, as in "i<n", a heading, a rule, a new list item or a table's next row stops it too.
 - A fence opens where three or more backticks or tildes start a line, after any indentation, ">" or list marker, unless it's of backticks and the line has more of them later. It closes at a line that has at least as many of the same mark, nothing else but whitespace and as many leading ">" as the opening line, and no more than three further columns of indentation. A quoted block also ends with its quotation, but one in a list doesn't end with its item.
 - An indented block starts at a line with four or more columns of indentation that starts the text, or follows a blank line, a heading, a rule or a closing fence. A heading starts with "#", or is underlined with "=" or "-". A rule is three or more of "*", of "-" or of "_", with any spaces between them. The block goes on through blank lines and other lines with four or more. Tabs stop at every fourth column. In a quotation, columns and tab stops count from after the last ">" and one space, but a ">" that's itself four columns in is code, as in Python's ">>>".
-- A formula runs from "$$" to the next "$$" in its paragraph. Or it runs from a "$" with no whitespace after it to the next "$" in its paragraph, if that one has no whitespace before it and no digit after it. Signs are paired from left to right, and if nothing closes a "$$", its second sign may still open a formula. A dollar sign doesn't count if it's escaped, in code, in an indented block, or in a tag or a comment. A paragraph ends as it does for a span, so a line that starts with "+ " or "- " ends it.
+- A formula runs from "$$" to the next "$$" in its paragraph. Or it runs from a "$" with no whitespace after it to the next "$" in its paragraph, if that one has no whitespace before it and no digit after it. Signs are paired from left to right, and if nothing closes a "$$", its second sign may still open a formula. A dollar sign doesn't count if it's escaped, in code, in an indented block, or in a tag or a comment. A paragraph ends as it does for a span.
+- A formula also runs from `\(` to the next `\)`, or from `\[` to the next `\]`, in its paragraph. These marks don't count where a dollar sign wouldn't. Each kind is paired without regard to the others, so formulas may overlap.
+- A formula whose "$$" or `\[` starts its line, past any indentation or ">", goes on through lines that start with "+ " or "- ". Such a line ends any other.
 - In an indented block or a formula, an article that would have been changed is kept, with the doubt `code`. Labels, uncertain choices, fences and tags work there as they do elsewhere.
 - `unclosed` is the byte position of the first mark of a fence, or the "<" of an element, that's never closed and so hides everything to the end. That includes a quoted fence with only whitespace after its quotation.
 - A run of backticks that is no fence opens a span if a run of the same length closes it in the same paragraph, and otherwise hides nothing. A blank line, a fence, a heading, a rule, a new list item or a table's next row ends a paragraph. The next cell doesn't, so a span can hold a bar.

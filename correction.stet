@@ -36,7 +36,7 @@ fn review(text: Str, table: PrefixTable) -> (List<Change>, List<Kept>, Size?) {
 
   findings = candidates.find(text)
   found = findings.candidates
-  math = formulas.find(text, findings.dollars, findings.fence_ends)
+  math = formulas.find(text, findings.marks, findings.fence_ends)
   var changes = List<Change>(), kept = List<Kept>(), blocks = indented.Blocks()
   var sentences = Sentences()
   for index, candidate in found {

@@ -1,62 +1,113 @@
-// Pairs a text's dollar signs into formulas.
+// Pairs a text's dollar signs and backslashed brackets into formulas.
 
 import unicode
 import ./indented
 import ./lines
 import ./markup { is_escaped }
 
-// The positions of each formula's first and last dollar sign, in the order of the text.
-pub type Formulas { ends: List<(Size, Size)> }
+// The positions of each formula's first and last mark, in the order of the text.
+type Ends = List<(Size, Size)>
 
-pub spec fn Formulas.is_empty(self) -> Bool { @ends.is_empty() }
+// Each kind of mark is paired by itself, so a stray one of another kind can't open a formula up.
+pub type Formulas { dollars: Ends, round: Ends, square: Ends }
+
+pub spec fn Formulas.is_empty(self) -> Bool {
+  @dollars.is_empty() and @round.is_empty() and @square.is_empty()
+}
 
 pub fn Formulas.has(self, at: Size) -> Bool {
   claim if result { not @is_empty() }
 
-  @ends.get(@ends.partition_point(((_, last)) => last < at)) is some((first, _)) and first < at
+  is_between(@dollars, at) or is_between(@round, at) or is_between(@square, at)
 }
 
-// `dollars` has the position of each "$" that's outside spans, fences, elements and tags, in order.
-pub fn find(text: Str, dollars: [Size], fence_ends: Set<Size>) -> Formulas {
-  proved require every at in dollars { text.get(at) == '$' }
-  proved require dollars.is_sorted()
-  claim if dollars.is_empty() { result.is_empty() }
+fn is_between(ends: Ends, at: Size) -> Bool {
+  ends.get(ends.partition_point(((_, last)) => last < at)) is some((first, _)) and first < at
+}
 
-  var ends = List<(Size, Size)>(), blocks = indented.Blocks()
-  var paragraph = List<Size>(), paragraph_end: Size = 0
-  for index, at in dollars {
-    invariant if index < dollars.size { blocks.is_ready(text.bytes, dollars[index]) }
+// Whether a "$" is here, or a backslash and a bracket.
+pub fn is_mark(text: [u8], at: Int) -> Bool {
+  0 <= at < text.size
+    and (text[at] == '$' or text[at] == '\\' and text.get(at + 1) is some('(' | ')' | '[' | ']'))
+}
+
+// `marks` has the position of each one that's outside spans, fences, elements and tags, in order.
+pub fn find(text: Str, marks: [Size], fence_ends: Set<Size>) -> Formulas {
+  proved require every at in marks { is_mark(text.bytes, at) }
+  proved require marks.is_sorted()
+  claim if marks.is_empty() { result.is_empty() }
+
+  var dollars = List<Size>(), brackets = List<Size>(), blocks = indented.Blocks()
+  for index, at in marks {
+    invariant if index < marks.size { blocks.is_ready(text.bytes, marks[index]) }
 
     if is_escaped(text, at) or blocks.has(text, fence_ends, at) { continue }
-    if at >= paragraph_end {
-      ends.append(pair(text, paragraph))
-      paragraph.clear()
-      paragraph_end = lines.paragraph_end(text, at)
-    }
-
-    paragraph.push(at)
+    if text[at] == '$' { dollars.push(at) } else { brackets.push(at) }
   }
 
-  ends.append(pair(text, paragraph))
-  Formulas { ends }
+  Formulas {
+    dollars: pair_dollars(text, dollars),
+    round: pair_brackets(text, brackets, '(', ')'),
+    square: pair_brackets(text, brackets, '[', ']'),
+  }
 }
 
-// Pairs the dollar signs of one paragraph, from left to right.
-fn pair(text: Str, dollars: [Size]) -> List<(Size, Size)> {
-  proved require every at in dollars { text.get(at) == '$' }
+// Knows where the latest paragraph ends, so that its marks don't each read the rest of it.
+type Reach { paragraph_end: Size = 0, display_end: Size = 0 }
 
-  var ends = List<(Size, Size)>(), index = 0
-  while index < dollars.size {
-    rest = dollars[index..]
-    last = closing_sign(text, rest)
-    if last is some(found) { ends.push((rest[0], rest[found])) }
-    index += (last else 0) + 1
+// Where a formula that opens here has to close by. Positions have to be asked about in order.
+fn Reach.limit(edit self, text: Str, at: Size) -> Size {
+  require text.is_boundary(at)
+
+  if text.bytes[at..] is ['$', '$', ..] | ['\\', '[', ..] and lines.starts_line(text, at) {
+    if at >= @display_end { @display_end = lines.display_end(text, at) }
+    return @display_end
+  }
+
+  if at >= @paragraph_end { @paragraph_end = lines.paragraph_end(text, at) }
+  @paragraph_end
+}
+
+// Each closing bracket ends the formula of the first open one that reaches it.
+fn pair_brackets(text: Str, brackets: [Size], open: u8, close: u8) -> Ends {
+  proved require every at in brackets { text.get(at) == '\\' }
+  claim if brackets.is_empty() { result.is_empty() }
+
+  var ends = List<(Size, Size)>(), opened = List<(Size, Size)>(), reach = Reach {}
+  for at in brackets {
+    if text.get(at + 1) == open { opened.push((at, reach.limit(text, at))) }
+    if text.get(at + 1) == close {
+      if opened.first_where(((_, limit)) => at < limit) is some((first, _)) {
+        ends.push((first, at))
+      }
+
+      opened.clear()
+    }
   }
 
   ends
 }
 
-// If the first of these dollar signs opens a formula, returns which of them ends it.
+// Pairs dollar signs from left to right.
+fn pair_dollars(text: Str, dollars: [Size]) -> Ends {
+  proved require every at in dollars { text.get(at) == '$' }
+  claim if dollars.is_empty() { result.is_empty() }
+
+  var ends = List<(Size, Size)>(), index = 0, reach = Reach {}
+  while index < dollars.size {
+    rest = dollars[index..]
+    if closing_sign(text, rest) is some(last) and rest[last] < reach.limit(text, rest[0]) {
+      ends.push((rest[0], rest[last]))
+      index += last
+    }
+
+    index += 1
+  }
+
+  ends
+}
+
+// Which of these dollar signs would end a formula that the first opens, if it's near enough.
 fn closing_sign(text: Str, dollars: [Size]) -> Size? {
   proved require every at in dollars { text.get(at) == '$' }
   claim if result is some(last) { last < dollars.size }

@@ -75,6 +75,23 @@ pub fn paragraph_end(text: Str, at: Size) -> Size {
   end
 }
 
+// The same for a formula on lines of its own, where a line that starts with "+ " or "- " is a term
+// and not a list item.
+pub fn display_end(text: Str, at: Size) -> Size {
+  require at <= text.size
+
+  var end = line_end(text, at)
+  while end < text.size {
+    below = line_around(text, end + 1)
+    if not is_term(below) and starts_block(line_around(text, end), below) { break }
+    end = line_end(text, end + 1)
+  }
+
+  end
+}
+
+fn is_term(line: Str) -> Bool { without_margin(line).bytes is ['+' | '-', ' ', ..] }
+
 // The backticks or tildes that open a fenced block, and where they stand on their line.
 pub type Fence { marks: Str, pub readonly offset: Size, column: Int, quote_depth: Size }
   where not marks.is_empty()
@@ -199,9 +216,14 @@ pub fn content(line: Str) -> Str {
 }
 
 fn share_paragraph(above: Str, below: Str) -> Bool {
-  not are_set_apart(above, below)
-    and opening_fence(below) is none
-    and not starts_with_block_tag(without_margin(below))
+  not (stands_alone(above) or starts_block(above, below))
+}
+
+fn starts_block(above: Str, line: Str) -> Bool {
+  stands_alone(line)
+    or starts_item(above, line)
+    or opening_fence(line) is not none
+    or starts_with_block_tag(without_margin(line))
 }
 
 // Whether their shape alone puts two lines in different paragraphs, leaving fences and tags aside.

@@ -22,7 +22,7 @@ pub fn find(parts: [Part]) -> List<Size> {
   (text, other_text, starts) = samples(parts)
   findings = candidates.find(text)
   found = findings.candidates
-  math = formulas.find(text, findings.dollars, findings.fence_ends)
+  math = formulas.find(text, findings.marks, findings.fence_ends)
   var unmarked = List<Size>(), blocks = indented.Blocks()
   for index, candidate in found {
     invariant if index < found.size { blocks.is_ready(text.bytes, found[index].at) }

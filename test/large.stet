@@ -82,6 +82,13 @@ fn check_hostile_text() {
     "$e\n",
     "$$\n\n",
     "\\$",
+    "$$\n+ ",
+    "$$ e\n+ $e\n",
+    "$$\n$e\n\n",
+    `\(a e `,
+    `\[a e\) `,
+    "\\[\n+ a e\n",
+    "e \\[\n+ \\]\n",
     "e\n> A ",
     "\n<b x='",
     "a \u{1b}[1",
