@@ -6,12 +6,12 @@ import random
 
 const size = 2_000_000
 
-fn timed(name: Str, work: fn() -> Bool) {
+fn timed(name: Str, work: fn() -> Bool, limit: Duration = 30s) {
   start = Clock.monotonic()
   if not work() { panic("wrong answer for {name}") }
   elapsed = Clock.monotonic() - start
   Console.print("{name}: {elapsed}")
-  if elapsed > 30s { panic("{name} is too slow") }
+  if elapsed > limit { panic("{name} is too slow") }
 }
 
 fn filled(part: Str) -> Text { part.repeat(size / part.size) }
@@ -141,6 +141,22 @@ fn check_long_row() {
   timed("one long row", () => article.correct(row.replace("@", "a")).text == row.replace("@", "an"))
 }
 
+// After each pair of brackets, the long word is again the one before the article.
+fn check_long_word() {
+  word = filled("x")
+  for (wrong, right) in [(" [A egg]", " [An egg]"), (" (a egg)", " (an egg)")] {
+    timed("a long word, and copies of{wrong}", () => {
+      article.correct(word + wrong.repeat(250_000)).text == word + right.repeat(250_000)
+    }, limit: 10s)
+  }
+
+  timed("a long word, and 250,000 unmarked articles", () => {
+    template = article.parse_template(word + ` (a {x})`.repeat(250_000)) catch _ { return false }
+    message = article.fill(template, Map.of_pairs([("x", "owl")])) catch _ { return false }
+    template.unmarked.size == 250_000 and message.text == word + " (a owl)".repeat(250_000)
+  }, limit: 10s)
+}
+
 fn check_tables() {
   var rng = random.new(1), examples = List<Example>()
   for number in 0..300_000 {
@@ -229,6 +245,7 @@ fn main() {
   check_distant_ends()
   check_unclosed_spans()
   check_long_row()
+  check_long_word()
   check_tables()
   check_long_template()
   check_hostile_templates()
