@@ -1,0 +1,53 @@
+// Puts one long run beside many short parts, in each order. If each part read or copied the whole
+// run, a text would take ten seconds or more, where it should take a small fraction of one.
+
+import article
+
+const run_size = 1_000_000
+const copies = 25_000
+
+// Each is a start, a unit that's repeated, and an end.
+const runs = [
+  ("", "x", ""),
+  ("", "X", ""),
+  ("", "8", ""),
+  ("e", "\u{301}", ""),
+  ("x", " ", ""),
+  ("x", "\\", ""),
+  ("", "x-\n", "x"),
+  ("<b x='", "x", "'>"),
+]
+
+// The @ is an article in a text, and a mark in a template.
+const parts = [" [@ EGG]", " (@ owl)", " [@ x-\nray](y)", " @ `<b>`", " @ x<n \\(", " @ <!--"]
+
+fn check(name: Str, work: fn() -> Bool) {
+  start = Clock.monotonic()
+  if not work() { panic("wrong answer for {name}") }
+  elapsed = Clock.monotonic() - start
+  Console.print("{name}: {elapsed}")
+  if elapsed > 5s { panic("{name} is too slow") }
+}
+
+fn check_page(name: Str, page: Str) {
+  check("text of {name}", () => {
+    article.correct(page.replace("@", "A")).text.size >= page.size
+  })
+
+  check("template of {name}", () => {
+    template = article.parse_template(page.replace("@", `{a}`)) catch _ { return false }
+    message = article.fill(template, Map()) catch _ { return false }
+    message.articles.size == copies
+  })
+}
+
+fn main() {
+  for run_at, (start, unit, end) in runs {
+    run = "{start}{unit.repeat(run_size / unit.size)}{end}"
+    for part_at, part in parts {
+      many = part.repeat(copies)
+      check_page("run {run_at} before part {part_at}", "{run}{many} --> owl")
+      check_page("run {run_at} after part {part_at}", "{many} --> {run} owl")
+    }
+  }
+}
