@@ -64,7 +64,7 @@ Filling
 - A mark gets the choice for all of the finished message after it, which includes the articles of later marks. So a later mark counts as a word, and `{a} {x} {a} {y}` with both values empty fails at the second mark. A lone symbol is a word, as it is for `choose`, so `Take {a} {x}.` with x empty gives "Take a ." and doesn't fail.
 - Markup that closes right after a mark is passed over, unless a letter or a digit comes next. That's any run of "*", "_", "~", backticks, closing tags that only style text, color codes, and the "](target)" of a link.
 - A slot with no value is reported ahead of a mark with no word, wherever they stand.
-- A mark overlaps the next one if that's inside its word, or inside markup before or within its word. If a mark would have to be heard past a hundred marks that overlap their next, it's heard only that far, and its choice is uncertain. If its word lies beyond there, it shares the word that a later mark found behind the same markup.
+- A mark overlaps the next one if that's inside its word, or inside markup before or within its word. If a mark would have to be heard past a hundred marks that overlap their next, it's heard only that far, and its choice is uncertain. If its word lies beyond there, it shares the word that a later mark found behind the same markup, and its choice has only the first hundred bytes of that word.
 
 Tables
 - An example counts by its first word, with any hyphenated parts, and case matters: "US" and "us" may be given different articles.

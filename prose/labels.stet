@@ -51,6 +51,17 @@ const words_before_articles = word_set("""
   is like make need not of on such take to use was were what with without write
   """)
 
+const word_lists = [
+  words_before_labels,
+  labeled_nouns,
+  abbreviations,
+  conjunctions,
+  words_before_articles,
+]
+
+const longest_listed =
+  word_lists.flat_map(words => words.keys()).map(word => word.size).max() else 0
+
 // What's written here comes after a word and a space, and can only be a label. It's a capital in a
 // sentence that's neither a title nor shouted, or it names a vitamin. `next` is the word after it.
 pub spec fn is_plain_label(text: [u8], at: Int, written: Str, next: Str) -> Bool {
@@ -80,7 +91,7 @@ pub fn is_label(text: Str, candidate: Candidate, next: NextWord, following: Str)
 
   if follows_break(text, candidate.at) or cannot_follow_article(next, following) { return true }
 
-  previous = candidate.before.word(text).lower_ascii()
+  previous = as_listed(candidate.before.word(text))
   match candidate.spelling {
     :an => false
     :a => is_small_label(candidate, previous, next, following)
@@ -89,6 +100,12 @@ pub fn is_label(text: Str, candidate: Candidate, next: NextWord, following: Str)
       or is_paired(next, following)
     :capital_an | :shouted_an => is_capital_label(text, candidate, next)
   }
+}
+
+// The word before an article as the lists would have it, or nothing if it's too long for them. It
+// may be before any number of articles in brackets, so they mustn't each read all of it.
+fn as_listed(word: Str) -> Text {
+  if word.size > longest_listed { "" } else { word.lower_ascii() }
 }
 
 fn cannot_follow_article(next: NextWord, following: Str) -> Bool {
@@ -125,7 +142,7 @@ fn is_capital_label(text: Str, candidate: Candidate, next: NextWord) -> Bool {
   proved require candidate.before.is_within(text, text.size)
 
   written = candidate.before.word(text)
-  previous = written.lower_ascii()
+  previous = as_listed(written)
   match candidate.before.gap {
     :paragraph => false
     :full_stop => abbreviations.has(previous)

@@ -11,6 +11,10 @@ import ./message { is_heard }
 // grows with the square of the run. So no mark is heard past more of them than this.
 const max_overlaps = 100
 
+// Any number of marks may share one distant word, and each has its own copy. So that's cut to this
+// many bytes, once the choice has been made.
+const max_shared_size = 100
+
 // It gives a mark's place as the size of the text after it, which stays as the message grows.
 pub type Hearing {
   latest: Size = 0,
@@ -56,6 +60,7 @@ fn Hearing.guess(edit self, phrase: Str, size: Int, table: PrefixTable) -> Choic
   choice = match @distant {
     some((place, shared)) if look_runs_past(phrase, phrase.size - place) => shared
     else => choose(phrase, table)
+      .map(far => Choice { ..far, word: far.word.first_bytes(max_shared_size) })
   }
 
   @distant = (phrase.size, choice)

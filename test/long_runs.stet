@@ -3,7 +3,6 @@
 
 import article
 
-const run_size = 1_000_000
 const copies = 25_000
 
 // Each is a start, a unit that's repeated, and an end.
@@ -18,8 +17,16 @@ const runs = [
   ("<b x='", "x", "'>"),
 ]
 
-// The @ is an article in a text, and a mark in a template.
-const parts = [" [@ EGG]", " (@ owl)", " [@ x-\nray](y)", " @ `<b>`", " @ x<n \\(", " @ <!--"]
+// The @ is an article in a text, and a mark in a template. Each part has the size of its run, which
+// is less for the last, since a hundred of its marks are meant to be heard in full.
+const parts = [
+  (" [@ EGG]", 1_000_000),
+  (" (@ owl)", 1_000_000),
+  (" [@ x-\nray](y)", 1_000_000),
+  (" @ `<b>`", 1_000_000),
+  (" @ x<n \\(", 1_000_000),
+  (" @ <!--", 200_000),
+]
 
 fn check(name: Str, work: fn() -> Bool) {
   start = Clock.monotonic()
@@ -43,8 +50,8 @@ fn check_page(name: Str, page: Str) {
 
 fn main() {
   for run_at, (start, unit, end) in runs {
-    run = "{start}{unit.repeat(run_size / unit.size)}{end}"
-    for part_at, part in parts {
+    for part_at, (part, run_size) in parts {
+      run = "{start}{unit.repeat(run_size / unit.size)}{end}"
       many = part.repeat(copies)
       check_page("run {run_at} before part {part_at}", "{run}{many} --> owl")
       check_page("run {run_at} after part {part_at}", "{many} --> {run} owl")

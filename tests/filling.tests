@@ -164,6 +164,14 @@ test "past that, marks get a sensible guess" {
   expect correct(message.text).changes == []
 }
 
+test "a long word that such marks share is cut short, after it has decided" {
+  word = "18{"0".repeat(300)}"
+  message = filled("{`{a} <!--`.repeat(300)} --> {word}", [])
+  expect message.articles.all(placed => placed.choice.article is :an)
+  expect message.articles[0].choice.word == word[..100]
+  expect message.articles[299].choice.word == word
+}
+
 test "marks before such a run are heard in full" {
   message = filled("\{a} <b title='\{a} x'>owl</b>, {`{a} <!--`.repeat(300)} --> cat", [])
   expect message.articles[0].choice == full_choices(message)[0]
