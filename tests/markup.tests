@@ -1,5 +1,5 @@
 import article
-import ./helpers { explain }
+import ./helpers { expect_corrected, explain }
 
 table Wrapper    | before: Str                  | after: Str {
   quotes         | `"`                          | `"`
@@ -49,6 +49,19 @@ test "a tag that's talked about is read by its name" {
   expect word_of("<input> field") == "input"
   expect word_of("<b> element</b>") == "element"
   expect word_of("<term>apple</term>") == "apple"
+}
+
+test "a tag in backticks gets its own article, and not the next word's" {
+  template = article.parse_template("Missing \{a} `<\{x}>` element.")
+  for (name, expected) in [("div", "a"), ("img", "an"), ("h1", "an")] {
+    message = article.fill(template, Map.of_pairs([("x", name)]))
+    expect message.text == "Missing {expected} `<{name}>` element."
+    expect not message.articles[0].choice.is_certain
+  }
+
+  expect explain("`<div>`") == `"a" before "div": it starts with a consonant sound (uncertain)`
+  expect explain("`<b>hour</b>`") == `"an" before "hour": its h is silent`
+  expect_corrected("Add a `<div>` around it.")
 }
 
 test "the choice is uncertain if something else may be spoken first" {
