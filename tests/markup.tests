@@ -76,3 +76,30 @@ test "any text has a word that isn't empty, or has none" (text: Text) { expect w
 
 expect word_of("_\u{1b}[1mhour\u{1b}[0m_") == "hour"
 expect word_of("<!-- hour") == "<!--"
+
+const tag_names = ["div", "h1", "b", "em", "a", "br", "code", "li", "img", "my-tag"]
+const tag_forms = ["<N>", "</N>", "<N/>", `<N id="x y">`]
+const backticks = [("`", "`"), ("``", "``"), ("`` ", " ``"), ("**`", "`**"), ("[`", "`](x)")]
+
+test "a tag that's alone in its backticks goes by its name, whatever follows" {
+  name = tag_names[each(0..tag_names.size)]
+  by_name = article.choose(name) else panic("it's a word")
+  for form in tag_forms {
+    for (open, close) in backticks {
+      for after in ["", " element", " pear", " egg</{name}>", ", or `<p>`"] {
+        phrase = "{open}{form.replace("N", name)}{close}{after}"
+        expect article.choose(phrase) == article.Choice { ..by_name, is_certain: false }
+        expect_corrected("Add {by_name.article.name} {phrase}")
+      }
+    }
+  }
+}
+
+test "a tag that isn't alone in backticks is still looked past" {
+  phrase = each("`<b>hour`", "`<b> hour`", "<b>`hour`</b>", "`` <b>`hour`</b> ``", "`<b><i>hour`")
+  expect word_of(phrase) == "hour"
+}
+
+test "such a tag makes no label of an article two words before it" {
+  expect_corrected("Add @ empty `<b>` element, or @ `old`<b>`x`</b> one.")
+}
