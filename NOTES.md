@@ -30,6 +30,7 @@ Choosing
 - A word that starts with x and a vowel, or y and a consonant, is uncertain ("xattr", "yml") unless it's built in ("xenon", "yttrium").
 - Capitals are read as a word if there are four or more and they look like one, though README.md says when that's uncertain. Three that could be a word are spelled out, and are uncertain unless they're on a built-in list.
 - A word in a script other than Latin, or an emoji, gets an uncertain "a". A lone Greek letter goes by its name.
+- A tag that's alone in its backticks, apart from spaces, goes by its name, and the choice is uncertain. That includes a closing tag, and one with attributes.
 - A word is broken where a letter, a hyphen or soft hyphen, and one line break come before another letter, past any indentation or ">". It takes the article of its first part. The choice is uncertain unless all of its parts, joined, certainly take the same one, both with their hyphens and without. A table has its say in that too.
 
 Correcting

@@ -45,7 +45,9 @@ pub fn next_word(text: Str, from: Size) -> NextWord? {
     match piece.kind {
       :invisible => {}
       :tag(tag) => {
-        if tag.is_mentioned(text[end..]) {
+        // Only a phrase's first word counts here. As a later one, "`<b>`" would suggest a label.
+        is_shown = from == 0 and is_alone_in_backticks(text[..at], text[end..])
+        if is_shown or tag.is_mentioned(text[end..]) {
           return NextWord { word: tag.name, end, is_quoted: true, is_clear: false }
         }
 
@@ -87,6 +89,13 @@ pub fn next_word(text: Str, from: Size) -> NextWord? {
   }
 
   none
+}
+
+// Whether backticks open and close right around what's between these texts, past any spaces.
+fn is_alone_in_backticks(before: Str, after: Str) -> Bool {
+  opening = before.trim_end_chars(" ")
+  size = opening.size - opening.trim_end_chars("`").size
+  size > 0 and after.trim_start_chars(" ").bytes.skip(0, "`") == size
 }
 
 // Whether tags and comments could carry the search for a phrase's first word past `limit`, which is

@@ -19,10 +19,23 @@ table Wrapper    | before: Str                  | after: Str {
   color          | "\u{1b}[1;31m"               | "\u{1b}[0m"
 }
 
+// Backticks around a tag and a span have to outnumber the span's, or they'd hold just the tag.
+fn Wrapper.around(self, inside: Str) -> Text {
+  var phrase = "{@before}{inside}{@after}"
+  while starts_with_span_of_tag(phrase) { phrase = "`{phrase}`" }
+  phrase
+}
+
+fn starts_with_span_of_tag(phrase: Str) -> Bool {
+  run = phrase[..phrase.bytes.skip(0, "`")]
+  not run.is_empty()
+    and [Wrapper.tag, Wrapper.anchor].any(tag => phrase.starts_with("{run}{tag.before}{run}"))
+}
+
 test "quotes and markup around a word don't change its article" (wrappers: List<Wrapper>) {
   for word in "hour unicorn FAQ NASA 18,000 180 $8 -8 élan X-ray apple pear".words() {
     var phrase: Text = word
-    for wrapper in wrappers { phrase = "{wrapper.before}{phrase}{wrapper.after}" }
+    for wrapper in wrappers { phrase = wrapper.around(phrase) }
     expect article.choose(phrase) == article.choose(word)
   }
 }
@@ -99,6 +112,8 @@ test "a tag that isn't alone in backticks is still looked past" {
   phrase = each("`<b>hour`", "`<b> hour`", "<b>`hour`</b>", "`` <b>`hour`</b> ``", "`<b><i>hour`")
   expect word_of(phrase) == "hour"
 }
+
+expect word_of("`<em>`hour`</em>`") == "em"
 
 test "such a tag makes no label of an article two words before it" {
   expect_corrected("Add @ empty `<b>` element, or @ `old`<b>`x`</b> one.")
