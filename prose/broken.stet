@@ -5,6 +5,7 @@ import ./lines
 
 const hard_hyphens = ["-", "\u{2010}", "\u{2011}"]
 const hyphens = ["-", "\u{2010}", "\u{2011}", "\u{ad}", "&shy;"]
+const first_bytes = hyphens.map(hyphen => hyphen[0])  // They rule most places out at once.
 
 // An ASCII letter, a "-" and one line break come before this position, past any margin.
 pub spec fn follows_plain_break(text: [u8], at: Int) -> Bool {
@@ -36,6 +37,7 @@ pub fn next_part(text: Str, at: Size) -> Size? {
   require text.is_boundary(at)
   claim if result is some(start) { at < start < text.size and text.is_boundary(start) }
 
+  if not (text.get(at) is some(byte) and first_bytes.has(byte)) { return none }
   for hyphen in hyphens {
     after = text[at..].strip_prefix(hyphen) else continue
     part = (try after.trim_prefix("\r").strip_prefix("\n")).trim_start_chars(lines.margin)
@@ -55,10 +57,12 @@ pub fn hard_hyphen(text: Str) -> Str {
   ""
 }
 
+// Any accents on the letter are looked past.
 fn ends_with_letter(text: Str) -> Bool {
-  (rest, _) = unicode.split_suffix_where(text, c => {
-    unicode.category(c) is :nonspacing_mark | :spacing_mark
-  })
+  for at in reverse 0..text.size {
+    (c, _) = text.bytes.decode_char(at) else continue
+    if unicode.category(c) is not :nonspacing_mark | :spacing_mark { return unicode.is_letter(c) }
+  }
 
-  rest.last_bytes(4).char_list().last() is some(last) and unicode.is_letter(last)
+  false
 }

@@ -83,17 +83,14 @@ pub fn piece_at(text: Str, at: Size, is_document: Bool = false) -> Piece {
   rest = text[at..]
   special = match rest[0] {
     // A backslash escapes a < in prose, but not in code, as in "<code>C:\</code>".
-    '<' if not is_escaped(text, at) or closes_code(text, at) => comment(rest) else tag(rest)
+    '<' if not is_escaped(text, at) or closes_code(text, at) =>
+      comment(rest) else tag_at(text, at, is_document)
     '&' => reference(rest)
     0x1b => color_code(rest)
     else => none
   }
 
   piece = special else plain_character(rest)
-  if piece.kind is :tag(_) and is_comparison(text, at, at + piece.end, is_document) {
-    return Piece { kind: :character('<'), end: at + 1 }
-  }
-
   Piece { kind: piece.kind, end: at + piece.end }
 }
 
@@ -174,6 +171,14 @@ fn reference(text: Str) -> Piece? {
   if text.get(last) != ';' { return none }
   [c] = html.unescape(text[..last + 1]).char_list() else return none
   Piece { kind: kind_of(c), end: last + 1 }
+}
+
+// The tag that starts at this position, with its end counted from there.
+fn tag_at(text: Str, at: Size, is_document: Bool) -> Piece? {
+  require text.is_boundary(at)
+
+  piece = try tag(text[at..])
+  if is_comparison(text, at, at + piece.end, is_document) { none } else { piece }
 }
 
 fn tag(text: Str) -> Piece? {
