@@ -234,5 +234,11 @@ pub fn house_style(examples: [Example]) -> PrefixTable fails ExampleError {
 pub proof fn entries_answer_alike(table: PrefixTable, phrase: Str) {
   claim choose(phrase, PrefixTable(table.entries())) == choose(phrase, table)
 
-  if next_word(phrase, 0) returns some(next) { prefix_table.entries_read_alike(table, next.word) }
+  if next_word(phrase, 0) returns some(next) {
+    prefix_table.entries_read_alike(table, next.word)
+    if next.whole is some(whole) {
+      prefix_table.entries_read_alike(table, whole.joined)
+      prefix_table.entries_read_alike(table, whole.hyphenated)
+    }
+  }
 }

@@ -25,6 +25,17 @@ pub fn follows_break(text: Str, at: Size) -> Bool {
 
   above = text[..at].trim_end_chars(lines.margin).strip_suffix("\n") else return false
   line = above.trim_suffix("\r")
+  prove if follows_plain_break(text.bytes, at) { ends_with_plain_hyphen(line.bytes) }
+  ends_with_hyphen(line)
+}
+
+spec fn ends_with_plain_hyphen(line: [u8]) -> Bool {
+  line.get(line.size - 2) is some('a'..='z' | 'A'..='Z') and line.get(line.size - 1) == '-'
+}
+
+fn ends_with_hyphen(line: Str) -> Bool {
+  claim if ends_with_plain_hyphen(line.bytes) { result }
+
   for hyphen in hyphens {
     if line.strip_suffix(hyphen) is some(before) and ends_with_letter(before) { return true }
   }
@@ -59,6 +70,8 @@ pub fn hard_hyphen(text: Str) -> Str {
 
 // Any accents on the letter are looked past.
 fn ends_with_letter(text: Str) -> Bool {
+  claim if text.get(text.size - 1) is some('a'..='z' | 'A'..='Z') { result }
+
   for at in reverse 0..text.size {
     (c, _) = text.bytes.decode_char(at) else continue
     if unicode.category(c) is not :nonspacing_mark | :spacing_mark { return unicode.is_letter(c) }

@@ -105,6 +105,8 @@ pub fn is_label(text: Str, candidate: Candidate, next: NextWord, following: Str)
 // The word before an article as the lists would have it, or nothing if it's too long for them. It
 // may be before any number of articles in brackets, so they mustn't each read all of it.
 fn as_listed(word: Str) -> Text {
+  claim if is_vitamin(word.bytes) { result == "vitamin" }
+
   if word.size > longest_listed { "" } else { word.lower_ascii() }
 }
 

@@ -87,12 +87,38 @@ pub proof fn style_is_followed(
       prove any given, article in articles { covers(given, word) and article == reading.article }
       prove is_styled(word, reading.article, reading.reason, examples)
     } else if PrefixTable() returns empty {
-      prove is_by_rule(word, reading)
-      prefix_table.empty_reading(empty, word)
-      prove if read_with(empty, word) returns plain { plain == reading }
-      prove if choose(phrase, style) returns styled and choose(phrase, empty) returns plain {
-        styled == plain
+      uncovered_reading(style, empty, entries, articles, examples, word)
+      if next.whole is some(whole) {
+        uncovered_reading(style, empty, entries, articles, examples, whole.joined)
+        uncovered_reading(style, empty, entries, articles, examples, whole.hyphenated)
       }
     }
+  }
+}
+
+proof fn uncovered_reading(
+  style: PrefixTable,
+  empty: PrefixTable,
+  entries: [Entry],
+  articles: Map<Text, Article>,
+  examples: [Example],
+  word: Str,
+) {
+  require coverage.are_for(entries, articles) and style.is_fitted(entries, articles)
+  require empty.is_empty()
+  require every given, _ in articles {
+    any example in examples { example.word() == given }
+  }
+
+  claim if read_with(style, word) returns styled and read_with(empty, word) returns plain {
+    is_covered(word, examples) or styled == plain
+  }
+
+  if not is_covered(word, examples) and read_with(style, word) returns reading {
+    coverage.same_reach(entries, articles, word)
+    prefix_table.fitted_reading(style, entries, articles, word)
+    prove every given, _ in articles { not covers(given, word) }
+    prove is_by_rule(word, reading)
+    prefix_table.empty_reading(empty, word)
   }
 }
