@@ -236,6 +236,8 @@ pub proof fn entries_answer_alike(table: PrefixTable, phrase: Str) {
 
   if next_word(phrase, 0) returns some(next) {
     prefix_table.entries_read_alike(table, next.word)
+
+    // A broken word's other spellings are looked up too.
     if next.whole is some(whole) {
       prefix_table.entries_read_alike(table, whole.joined)
       prefix_table.entries_read_alike(table, whole.hyphenated)

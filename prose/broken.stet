@@ -25,7 +25,6 @@ pub fn follows_break(text: Str, at: Size) -> Bool {
 
   above = text[..at].trim_end_chars(lines.margin).strip_suffix("\n") else return false
   line = above.trim_suffix("\r")
-  prove if follows_plain_break(text.bytes, at) { ends_with_plain_hyphen(line.bytes) }
   ends_with_hyphen(line)
 }
 

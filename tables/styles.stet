@@ -115,9 +115,7 @@ proof fn uncovered_reading(
   }
 
   if not is_covered(word, examples) and read_with(style, word) returns reading {
-    coverage.same_reach(entries, articles, word)
     prefix_table.fitted_reading(style, entries, articles, word)
-    prove every given, _ in articles { not covers(given, word) }
     prove is_by_rule(word, reading)
     prefix_table.empty_reading(empty, word)
   }
