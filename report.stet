@@ -3,7 +3,6 @@
 import ./choice { Choice, choose }
 import ./prose/broken { follows_break }
 import ./prose/candidates { has_word_at, is_spaced_article }
-import ./prose/formulas { is_mark }
 import ./prose/labels { suggests_label }
 import ./prose/lines { has_indent, is_wrap }
 import ./prose/next_word { next_word }
@@ -78,7 +77,9 @@ pub spec fn has_cause(text: Str, kept: Kept) -> Bool {
 
 // The text has something that could start an indented block or a formula.
 pub spec fn may_have_block_or_formula(text: [u8]) -> Bool {
-  has_indent(text) or any at in 0..text.size { is_mark(text, at) }
+  has_indent(text)
+    or text.has('$')
+    or any at in 1..text.size { text[at - 1] == '\\' and text[at] is '(' | ')' | '[' | ']' }
 }
 
 // Between the article that ends here and the end of the next word, a line breaks that isn't
