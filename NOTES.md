@@ -1,7 +1,7 @@
 # Notes
 
 ## Open questions about the spec
-None.
+1. Should "i<n" be a tag where a ">" follows in its paragraph, with no backtick between? Today it is, since other tags are to work as they did. That leaves two holes in the rules below. The closing mark of `\(y + a x<b\) and t>0` is inside the tag, so the formula isn't seen and is changed (rule 10). And "i<pre and j>0" opens a code element, which hides later paragraphs (rule 16).
 
 ## Rules that must always hold
 1. Every example that I build a prefix table from gets its own article back.
@@ -38,7 +38,7 @@ Correcting
 - An article is also passed over, and not reported, if its next word is behind what looks like a tag or a comment that holds two more articles, as in "an `<!--` … `-->`". For this, and in `choose`, the text from one "<!--" to another is looked past even if nothing closes them.
 - Emphasis may close anywhere in its paragraph. A mark in a later one doesn't close it.
 - Code is what's in backticks, a fence, or a `code`, `kbd`, `math`, `pre`, `samp`, `script`, `style`, `tt` or `var` element. An element ends at its matching closing tag, or at the first with its name if none matches. An unclosed fence or element runs to the end. A bare tag before the word "tag" or "element" is only a mention, unless its closing tag is the next one. Tags, with their attributes, and comments are left alone too. A comment runs from its first "<!--" to the next "-->". In prose, a backslash escapes the "<", the backtick or the backslash after it, which then starts nothing.
-- A "<" in mid-line starts no tag if a backtick or a blank line comes before its ">", outside an attribute's value. It's in mid-line if anything but indentation and ">" comes before it. If it has no whitespace or ">" just before it, as in "i<n", a heading, a rule, a new list item or a table's next row stops it too.
+- A "<" in mid-line starts no tag if a backtick or a blank line comes before its ">", outside an attribute's value. It's in mid-line if anything but indentation and ">" comes before it. If it has no whitespace or ">" just before it, as in "i<n", a heading, a rule, a new list item or a table's next row stops it too, and it opens no code element whose name runs into a sign, as in "x<math.pi".
 - A fence opens where three or more backticks or tildes start a line, after any indentation, ">" or list marker, unless it's of backticks and the line has more of them later. It closes at a line that has at least as many of the same mark, nothing else but whitespace and as many leading ">" as the opening line, and no more than three further columns of indentation. A quoted block also ends with its quotation, but one in a list doesn't end with its item.
 - An indented block starts at a line with four or more columns of indentation that starts the text, or follows a blank line, a heading, a rule or a closing fence. A heading starts with "#", or is underlined with "=" or "-". A rule is three or more of "*", of "-" or of "_", with any spaces between them. The block goes on through blank lines and other lines with four or more. Tabs stop at every fourth column. In a quotation, columns and tab stops count from after the last ">" and one space, but a ">" that's itself four columns in is code, as in Python's ">>>".
 - A formula runs from "$$" to the next "$$" in its paragraph. Or it runs from a "$" with no whitespace after it to the next "$" in its paragraph, if that one has no whitespace before it and no digit after it. Signs are paired from left to right, and if nothing closes a "$$", its second sign may still open a formula. A dollar sign doesn't count if it's escaped, in code, in an indented block, or in a tag or a comment. A paragraph ends as it does for a span.

@@ -178,7 +178,11 @@ fn tag_at(text: Str, at: Size, is_document: Bool) -> Piece? {
   require text.is_boundary(at)
 
   piece = try tag(text[at..])
-  if is_comparison(text, at, at + piece.end, is_document) { none } else { piece }
+  if piece.kind is :tag(found) and is_comparison(text, found, at, at + piece.end, is_document) {
+    return none
+  }
+
+  piece
 }
 
 fn tag(text: Str) -> Piece? {

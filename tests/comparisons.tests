@@ -84,6 +84,15 @@ test "a comparison doesn't reach out of its heading, row or numbered item" {
   )
 }
 
+test "a comparison with a name such as math.pi opens no code element" {
+  comparison = each("x<math.pi and y>0", "(i<code) or j>0", "$i<var$ or $j>0$")
+  expect_corrected("If {comparison}, stop.\n\nIt is @ egg.{each("", " <code>a egg</code>")}")
+}
+
+test "a real code element may be joined to a word" {
+  expect_corrected("So<code{each("", " id=x", "\nid=x")}>a egg</code> is @ egg.")
+}
+
 test "the word after a variable isn't sought behind a comparison" {
   rest = each("run `sort > out`", "stop.\n\nIf x > eight")
   expect_corrected("If a <b then {rest}")
