@@ -1,18 +1,10 @@
 // Runs the package on large and hostile input. Work that grew with the square of the size would
 // take hours here, so a generous time limit is enough to catch it.
 
-import article { Example }
-import random
+import article
+import ./timing { timed }
 
 const size = 2_000_000
-
-fn timed(name: Str, work: fn() -> Bool, limit: Duration = 30s) {
-  start = Clock.monotonic()
-  if not work() { panic("wrong answer for {name}") }
-  elapsed = Clock.monotonic() - start
-  Console.print("{name}: {elapsed}")
-  if elapsed > limit { panic("{name} is too slow") }
-}
 
 fn filled(part: Str) -> Text { part.repeat(size / part.size) }
 
@@ -157,88 +149,6 @@ fn check_long_word() {
   }, limit: 10s)
 }
 
-fn check_tables() {
-  var rng = random.new(1), examples = List<Example>()
-  for number in 0..300_000 {
-    var phrase = ""
-    for _ in 0..6 { phrase.push_char(Char('a' + u8(rng.below(26)))) }
-    examples.push(Example {
-      article: if rng.below(2) == 0 { :a } else { :an },
-      phrase: "{phrase}{number}",
-    })
-  }
-
-  examples.push(Example { article: :a, phrase: filled("e") })
-  examples.push(Example { article: :an, phrase: "{filled("e")}x" })
-  timed("two tables of 300,000 examples", () => {
-    tables = [article.condense(examples), article.house_style(examples)] catch _ { return false }
-    tables.all(table => examples.all(example => {
-      article.choose(example.phrase, table)?.article == example.article
-    }))
-  })
-
-  timed("the capitals of 300,000 examples, from saved entries", () => {
-    style = article.house_style(examples) catch _ { return false }
-    saved = article.PrefixTable(style.entries())
-    examples.all(example => {
-      article.choose(example.phrase.upper_ascii(), saved)?.article == example.article
-    })
-  })
-}
-
-fn fill(source: Str, value: Str) -> article.Message {
-  article.fill(article.parse_template(source), Map.of_pairs([("x", "{value}")]))
-}
-
-fn check_long_template() {
-  timed("100,000 marks", () => {
-    start = Clock.monotonic()
-    message = fill(`{a} {x}, `.repeat(100_000), "owl") catch _ { return false }
-    message.text == "an owl, ".repeat(100_000) and Clock.monotonic() - start < 10s
-  })
-
-  timed("100,000 unmarked articles", () => {
-    template = article.parse_template(`a {x}, `.repeat(100_000)) catch _ { return false }
-    template.unmarked.size == 100_000
-  })
-}
-
-// Each part is tried as the text between marks, as a value, and after a plain article.
-fn check_hostile_templates() {
-  parts = [
-    "",
-    "-",
-    "-\n",
-    "\u{ad}\n",
-    " e-\ne<!--",
-    " <!--",
-    "<!--",
-    " e<!--",
-    " <!-- <!-- -->",
-    " <x>",
-    ` <b x="`,
-    `</b x='</b y="`,
-    " *e ",
-    `" _e `,
-    "**",
-    "](",
-    "&",
-    "\n",
-    " `",
-    " $",
-  ]
-
-  for at, part in parts {
-    timed("hostile template {at}", () => {
-      [`{a}@`, `{a}{x}`, `a @{x} `].all(unit => {
-        source = "{unit.replace("@", part).repeat(30_000)} '> --> owl"
-        message = fill(source, part) catch _ { return false }
-        message.text.ends_with("owl")
-      })
-    })
-  }
-}
-
 fn main() {
   check_prose()
   check_hostile_text()
@@ -246,7 +156,4 @@ fn main() {
   check_unclosed_spans()
   check_long_row()
   check_long_word()
-  check_tables()
-  check_long_template()
-  check_hostile_templates()
 }

@@ -2,6 +2,7 @@
 // run, a text would take ten seconds or more, where it should take a small fraction of one.
 
 import article
+import ./timing { timed }
 
 const copies = 25_000
 
@@ -28,24 +29,16 @@ const parts = [
   (" @ <!--", 200_000),
 ]
 
-fn check(name: Str, work: fn() -> Bool) {
-  start = Clock.monotonic()
-  if not work() { panic("wrong answer for {name}") }
-  elapsed = Clock.monotonic() - start
-  Console.print("{name}: {elapsed}")
-  if elapsed > 5s { panic("{name} is too slow") }
-}
-
 fn check_page(name: Str, page: Str) {
-  check("text of {name}", () => {
+  timed("text of {name}", () => {
     article.correct(page.replace("@", "A")).text.size >= page.size
-  })
+  }, limit: 5s)
 
-  check("template of {name}", () => {
+  timed("template of {name}", () => {
     template = article.parse_template(page.replace("@", `{a}`)) catch _ { return false }
     message = article.fill(template, Map()) catch _ { return false }
     message.articles.size == copies
-  })
+  }, limit: 5s)
 }
 
 fn main() {
