@@ -1,26 +1,22 @@
 # Notes
 
-## Open questions about the spec
-1. Should "i<n" be a tag where a ">" follows in its paragraph, with no backtick between? Today it is, since other tags are to work as they did. That leaves two holes in the rules below. The closing mark of `\(y + a x<b\) and t>0` is inside the tag, so the formula isn't seen and is changed (rule 10). And "i<pre and j>0" opens a code element, which hides later paragraphs (rule 16).
-
 ## Rules that must always hold
 1. Every example that I build a prefix table from gets its own article back.
 2. A numeral gets the article of its spoken form: "an 18,000", but "a 180".
 3. Correction changes only articles. Every other byte of my text stays, and every change is reported.
-4. Correction leaves labels such as "vitamin A" alone, and my code and tags too. Wrapping a sentence onto another line never gets one of its labels changed.
-5. Quotes and markup around a word don't change its article.
-6. Correcting a corrected text changes nothing.
-7. No text crashes my program or stalls it.
-8. Nothing inside a fenced block is changed, whatever the block holds, and the prose after it is still corrected.
+4. Correction leaves labels such as "vitamin A" alone. Wrapping a sentence onto another line never gets one of its labels changed.
+5. Correction changes nothing in my code, tags or formulas. That includes an indented block, and a fenced block whatever it holds, and the prose after a fenced block is still corrected. The limit is that "i<n" is a tag where a ">" follows in its paragraph with no backtick between, so a formula that opens or closes inside that tag can be changed.
+6. A comparison such as "i<n" never gets a code span changed, and never hides a later paragraph. That has the same limit: "i<pre and j>0" is a tag, and opens a code element that hides later paragraphs.
+7. If unclosed code hides the rest of my text, I'm told where it starts, and no change or kept article lies after that.
+8. No part of a broken word is ever changed, and its break never gets a right article before it changed.
 9. Where a choice is uncertain, the article that I wrote stays.
-10. Nothing in an indented block or a formula is changed.
-11. If unclosed code hides the rest of my text, I'm told where it starts, and no change or kept article lies after that.
-12. A filled message is my template with each slot replaced by exactly its value, each mark by an article, and each doubled brace by one. Nothing else differs, whatever the values hold.
-13. Each mark's article suits what follows it, so correcting the message by the same table changes none of them. The one limit is where over a hundred marks run into each other, and there an uncertain guess will do.
-14. A word that my house style doesn't cover, as written or in capitals, gets the answer that it gets with no table.
-15. A table made from my house style's saved entries answers just as the house style does.
-16. A comparison such as "i<n" never gets a code span changed, and never hides a later paragraph.
-17. No part of a broken word is ever changed, and its break never gets a right article before it changed.
+10. Correcting a corrected text changes nothing.
+11. Quotes and markup around a word don't change its article.
+12. No text crashes my program or stalls it.
+13. A filled message is my template with each slot replaced by exactly its value, each mark by an article, and each doubled brace by one. Nothing else differs, whatever the values hold.
+14. Each mark's article suits what follows it, so correcting the message by the same table changes none of them. The one limit is where over a hundred marks run into each other, and there an uncertain guess will do.
+15. A word that my house style doesn't cover, as written or in capitals, gets the answer that it gets with no table.
+16. A table made from my house style's saved entries answers just as the house style does.
 
 ## Other rules that a user would notice
 Choosing
@@ -41,10 +37,8 @@ Correcting
 - A "<" in mid-line starts no tag if a backtick or a blank line comes before its ">", outside an attribute's value. It's in mid-line if anything but indentation and ">" comes before it. If it has no whitespace or ">" just before it, as in "i<n", a heading, a rule, a new list item or a table's next row stops it too, and it opens no code element whose name runs into a sign, as in "x<math.pi".
 - A fence opens where three or more backticks or tildes start a line, after any indentation, ">" or list marker, unless it's of backticks and the line has more of them later. It closes at a line that has at least as many of the same mark, nothing else but whitespace and as many leading ">" as the opening line, and no more than three further columns of indentation. A quoted block also ends with its quotation, but one in a list doesn't end with its item.
 - An indented block starts at a line with four or more columns of indentation that starts the text, or follows a blank line, a heading, a rule or a closing fence. A heading starts with "#", or is underlined with "=" or "-". A rule is three or more of "*", of "-" or of "_", with any spaces between them. The block goes on through blank lines and other lines with four or more. Tabs stop at every fourth column. In a quotation, columns and tab stops count from after the last ">" and one space, but a ">" that's itself four columns in is code, as in Python's ">>>".
-- A formula runs from "$$" to the next "$$" in its paragraph. Or it runs from a "$" with no whitespace after it to the next "$" in its paragraph, if that one has no whitespace before it and no digit after it. Signs are paired from left to right, and if nothing closes a "$$", its second sign may still open a formula. A dollar sign doesn't count if it's escaped, in code, in an indented block, or in a tag or a comment. A paragraph ends as it does for a span.
-- A formula also runs from `\(` to the next `\)`, or from `\[` to the next `\]`, in its paragraph. These marks don't count where a dollar sign wouldn't. Each kind is paired without regard to the others, so formulas may overlap.
-- A formula whose "$$" or `\[` starts its line, past any indentation or ">", goes on through lines that start with "+ " or "- ". Such a line ends any other.
-- In an indented block or a formula, an article that would have been changed is kept, with the doubt `code`. Labels, uncertain choices, fences and tags work there as they do elsewhere.
+- A formula runs from "$$" to the next "$$", from `\(` to the next `\)`, or from `\[` to the next `\]`. It also runs from a "$" with no whitespace after it to the next "$", if that one has no whitespace before it and no digit after it. It has to close in its paragraph, but one whose "$$" or `\[` starts its line, past any indentation or ">", goes on through lines that start with "+ " or "- ". A delimiter doesn't count if it's escaped, in code, in an indented block, or in a tag or a comment. Dollar signs are paired from left to right, and if nothing closes a "$$", its second sign may still open a formula. Dollar signs, round brackets and square ones are each paired without regard to the others, so formulas may overlap.
+- In an indented block or a formula, an article that would have been changed is kept, with the doubt `code`.
 - `unclosed` is the byte position of the first mark of a fence, or the "<" of an element, that's never closed and so hides everything to the end. That includes a quoted fence with only whitespace after its quotation.
 - A run of backticks that is no fence opens a span if a run of the same length closes it in the same paragraph, and otherwise hides nothing. A blank line, a fence, a heading, a rule, a new list item or a table's next row ends a paragraph. The next cell doesn't, so a span can hold a bar.
 - A table's row is a line that starts with a bar. There, backticks start no span if they're all that their cell holds. Nor does a single one that has whitespace after it and no later backtick in its cell, as in "| Ctrl+` |". An escaped bar ends no cell. A span that starts with a bar, as in "| `|x| x + 1` |", is still code if whitespace comes before it, and its closing backtick has no whitespace before it and no letter or digit after it.
