@@ -88,6 +88,21 @@ test "nor does a break at a hyphen that a table knows" {
   expect correct("a x-\nmas tree", style).changes == []
 }
 
+test "each hard hyphen is part of a word's spelling" {
+  hyphen = each("-", "\u{2010}", "\u{2011}")
+  expect choose("X{hyphen}ray tube") is some(choice)
+    and choice.article is :an
+    and choice.is_certain
+    and choice.word == "X{hyphen}ray"
+
+  text = "a x{hyphen}\nmas tree"
+  expect corrected(text) == "an x{hyphen}\nmas tree"
+
+  styled = correct(text, article.house_style(article.parse_examples("a x{hyphen}mas")))
+  expect styled.text == text
+  expect styled.kept.map(kept => (kept.at, kept.doubt)) == [(0, :pronunciation)]
+}
+
 test "a broken word takes its first part's article, surely only if the whole word does" {
   (word, after) = (words[each(0..27)], each(1..3))
   first = choose(word.first_chars(after)) else panic("it's a word")

@@ -116,4 +116,13 @@ test "a tag in mid-line may be wrapped, and its values may hold anything" {
   expect_corrected("See{each("", " ")}{tag} for @ egg.")
 }
 
-expect correct("See <input\n- value='grep a input'>").changes == []
+test "a tag's own > may start a line, and a tag that follows another may hold a list marker" {
+  expect_corrected("See<a title='grep a input'\n>\nfor @ egg.")
+  expect_corrected("{each("See ", "<b>x</b>")}<input\n- value='grep a input'>")
+}
+
+test "a comparison with just a code element's name opens it, if a > follows in its paragraph" {
+  text = "If i<pre and j>0, stop.\n\nIt is a egg."
+  expect correct(text).text == text
+  expect correct(text).unclosed == 4
+}

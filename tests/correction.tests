@@ -1,5 +1,5 @@
 import article { correct }
-import ./helpers { changed_among, corrected }
+import ./helpers { changed_among, corrected, expect_corrected }
 
 test "wrong articles are corrected, and right ones stay" {
   expect corrected("In a hour, an unicorn takes a 11-day trip with a FAQ and an apple.")
@@ -30,6 +30,10 @@ test "a letter that's part of something else stays" {
     the word "a" usually, 'an' before, *a* approaching zero, <i>a</i> approaching zero
     """)
     == []
+}
+
+test "a dash or an ellipsis sets an article apart, but a hyphen doesn't" {
+  expect_corrected(each("Wait—@ egg", "Well…@ egg", "x-a egg"))
 }
 
 test "code and tags stay" {

@@ -97,6 +97,13 @@ test "an uncertain mark gets the best guess, and a table settles it" {
   expect settled.text == "Café: an herb" and places(settled) == [(7, true)]
 }
 
+test "a broken value gets its first part's article, surely only if the whole word does" {
+  (value, expected, is_certain) = each(("hon-\nest", "a", false), ("ev-\nil", "an", true))
+  message = filled(`{a} {x} man`, [("x", value)])
+  expect message.text == "{expected} {value} man"
+  expect places(message) == [(0, is_certain)]
+}
+
 test "a mark hears the article that a later mark gets" {
   template = parse_template(`{a} {an} {x}`)
   style = article.house_style(article.parse_examples("a a"))

@@ -1,5 +1,5 @@
 import article { correct }
-import ./helpers { corrected, doubts }
+import ./helpers { corrected, doubts, expect_corrected }
 
 test "indented code stays, and is reported" {
   (page, at) = each(
@@ -161,6 +161,15 @@ test "no other line starts a block" {
   )
 
   expect corrected("{before}it is a egg.") == "{before}it is an egg."
+}
+
+test "any underline ends a paragraph, but a block starts only below one of Markdown's" {
+  expect_corrected("Results\n^^^^^^^\n    It is @ egg.")
+  expect corrected("Results\n^^^^^^^\nA error occurred.") == "Results\n^^^^^^^\nAn error occurred."
+
+  text = "Results\n-------\n    It is a egg."
+  expect corrected(text) == text
+  expect doubts(text) == ["26 code"]
 }
 
 test "labels, guesses, fences and tags work in a block as they do outside it" {

@@ -1,5 +1,5 @@
 import article {
-  Article, Entry, Example, PrefixTable, choose, condense, house_style, parse_examples,
+  Article, Entry, Example, ExampleError, PrefixTable, choose, condense, house_style, parse_examples,
 }
 import json
 
@@ -44,6 +44,18 @@ test "examples that no table could satisfy are refused" {
   expect condense([Example { article: :a, phrase: "<b>" }]) fails :no_word("<b>")
   expect parse_examples("a pear\n\nthe apple") fails :no_article(3)
   expect parse_examples("an ") fails :no_article(1)
+}
+
+fn style_of(list: Str) -> PrefixTable { house_style(parse_examples(list)) }
+
+test "each refusal prints as a sentence" {
+  (list, expected) = each(
+    ("a pear\nthe apple", `line 2 isn't "a" or "an" and then a phrase`),
+    ("a <b>", `the example "<b>" has no word`),
+    ("a herb\nan herb", `the examples give "herb" both "a" and "an"`),
+  )
+
+  expect style_of(list) fails ExampleError(error) and "{error}" == expected
 }
 
 expect parse_examples("  An\thour ago \r\n") == [Example { article: :an, phrase: "hour ago" }]
@@ -93,6 +105,20 @@ test "a table can be written by hand" {
   table = PrefixTable([Entry { start: "histori", article: :an }])
   expect article.with_article("historic day", table) == "an historic day"
   expect article.with_article("history", table) == "a history"
+}
+
+test "of two entries that cover the same words, the later one wins" {
+  (is_whole_word, reason) =
+    each((false, `the table has the prefix "hotel"`), (true, "the table has this word"))
+
+  (first, second) = each((Article.a, Article.an), (Article.an, Article.a))
+  later = Entry { start: "hotel", article: second, is_whole_word }
+  table = PrefixTable([Entry { ..later, article: first }, later])
+  expect table.entries() == [later]
+  expect choose("hotel", table) is some(choice)
+    and choice.article == second
+    and choice.is_certain
+    and "{choice.reason}" == reason
 }
 
 test "a house style reaches its own words and their endings, and no others" {

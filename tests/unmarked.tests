@@ -64,6 +64,14 @@ test "code is left out, and a slot hides nothing" {
   )
 }
 
+test "an article isn't listed if what looks like markup after it holds two more" {
+  expect parse_template("a `<!--` a \{x}, a \{y} `-->` \{z}").unmarked == [9, 16]
+}
+
+test "a formula in backslashed brackets is left out" {
+  expect parse_template(`\(f a {x}\) a {y}`).unmarked == [12]
+}
+
 const pieces = [
   ` a {x}`,
   ` A {x}`,

@@ -52,6 +52,8 @@ test "a choice gives its reasoning" {
   expect explain("hour ago") == `"an" before "hour": its h is silent`
   expect explain("unicorn") == `"a" before "unicorn": it starts with the sound of "you"`
   expect explain("herb") == `"a" before "herb": it starts with a consonant sound (uncertain)`
+  expect explain("one") == `"a" before "one": it starts with a w sound`
+  expect explain("日本") == `"a" before "日本": how it's spoken isn't known (uncertain)`
 }
 
 expect article.with_article("honest answer") == "an honest answer"
