@@ -1,18 +1,16 @@
 // Corrects the articles in a text.
 
-import ./choice { Choice, choice_for, choose }
+import ./choice { choice_for }
 import ./prose/broken { follows_plain_break }
 import ./prose/candidates { Candidate, Spelling, has_no_code }
-import ./prose/formulas
 import ./prose/indented { is_plainly_indented }
-import ./prose/labels { is_label, is_plain_label, is_shouted }
-import ./prose/lines
-import ./prose/next_word { markup_runs_past, next_word }
+import ./prose/labels { is_plain_label, is_shouted }
 import ./prose/sentences { Sentences }
+import ./prose/walk { Site, Walk }
 import ./report {
-  Change, Correction, Doubt, Kept, are_apart, are_in_order, has_cause, is_choice_after,
-  is_kept_article, is_last_in_block, is_reported, is_swap, looks_wrong, may_have_block_or_formula,
-  misses_nothing, stops_at_mark, swap_articles, with_changes, without_n,
+  Change, Correction, Kept, are_apart, are_in_order, has_cause, is_choice_after, is_kept_article,
+  is_last_in_block, is_reported, is_swap, looks_wrong, may_have_block_or_formula, misses_nothing,
+  stops_at_mark, swap_articles, with_changes, without_n,
 }
 import ./tables/prefix_table { PrefixTable }
 
@@ -34,12 +32,10 @@ fn review(text: Str, table: PrefixTable) -> (List<Change>, List<Kept>, Size?) {
 
   claim if result.2 is some(start) { stops_at_mark(text, start, result.0, result.1) }
 
-  findings = candidates.find(text)
-  found = findings.candidates
-  math = formulas.find(text, findings.marks, findings.fence_ends)
-  var changes = List<Change>(), kept = List<Kept>(), blocks = indented.Blocks()
-  var sentences = Sentences()
-  for index, candidate in found {
+  var walk = Walk(text), changes = List<Change>(), kept = List<Kept>(), sentences = Sentences()
+  spec found = walk.found.candidates
+  for index in 0..walk.found.candidates.size {
+    invariant walk.is_ready(text, index)
     invariant if index < found.size {
       (every change in changes { change.at + change.from.size < found[index].at })
         and every one in kept { one.at + one.written.size < found[index].at }
@@ -49,18 +45,14 @@ fn review(text: Str, table: PrefixTable) -> (List<Change>, List<Kept>, Size?) {
       if is_due(text, done, table) { is_reported(done.at, changes, kept) }
     }
 
-    // Only the next two words matter, and each candidate is a word. Seeking them no further keeps
-    // the work linear, even where one candidate's markup overlaps the next one's.
-    horizon = found.get(index + 2)?.gap_at else text.size
-    is_in_code = blocks.has(text, findings.fence_ends, candidate.at) or math.has(candidate.at)
-    match take judge(text, candidate, horizon, is_in_code, table, edit sentences) {
+    match take judge(text, walk.visit(text, index), table, edit sentences) {
       :pass => {}
       :change(change) => changes.push(change)
       :keep(one) => kept.push(one)
     }
   }
 
-  (changes, kept, findings.unclosed)
+  (changes, kept, walk.found.unclosed)
 }
 
 spec fn is_due(text: Str, candidate: Candidate, table: PrefixTable) -> Bool {
@@ -71,35 +63,27 @@ spec fn is_due(text: Str, candidate: Candidate, table: PrefixTable) -> Bool {
 
 type Verdict = pass | change(Change) | keep(Kept)
 
-fn judge(
-  text: Str,
-  candidate: Candidate,
-  horizon: Size,
-  is_in_code: Bool,
-  table: PrefixTable,
-  edit sentences: Sentences,
-) -> Verdict {
-  proved require candidate.is_in(text) and text.is_boundary(horizon)
-  proved require if is_plainly_indented(text.bytes, candidate.at) { is_in_code }
+fn judge(text: Str, site: Site, table: PrefixTable, edit sentences: Sentences) -> Verdict {
+  proved require site.is_in(text)
+  proved require if is_plainly_indented(text.bytes, site.candidate.at) { site.is_in_code }
   claim if result is :change(change) {
-    change.at == candidate.at
-      and change.from == candidate.spelling.written
+    change.at == site.candidate.at
+      and change.from == site.candidate.spelling.written
       and is_sound(text, change, table)
   }
 
   claim if result is :keep(kept) {
-    kept.at == candidate.at
-      and kept.written == candidate.spelling.written
+    kept.at == site.candidate.at
+      and kept.written == site.candidate.spelling.written
       and is_kept_article(text, kept, table)
       and has_cause(text, kept)
-      and if kept.doubt is :code { is_in_code }
+      and if kept.doubt is :code { site.is_in_code }
   }
 
-  claim if is_due(text, candidate, table) { result is not :pass }
+  claim if is_due(text, site.candidate, table) { result is not :pass }
 
-  phrase = text[candidate.gap_at..]
-  if markup_runs_past(phrase, horizon - candidate.gap_at) { return :pass }
-  next = next_word(phrase, 0) else return :pass
+  candidate = site.candidate
+  next = site.next_word(text) else return :pass
   choice = choice_for(next, table)
   if choice.article == candidate.spelling.article { return :pass }
 
@@ -107,19 +91,14 @@ fn judge(
   written = candidate.spelling.written
   prove is_choice_after(text, at + written.size, table, choice)
 
-  // No article comes last in its block, so the A of the heading "## A" is a label.
-  word_end = candidate.gap_at + next.end
-  if lines.ends_block(text, candidate.gap_at, word_end) {
-    prove is_last_in_block(text, at + written.size)
-    return :keep(Kept { at, written, doubt: :label, choice })
+  role = site.role(text, next)
+  prove if role is :last_in_block { is_last_in_block(text, at + written.size) }
+  :article(following) = role else return :keep(Kept { at, written, doubt: :label, choice })
+  if not choice.is_certain {
+    return :keep(Kept { at, written, doubt: :pronunciation, choice })
   }
 
-  following = next_word(text[..horizon], word_end)?.word else ""
-  if doubt_about(is_label(text, candidate, next, following), choice) is some(doubt) {
-    return :keep(Kept { at, written, doubt, choice })
-  }
-
-  if is_in_code { return :keep(Kept { at, written, doubt: :code, choice }) }
+  if site.is_in_code { return :keep(Kept { at, written, doubt: :code, choice }) }
 
   is_in_capitals = is_shouted(text, candidate, next, following, edit sentences)
   to = opposite(candidate.spelling, is_in_capitals).written
@@ -161,10 +140,6 @@ fn apply(text: Str, changes: [Change]) -> Text {
   corrected.add(text[copied..])
   prove text.bytes == text.bytes[..copied] + text.bytes[copied..]
   corrected
-}
-
-fn doubt_about(may_be_label: Bool, choice: Choice) -> Doubt? {
-  if may_be_label { :label } else if choice.is_certain { none } else { :pronunciation }
 }
 
 table opposite(spelling: Spelling, is_in_capitals: Bool) -> Spelling {

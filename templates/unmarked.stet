@@ -1,13 +1,9 @@
 // Finds the plain articles that come before a slot, and so may have been meant as marks.
 
 import unicode
-import ../prose/candidates
-import ../prose/formulas
-import ../prose/indented
-import ../prose/labels { is_label }
-import ../prose/lines
 import ../prose/markup { is_emphasis }
-import ../prose/next_word { markup_runs_past, next_word }
+import ../prose/next_word { next_word }
+import ../prose/walk { Walk }
 import ./parts { Part }
 
 // A template is judged with an ordinary noun in its slots. Only a word that starts with a slot
@@ -20,30 +16,20 @@ pub fn find(parts: [Part]) -> List<Size> {
   proved require every part in parts { part.at < 1 << 48 }  // No text is longer.
 
   (text, other_text, starts) = samples(parts)
-  findings = candidates.find(text)
-  found = findings.candidates
-  math = formulas.find(text, findings.marks, findings.fence_ends)
-  var unmarked = List<Size>(), blocks = indented.Blocks()
-  for index, candidate in found {
-    invariant if index < found.size { blocks.is_ready(text.bytes, found[index].at) }
+  var walk = Walk(text), unmarked = List<Size>()
+  for index in 0..walk.found.candidates.size {
+    invariant walk.is_ready(text, index)
 
-    part = starts.partition_point(start => start <= candidate.at) - 1
+    at = walk.found.candidates[index].at
+    part = starts.partition_point(start => start <= at) - 1
     if parts[part].kind is not :plain(_) { continue }
-    if blocks.has(text, findings.fence_ends, candidate.at) or math.has(candidate.at) { continue }
 
-    // As in correction, seeking no further than this keeps the work linear.
-    horizon = found.get(index + 2)?.gap_at else text.size
-    phrase = text[candidate.gap_at..]
-    if markup_runs_past(phrase, horizon - candidate.gap_at) { continue }
-    next = next_word(phrase, 0) else continue
-    other = next_word(other_text[candidate.gap_at..], 0) else continue
+    site = walk.visit(text, index)
+    if site.is_in_code { continue }
+    next = site.next_word(text) else continue
+    other = next_word(other_text[site.candidate.gap_at..], 0) else continue
     if not (starts_with(next.word, noun) and starts_with(other.word, other_noun)) { continue }
-
-    word_end = candidate.gap_at + next.end
-    following = next_word(text[..horizon], word_end)?.word else ""
-    if lines.ends_block(text, candidate.gap_at, word_end) { continue }
-    if is_label(text, candidate, next, following) { continue }
-    unmarked.push(parts[part].at + candidate.at - starts[part])
+    if site.role(text, next) is :article(_) { unmarked.push(parts[part].at + at - starts[part]) }
   }
 
   unmarked
