@@ -5,6 +5,7 @@ import ./broken
 import ./cells { Cells }
 import ./code
 import ./context { Brackets, Context }
+import ./fences
 import ./formulas { is_mark }
 import ./lines
 import ./markup { Piece, ends_word, is_emphasis, is_opening_mark, piece_at }
@@ -116,7 +117,7 @@ pub fn find(text: Str) -> Findings {
     invariant if has_no_code(text.bytes) { has_spaced_articles(candidates, text.bytes, at) }
     invariant if has_no_code(text.bytes) and (at == 0 or text[at - 1].is_space()) { not is_joined }
 
-    if (at == 0 or text[at - 1] == '\n') and code.fenced_block(text, at) is some(block) {
+    if (at == 0 or text[at - 1] == '\n') and fences.fenced_block(text, at) is some(block) {
       if block.hides_rest {
         return Findings { candidates, marks, fence_ends, unclosed: block.start }
       }

@@ -1,40 +1,8 @@
-// Finds where code ends, in Markdown and in HTML, so that correction can step over it.
+// Finds where a code span, a code element or a comment ends, so that correction can step over it.
 
+import ./fences
 import ./lines { line_end }
 import ./markup { Piece, Tag, is_escaped, piece_at }
-
-pub data FencedBlock {
-  start: Size,       // Where its first mark is.
-  end: Size,         // Where its last line ends.
-  is_closed: Bool,   // Its last line is a closing fence.
-  hides_rest: Bool,  // It's never closed, and nothing but whitespace comes after it.
-}
-
-// The fenced block that the line which starts here opens, if it does. A fence that's never closed
-// runs to the end of its quotation, or else of the text.
-pub fn fenced_block(text: Str, at: Size) -> FencedBlock? {
-  require text.is_boundary(at)
-  claim if result is some(block) {
-    at <= block.start < block.end <= text.size
-      and text[block.start] is '`' | '~'
-      and (block.end == text.size or text[block.end] == '\n')
-  }
-
-  var end = line_end(text, at)
-  fence = try lines.opening_fence(text[at..end])
-  start = at + fence.offset
-  while end < text.size {
-    next_end = line_end(text, end + 1)
-    line = text[end + 1..next_end]
-    if fence.is_left_by(line) { break }
-    end = next_end
-    if fence.is_closed_by(line) {
-      return FencedBlock { start, end, is_closed: true, hides_rest: false }
-    }
-  }
-
-  FencedBlock { start, end, is_closed: false, hides_rest: text[end..].trim_start().is_empty() }
-}
 
 // Knows where a paragraph's last run of backticks of each size starts, so that runs which nothing
 // closes don't each search the rest of it.
@@ -177,7 +145,7 @@ fn interrupting_fence(text: Str, start: Size, end: Size) -> Size? {
   if at == end or opens_html_block(text, start) { return none }
   while at < end {
     line_start = at + 1
-    block_end = fenced_block(text, line_start)?.end
+    block_end = fences.fenced_block(text, line_start)?.end
     at = block_end else line_end(text, line_start)
     if block_end is not none and at >= end { return line_start }
   }

@@ -2,6 +2,7 @@
 
 import unicode
 import ../speech/reading { word_set }
+import ./fences
 import ./markup { piece_at }
 
 // A line's margin is its indentation, with any ">" of a quotation.
@@ -92,57 +93,6 @@ pub fn display_end(text: Str, at: Size) -> Size {
 
 fn is_term(line: Str) -> Bool { without_margin(line).bytes is ['+' | '-', ' ', ..] }
 
-// The backticks or tildes that open a fenced block, and where they stand on their line.
-pub type Fence { marks: Str, pub readonly offset: Size, column: Int, quote_depth: Size }
-  where not marks.is_empty()
-
-pub fn opening_fence(line: Str) -> Fence? {
-  claim if result is some(fence) { line.get(fence.offset) is some('`' | '~') }
-
-  rest = content(line)
-  marks = try fence_marks(rest)
-  before = line.bytes[..line.size - rest.size]
-  Fence { marks, offset: before.size, column: width(before), quote_depth: quote_depth(before) }
-}
-
-fn fence_marks(text: Str) -> Str? {
-  claim if result is some(marks) { not marks.is_empty() and text.get(0) is some('`' | '~') }
-
-  if text.starts_with("~~~") { return text[..text.bytes.skip(0, "~")] }
-  size = text.bytes.skip(0, "`")
-  if size >= 3 and not text[size..].has('`') { text[..size] } else { none }
-}
-
-// Marks that are quoted again, or four columns further in, are part of the block's code.
-pub fn Fence.is_closed_by(self, line: Str) -> Bool {
-  before = margin_of(line)
-  marks = line.trim_start_chars(margin).trim()
-  marks.starts_with(@marks)
-    and marks.bytes.all(mark => mark == @marks[0])
-    and quote_depth(before) == @quote_depth
-    and width(before) - 4 < @column
-}
-
-// Whether this line is past the end of the quotation that holds the block.
-pub fn Fence.is_left_by(self, line: Str) -> Bool { quote_depth(margin_of(line)) < @quote_depth }
-
-fn margin_of(line: Str) -> [u8] { line.bytes[..line.bytes.skip(0, margin)] }
-
-fn quote_depth(start: [u8]) -> Size { start.count(byte => byte == '>') }
-
-// How many columns the start of a line takes, with a tab stop at every fourth.
-fn width(start: [u8]) -> Int {
-  claim result >= 0
-
-  var columns = 0
-  for byte in start {
-    // Only a byte order mark can be outside ASCII here.
-    columns += if byte == '\t' { 4 - columns % 4 } else if byte < 128 { 1 } else { 0 }
-  }
-
-  columns
-}
-
 // A tab or four spaces come next.
 pub spec fn starts_with_indent(text: [u8], at: Int) -> Bool {
   text.get(at) == '\t' or appears_at(text, "    ".bytes, at)
@@ -222,7 +172,7 @@ fn share_paragraph(above: Str, below: Str) -> Bool {
 fn starts_block(above: Str, line: Str) -> Bool {
   stands_alone(line)
     or starts_item(above, line)
-    or opening_fence(line) is not none
+    or fences.opens_fence(line)
     or starts_with_block_tag(without_margin(line))
 }
 

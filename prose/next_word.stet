@@ -4,6 +4,7 @@ import unicode
 import ../speech/numerals { digits_end, digits_of, digits_start, starts_with_numeral }
 import ../speech/speech { is_letter_or_number }
 import ./broken
+import ./fences
 import ./lines
 import ./markup { is_emphasis, is_opening_mark, is_quote, piece_at }
 
@@ -57,7 +58,7 @@ pub fn next_word(text: Str, from: Size) -> NextWord? {
       }
       :character(c) if c.is_space() => {
         if c == '\n' { line_breaks += 1 }
-        if text[at] == '\n' and lines.opening_fence(lines.line_around(text, end)) is not none {
+        if text[at] == '\n' and fences.opens_fence(lines.line_around(text, end)) {
           is_clear = false
         }
 

@@ -3,7 +3,6 @@
 import ../choice { Choice, choose }
 import ../prose/next_word { next_word }
 import ../speech/reading { Article, Reason }
-import ../speech/speech
 import ./coverage { covers, covers_in_capitals }
 import ./examples { Example }
 import ./prefix_table { Entry, PrefixTable, is_by_rule, read_with }
