@@ -3,8 +3,9 @@
 import ./choice { Choice, choose }
 import ./prose/broken { follows_break }
 import ./prose/candidates { has_word_at, is_spaced_article }
+import ./prose/indented
 import ./prose/labels { suggests_label }
-import ./prose/lines { has_indent, is_wrap }
+import ./prose/lines { is_wrap }
 import ./prose/next_word { next_word }
 import ./tables/prefix_table { PrefixTable }
 
@@ -77,7 +78,7 @@ pub spec fn has_cause(text: Str, kept: Kept) -> Bool {
 
 // The text has something that could start an indented block or a formula.
 pub spec fn may_have_block_or_formula(text: [u8]) -> Bool {
-  has_indent(text)
+  indented.has_indent(text)
     or text.has('$')
     or any at in 1..text.size { text[at - 1] == '\\' and text[at] is '(' | ')' | '[' | ']' }
 }

@@ -1,7 +1,19 @@
 // Finds Markdown's indented blocks of code. They go by the shape of lines, and by where fences
 // close.
 
-import ./lines { has_indent, is_indented, line_around, line_end, starts_with_indent }
+import unicode
+import ./lines { line_around, line_end }
+
+const blanks = ascii_set(" \t")
+
+// A tab or four spaces come next.
+spec fn starts_with_indent(text: [u8], at: Int) -> Bool {
+  text.get(at) == '\t' or appears_at(text, "    ".bytes, at)
+}
+
+pub spec fn has_indent(text: [u8]) -> Bool {
+  any at in 0..text.size { starts_with_indent(text, at) }
+}
 
 // A block starts at or before this position, at the start of the text or after an empty line. Each
 // of its lines so far starts with a tab or four spaces.
@@ -55,7 +67,61 @@ pub fn Blocks.has(edit self, text: Str, fence_ends: Set<Size>, at: Size) -> Bool
 fn may_start_below(text: Str, fence_ends: Set<Size>, end: Size) -> Bool {
   require end <= text.size
 
-  lines.is_blank_or_heading(text, end)
-    or lines.is_rule(line_around(text, end))
-    or fence_ends.has(end)
+  is_blank_or_heading(text, end) or is_markdown_rule(line_around(text, end)) or fence_ends.has(end)
+}
+
+// Whether a line has four or more columns of indentation. In a quotation, they count from after the
+// ">" and one space. A ">" that's indented that far is code itself, as in Python's ">>>".
+fn is_indented(line: Str) -> Bool {
+  claim if starts_with_indent(line.bytes, 0) { result }
+  claim if result { has_indent(line.bytes) }
+
+  var rest = line.trim_prefix("\u{feff}")
+  while not has_four_columns(rest) {
+    invariant line.ends_with(rest)
+    decreases rest.size
+
+    rest = rest.trim_start_chars(blanks)
+    while lines.after_list_marker(rest) is some(item) { rest = item.trim_start_chars(blanks) }
+    rest = (rest.strip_prefix(">") else return false).trim_prefix(" ")
+  }
+
+  true
+}
+
+// With a stop at every fourth column, any tab reaches one.
+fn has_four_columns(text: Str) -> Bool {
+  claim if starts_with_indent(text.bytes, 0) { result }
+  claim if result { has_indent(text.bytes) }
+
+  text.starts_with("    ") or text.get(text.bytes.skip(0, " ")) == '\t'
+}
+
+// Whether the line that a position is in is blank, a heading or a heading's underline.
+fn is_blank_or_heading(text: Str, at: Size) -> Bool {
+  require at <= text.size
+  claim if text.get(at) == '\n' and (at == 0 or text[at - 1] == '\n') { result }
+
+  line = lines.line_around(text, at)
+  rest = unicode.trim(lines.without_margin(line))
+  if rest.is_empty() or lines.is_heading(unicode.trim(lines.content(line))) { return true }
+  if not (rest.trim_start_chars("=").is_empty() or rest.trim_start_chars("-").is_empty()) {
+    return false
+  }
+
+  text.bytes[..at].find_last('\n') is some(feed)
+    and not lines.stands_alone(lines.line_around(text, feed))
+}
+
+// Whether a line is a rule such as "***" or "- - -", after its margin and any list markers. That's
+// stricter than a divider, since Markdown starts no block below a line such as "^^^" or "+++".
+fn is_markdown_rule(line: Str) -> Bool {
+  rest = lines.without_margin(line).trim_end()
+  mark = rest.bytes.last() else return false
+  if mark is not '*' | '-' | '_' { return false }
+
+  // A rule's first marks can look like list markers, so it's read from its end.
+  start = rest.bytes.find_last_where(byte => byte != mark and not blanks.has(byte))
+  marks = rest.bytes[start.map(last => last + 1) else 0..]
+  marks.count(byte => byte == mark) >= 3 and lines.content(rest).size <= marks.size
 }

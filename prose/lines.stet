@@ -8,9 +8,11 @@ import ./markup { piece_at }
 // A line's margin is its indentation, with any ">" of a quotation.
 pub const margin = ascii_set(" \t>")
 
-const blanks = ascii_set(" \t")
 const digits = ascii_set("0123456789")
-const rule_marks = ascii_set("=-*_~^+ ")
+
+// A divider is any line that's drawn with these, such as a rule or a title's underline. It needn't
+// be one of Markdown's, since no sentence runs through such a line in plain text either.
+const divider_marks = ascii_set("=-*_~^+ ")
 
 // These are blocks at the edge of a line. Elsewhere they may be placeholders: "an <address> here".
 const rare_block_tags = word_set("""
@@ -93,69 +95,6 @@ pub fn display_end(text: Str, at: Size) -> Size {
 
 fn is_term(line: Str) -> Bool { without_margin(line).bytes is ['+' | '-', ' ', ..] }
 
-// A tab or four spaces come next.
-pub spec fn starts_with_indent(text: [u8], at: Int) -> Bool {
-  text.get(at) == '\t' or appears_at(text, "    ".bytes, at)
-}
-
-pub spec fn has_indent(text: [u8]) -> Bool {
-  any at in 0..text.size { starts_with_indent(text, at) }
-}
-
-// Whether a line has four or more columns of indentation. In a quotation, they count from after the
-// ">" and one space. A ">" that's indented that far is code itself, as in Python's ">>>".
-pub fn is_indented(line: Str) -> Bool {
-  claim if starts_with_indent(line.bytes, 0) { result }
-  claim if result { has_indent(line.bytes) }
-
-  var rest = line.trim_prefix("\u{feff}")
-  while not has_four_columns(rest) {
-    invariant line.ends_with(rest)
-    decreases rest.size
-
-    rest = rest.trim_start_chars(blanks)
-    while after_list_marker(rest) is some(item) { rest = item.trim_start_chars(blanks) }
-    rest = (rest.strip_prefix(">") else return false).trim_prefix(" ")
-  }
-
-  true
-}
-
-// With a stop at every fourth column, any tab reaches one.
-fn has_four_columns(text: Str) -> Bool {
-  claim if starts_with_indent(text.bytes, 0) { result }
-  claim if result { has_indent(text.bytes) }
-
-  text.starts_with("    ") or text.get(text.bytes.skip(0, " ")) == '\t'
-}
-
-// Whether the line that a position is in is blank, a heading or a heading's underline.
-pub fn is_blank_or_heading(text: Str, at: Size) -> Bool {
-  require at <= text.size
-  claim if text.get(at) == '\n' and (at == 0 or text[at - 1] == '\n') { result }
-
-  line = line_around(text, at)
-  rest = unicode.trim(without_margin(line))
-  if rest.is_empty() or is_heading(unicode.trim(content(line))) { return true }
-  if not (rest.trim_start_chars("=").is_empty() or rest.trim_start_chars("-").is_empty()) {
-    return false
-  }
-
-  text.bytes[..at].find_last('\n') is some(feed) and not stands_alone(line_around(text, feed))
-}
-
-// Whether a line is a rule such as "***" or "- - -", after its margin and any list markers.
-pub fn is_rule(line: Str) -> Bool {
-  rest = without_margin(line).trim_end()
-  mark = rest.bytes.last() else return false
-  if mark is not '*' | '-' | '_' { return false }
-
-  // A rule's first marks can look like list markers, so it's read from its end.
-  start = rest.bytes.find_last_where(byte => byte != mark and not blanks.has(byte))
-  marks = rest.bytes[start.map(last => last + 1) else 0..]
-  marks.count(byte => byte == mark) >= 3 and content(rest).size <= marks.size
-}
-
 // What a line has after its margin and any list markers.
 pub fn content(line: Str) -> Str {
   claim line.ends_with(result)
@@ -181,13 +120,13 @@ pub fn are_set_apart(above: Str, below: Str) -> Bool {
   stands_alone(above) or stands_alone(below) or starts_item(above, below)
 }
 
-// Whether it's blank, a heading, a heading's underline or a rule.
-fn stands_alone(line: Str) -> Bool {
+// Whether it's blank, a heading or a divider.
+pub fn stands_alone(line: Str) -> Bool {
   rest = unicode.trim(content(line))
-  rest.trim_start_chars(rule_marks).is_empty() or is_heading(rest)
+  rest.trim_start_chars(divider_marks).is_empty() or is_heading(rest)
 }
 
-fn is_heading(text: Str) -> Bool {
+pub fn is_heading(text: Str) -> Bool {
   text.starts_with("#") and is_set_apart(text.trim_start_chars("#"))
 }
 
@@ -217,7 +156,7 @@ fn is_bullet(c: Char) -> Bool {
   c is '•' | '‣' | '⁃' | '·' or c >= '■' and unicode.category(c) is :other_symbol
 }
 
-fn after_list_marker(text: Str) -> Str? {
+pub fn after_list_marker(text: Str) -> Str? {
   last = text.bytes.skip(0, digits)
   mark = try text.get(last)
   is_marker = if last == 0 { mark is '-' | '*' | '+' } else { mark is '.' | ')' }
@@ -228,7 +167,7 @@ fn after_list_marker(text: Str) -> Str? {
 fn is_set_apart(after: Str) -> Bool { after.is_empty() or after[0].is_space() }
 
 // A file's first line may start with a byte order mark.
-fn without_margin(line: Str) -> Str { line.trim_prefix("\u{feff}").trim_start_chars(margin) }
+pub fn without_margin(line: Str) -> Str { line.trim_prefix("\u{feff}").trim_start_chars(margin) }
 
 fn starts_with_block_tag(text: Str) -> Bool {
   text.starts_with("<")
