@@ -5,8 +5,8 @@ import ./prose/broken { follows_break }
 import ./prose/candidates { has_word_at, is_spaced_article }
 import ./prose/indented
 import ./prose/labels { suggests_label }
-import ./prose/lines { is_wrap }
 import ./prose/next_word { next_word }
+import ./prose/paragraphs { is_wrap }
 import ./tables/prefix_table { PrefixTable }
 
 pub data Correction {

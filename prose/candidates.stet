@@ -9,6 +9,7 @@ import ./fences
 import ./formulas { is_mark }
 import ./lines
 import ./markup { Piece, ends_word, is_emphasis, is_opening_mark, piece_at }
+import ./paragraphs
 
 const alphanumerics = ascii_set_where(is_alphanumeric)
 
@@ -158,7 +159,7 @@ pub fn find(text: Str) -> Findings {
           end = code_end
         }
       }
-      :character('\n') if lines.is_wrap(text, at) => {
+      :character('\n') if paragraphs.is_wrap(text, at) => {
         end = text.bytes.skip(end, lines.margin)
         before.pass_character(' ', at, end)
         is_joined = false

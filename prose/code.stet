@@ -3,6 +3,7 @@
 import ./fences
 import ./lines { line_end }
 import ./markup { Piece, Tag, is_escaped, piece_at }
+import ./paragraphs { Run }
 
 // Knows where a paragraph's last run of backticks of each size starts, so that runs which nothing
 // closes don't each search the rest of it.
@@ -30,7 +31,7 @@ pub fn Spans.end(edit self, text: Str, at: Size) -> Size? {
 
   run = try run_size(text, at)
   if at >= @paragraph_end {
-    self = Spans { paragraph_end: lines.paragraph_end(text, at) }
+    self = Spans { paragraph_end: Run.paragraph.end(text, at) }
     for start in at..@paragraph_end {
       if run_size(text, start) is some(found) { @last_runs[found] = start }
     }

@@ -3,6 +3,7 @@
 import unicode
 import ./lines { line_around }
 import ./markup { Tag }
+import ./paragraphs { Run }
 
 // Whether what looks like a tag, from `start` to `end`, does what no tag in mid-line would.
 // A text that isn't a whole document follows an article, so spaces at its start are no margin.
@@ -48,7 +49,7 @@ fn runs_on(text: Str, start: Size, end: Size, is_joined: Bool) -> Bool {
 
       // The tag's own ">" may start its last line, and is no quotation.
       has_more = text.bytes.skip(at + 1, lines.margin) < end
-      if is_joined and has_more and lines.are_set_apart(line_around(text, at), below) {
+      if is_joined and has_more and Run.tag.ends_between(line_around(text, at), below) {
         return true
       }
     }

@@ -4,6 +4,7 @@ import unicode
 import ./indented
 import ./lines
 import ./markup { is_escaped }
+import ./paragraphs { Run }
 
 // The positions of each formula's first and last mark, in the order of the text.
 type Ends = List<(Size, Size)>
@@ -60,11 +61,11 @@ fn Reach.limit(edit self, text: Str, at: Size) -> Size {
   require text.is_boundary(at)
 
   if text.bytes[at..] is ['$', '$', ..] | ['\\', '[', ..] and lines.starts_line(text, at) {
-    if at >= @display_end { @display_end = lines.display_end(text, at) }
+    if at >= @display_end { @display_end = Run.display.end(text, at) }
     return @display_end
   }
 
-  if at >= @paragraph_end { @paragraph_end = lines.paragraph_end(text, at) }
+  if at >= @paragraph_end { @paragraph_end = Run.paragraph.end(text, at) }
   @paragraph_end
 }
 

@@ -102,15 +102,14 @@ fn is_blank_or_heading(text: Str, at: Size) -> Bool {
   require at <= text.size
   claim if text.get(at) == '\n' and (at == 0 or text[at - 1] == '\n') { result }
 
-  line = lines.line_around(text, at)
+  line = line_around(text, at)
   rest = unicode.trim(lines.without_margin(line))
   if rest.is_empty() or lines.is_heading(unicode.trim(lines.content(line))) { return true }
   if not (rest.trim_start_chars("=").is_empty() or rest.trim_start_chars("-").is_empty()) {
     return false
   }
 
-  text.bytes[..at].find_last('\n') is some(feed)
-    and not lines.stands_alone(lines.line_around(text, feed))
+  text.bytes[..at].find_last('\n') is some(feed) and not lines.stands_alone(line_around(text, feed))
 }
 
 // Whether a line is a rule such as "***" or "- - -", after its margin and any list markers. That's

@@ -7,6 +7,7 @@ import ./broken
 import ./fences
 import ./lines
 import ./markup { is_emphasis, is_opening_mark, is_quote, piece_at }
+import ./paragraphs { Run }
 
 pub data NextWord {
   word: Text,  // Without its markup, and with references such as &eacute; decoded.
@@ -164,7 +165,7 @@ fn is_closed(text: Str, word_start: Size, word_end: Size, mark: Ascii) -> Bool {
   is_before_word = text.get(close + 1) is some(next) and (next.is_letter() or next.is_digit())
   not text[close - 1].is_space()
     and not is_before_word
-    and lines.paragraph_end(text[..close + 1], word_start) > close
+    and Run.paragraph.end(text[..close + 1], word_start) > close
 }
 
 // Reads any leading symbols, and then letters and digits with the single marks that join them, as

@@ -3,8 +3,8 @@
 import unicode
 import ../speech/speech { is_letter_or_number }
 import ./cells { Cells }
-import ./lines
 import ./markup { is_emphasis, is_escaped, is_quote, link_end_size, piece_at }
+import ./paragraphs
 
 // Knows how far the latest sentence was read, so that its articles don't each read the rest of it.
 pub type Sentences { read_until: Size = 0, has_small: Bool = false, cells: Cells = Cells() }
@@ -47,7 +47,7 @@ fn read_capitals(text: Str, from: Size, edit cells: Cells) -> (Size, Bool) {
         is_stopped = false
       }
       :character(c) if c.is_space() => {
-        if text[at] == '\n' and not lines.is_wrap(text, at) { break }
+        if text[at] == '\n' and not paragraphs.is_wrap(text, at) { break }
         if stop is not none { is_stopped = true }
       }
       :character('|') => if cells.is_in_row(text, at) and not is_escaped(text, at) { break }

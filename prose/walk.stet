@@ -5,8 +5,8 @@ import ./candidates { Candidate, Findings }
 import ./formulas { Formulas }
 import ./indented { Blocks }
 import ./labels { is_label }
-import ./lines
 import ./next_word { NextWord, markup_runs_past, next_word }
+import ./paragraphs
 
 pub type Walk { pub readonly found: Findings, math: Formulas, blocks: Blocks = Blocks() }
 
@@ -65,7 +65,7 @@ pub fn Site.role(self, text: Str, next: NextWord) -> Role {
   proved require @is_in(text) and text[@candidate.gap_at..].is_boundary(next.end)
 
   word_end = @candidate.gap_at + next.end
-  if lines.ends_block(text, @candidate.gap_at, word_end) { return :last_in_block }
+  if paragraphs.ends_block(text, @candidate.gap_at, word_end) { return :last_in_block }
   following = next_word(text[..@horizon], word_end)?.word else ""
   if is_label(text, @candidate, next, following) { :label } else { :article(following) }
 }
