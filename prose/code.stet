@@ -2,8 +2,9 @@
 
 import ./fences
 import ./lines { line_end }
-import ./markup { Piece, Tag, is_escaped, piece_at }
+import ./markup { Piece, is_escaped, piece_at }
 import ./paragraphs { Run }
+import ./tags { Tag }
 
 // Knows where a paragraph's last run of backticks of each size starts, so that runs which nothing
 // closes don't each search the rest of it.

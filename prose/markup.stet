@@ -3,14 +3,8 @@
 
 import html
 import unicode
-import ../speech/reading { word_set }
 import ./comparisons { is_comparison }
-
-pub data Tag {
-  name: Text,  // In lower case.
-  is_closing: Bool,
-  is_bare: Bool,  // It's just a name in angle brackets, like <b>.
-}
+import ./tags { Tag }
 
 pub type Kind =
   | character(Char)  // A reference such as &amp; counts as its character.
@@ -19,29 +13,8 @@ pub type Kind =
 
 pub data Piece { kind: Kind, end: Size }
 
-const name_bytes = ascii_set_where(c => c is 'a'..='z' | 'A'..='Z' | '0'..='9' | '-' | ':' | '_')
 const reference_bytes = ascii_set_where(c => c is 'a'..='z' | 'A'..='Z' | '0'..='9' | '#')
 const color_bytes = ascii_set("0123456789;")
-
-const styling_tags = word_set("""
-  a abbr b big cite code del dfn em font i ins kbd mark q s samp small span strong tt u var wbr
-  """)
-
-const block_tags = word_set("""
-  article aside blockquote body button caption dd details div dl dt figcaption figure footer form
-  h1 h2 h3 h4 h5 h6 head header hr html label li main nav ol option p pre script section style
-  summary table tbody td textarea th thead title tr ul
-  """)
-
-const code_tags = word_set("code kbd math pre samp script style tt var")
-
-// Whether it only changes how words look, and so can be in the middle of a word.
-pub fn Tag.is_styling(self) -> Bool { styling_tags.has(@name) }
-
-// Whether the words on its two sides belong to different sentences.
-pub fn Tag.is_block(self) -> Bool { block_tags.has(@name) }
-
-pub fn Tag.is_code(self) -> Bool { code_tags.has(@name) }
 
 pub fn is_quote(c: Char) -> Bool {
   c is '"' | '\'' | '`' | '„' | '‚' | '「' | '『' | '」' | '』'
@@ -106,13 +79,13 @@ pub fn is_escaped(text: Str, at: Size) -> Bool {
 fn closes_code(text: Str, at: Size) -> Bool {
   require text.is_boundary(at)
 
-  :tag(closing) = (tag(text[at..]) else return false).kind else return false
+  closing = (tags.parse(text[at..]) else return false).tag
   if not (closing.is_closing and closing.is_code()) { return false }
   for start in reverse 0..at {
     if text[start] == '<'
-        and tag(text[start..])?.kind is some(:tag(earlier))
-        and earlier.name == closing.name {
-      return not earlier.is_closing and not is_escaped(text, start)
+        and tags.parse(text[start..]) is some(earlier)
+        and earlier.tag.name == closing.name {
+      return not earlier.tag.is_closing and not is_escaped(text, start)
     }
   }
 
@@ -177,51 +150,9 @@ fn reference(text: Str) -> Piece? {
 fn tag_at(text: Str, at: Size, is_document: Bool) -> Piece? {
   require text.is_boundary(at)
 
-  piece = try tag(text[at..])
-  if piece.kind is :tag(found) and is_comparison(text, found, at, at + piece.end, is_document) {
-    return none
-  }
-
-  piece
-}
-
-fn tag(text: Str) -> Piece? {
-  claim if result is some(piece) { 0 < piece.end <= text.size and text[piece.end - 1] < 128 }
-
-  is_closing = text.get(1) == '/'
-  name_start = if is_closing { 2 } else { 1 }
-  if not (try text.get(name_start)).is_letter() { return none }
-  name_end = text.bytes.skip(name_start, name_bytes)
-  end = try tag_end(text, name_end)
-  name = text[name_start..name_end].lower_ascii()
-  Piece {
-    kind: :tag(Tag { name, is_closing, is_bare: not is_closing and end == name_end + 1 }),
-    end,
-  }
-}
-
-// Giving up at a second < or a stray quote keeps "x <y" from hiding the text after it, and keeps a
-// text full of unclosed tags from being read over and over.
-fn tag_end(text: Str, name_end: Size) -> Size? {
-  claim if result is some(end) { name_end < end <= text.size and text[end - 1] == '>' }
-
-  var quote: u8? = none, previous: u8 = ' '
-  for at in name_end..text.size {
-    byte = text[at]
-    if quote is some(open) {
-      if byte == open { quote = none }
-    } else if byte == '>' {
-      return at + 1
-    } else if byte is '"' | '\'' and previous == '=' {
-      quote = byte
-    } else if byte is '<' | '"' | '\'' {
-      return none
-    }
-
-    if not byte.is_space() { previous = byte }
-  }
-
-  none
+  written = try tags.parse(text[at..])
+  if is_comparison(text, written, at, is_document) { return none }
+  Piece { end: written.size, kind: :tag(take written.tag) }
 }
 
 // The size of the "](target)" that a text starts with. Giving up at another "]" keeps a text full
@@ -242,37 +173,4 @@ pub fn link_end_size(text: Str) -> Size? {
   }
 
   none
-}
-
-// Whether a tag is being talked about, as in "a <div> element", or stands for something, as in
-// "a <name> here". `after` is the text that follows it.
-pub fn Tag.is_mentioned(self, after: Str) -> Bool {
-  @is_named(after)
-    or @is_bare and not (@is_styling() or @is_block() or @name == "br" or @is_closed_next(after))
-}
-
-// Whether the next word says that it's being talked about, as in "the <code> tag".
-pub fn Tag.is_named(self, after: Str) -> Bool {
-  @is_bare
-    and [" element", " tag"].any(noun => after.starts_with(noun))
-    and not @is_closed_next(after)
-}
-
-// Whether this text starts with the tag that closes this one. "</prefix>" doesn't close a <pre>.
-pub fn Tag.is_closed_by(self, text: Str) -> Bool {
-  text.starts_with("</")
-    and text.bytes[2..text.bytes.skip(2, name_bytes)].equals_no_case_ascii(@name)
-}
-
-// Whether this text starts with a tag that opens an element of this name, unlike "<code/>".
-pub fn Tag.is_opened_by(self, text: Str) -> Bool {
-  text.starts_with("<")
-    and text.bytes[1..text.bytes.skip(1, name_bytes)].equals_no_case_ascii(@name)
-    and tag(text) is some(piece)
-    and not text[..piece.end].ends_with("/>")
-}
-
-fn Tag.is_closed_next(self, after: Str) -> Bool {
-  next = after[after.bytes.find_or_end('<')..]
-  next.first_bytes(@name.size + 3).equals_no_case_ascii("</{@name}>")
 }

@@ -4,7 +4,7 @@ import unicode
 import ../speech/reading { word_set }
 import ./fences { opens_fence }
 import ./lines { after_list_marker, is_row, line_around, line_end, stands_alone, without_margin }
-import ./markup { piece_at }
+import ./tags
 
 // These are blocks at the edge of a line. Elsewhere they may be placeholders: "an <address> here".
 const rare_block_tags = word_set("""
@@ -94,8 +94,8 @@ fn is_bullet(c: Char) -> Bool {
 
 fn starts_with_block_tag(text: Str) -> Bool {
   text.starts_with("<")
-    and piece_at(text, 0).kind is :tag(tag)
-    and (tag.is_block() or rare_block_tags.has(tag.name))
+    and tags.parse(text) is some(written)
+    and (written.tag.is_block() or rare_block_tags.has(written.tag.name))
 }
 
 fn ends_rare_block(line: Str) -> Bool {
