@@ -189,12 +189,12 @@ fn prose_piece_at(text: Str, at: Size, edit comments: code.Comments) -> Piece {
   require at < text.size and text.is_boundary(at)
   claim at < result.end <= text.size
   claim text.is_boundary(result.end)
-  claim if text[at] != '<' { result == piece_at(text, at, is_document: true) }
+  claim if text[at] != '<' { result == piece_at(text, at) }
   claim result.end == at + 1 or not ends_word(text.bytes, result.end)
 
-  piece = piece_at(text, at, is_document: true)
-  if text[at] != '<' { return piece }
+  if text[at] != '<' { return piece_at(text, at) }
 
+  piece = markup.document_piece_at(text, at)
   bracket = Piece { kind: :character('<'), end: at + 1 }
   if piece.kind is :invisible {
     return Piece { kind: :invisible, end: comments.end(text, at, piece) else return bracket }

@@ -2,7 +2,7 @@
 
 import ./fences
 import ./lines { line_end }
-import ./markup { Piece, is_escaped, piece_at }
+import ./markup { Piece, is_escaped }
 import ./paragraphs { Run }
 import ./tags { Tag }
 
@@ -162,7 +162,7 @@ fn opens_html_block(text: Str, at: Size) -> Bool {
 
   before = lines.content(lines.line_around(text[..at], at)).trim_end()
   if not (before.is_empty() or before.starts_with("<") and before.ends_with(">")) { return false }
-  piece = piece_at(text, at, is_document: true)
-  :tag(tag) = piece.kind else return true  // It's a comment.
-  tag.is_block() or text[piece.end..line_end(text, piece.end)].is_blank()
+  written = tags.parse(text[at..]) else return true  // It's a comment.
+  end = at + written.size
+  written.tag.is_block() or text[end..line_end(text, end)].is_blank()
 }

@@ -6,8 +6,8 @@ import ./paragraphs { Run }
 import ./tags { Tag, WrittenTag }
 
 // Whether what looks like a tag, and starts here, does what no tag in mid-line would.
-// A text that isn't a whole document follows an article, so spaces at its start are no margin.
-pub fn is_comparison(text: Str, written: WrittenTag, start: Size, is_document: Bool) -> Bool {
+// The text is a phrase that follows an article, so spaces at its start are no margin.
+pub fn is_comparison(text: Str, written: WrittenTag, start: Size) -> Bool {
   require start + written.size <= text.size and text.is_boundary(start)
   proved require every feed in written.line_feeds { feed < written.size }
 
@@ -17,9 +17,8 @@ pub fn is_comparison(text: Str, written: WrittenTag, start: Size, is_document: B
     or written.line_feeds.any(feed => stops_at(text, start + feed, start + written.size, is_joined))
     or is_joined and names_variable(text, written.tag, start)
 
-  if not is_unlike_tag { return false }
-  not (lines.starts_line(text, start)
-    and (is_document or text[..start].find_last('\n') is not none))
+  is_unlike_tag
+    and not (lines.starts_line(text, start) and text[..start].find_last('\n') is not none)
 }
 
 // Whether a code element's name runs into a sign, as in "x<math.pi". As a tag, that would hide all

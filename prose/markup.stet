@@ -4,6 +4,7 @@
 import html
 import unicode
 import ./comparisons { is_comparison }
+import ./lines
 import ./tags { Tag }
 
 pub type Kind =
@@ -35,8 +36,8 @@ pub spec fn ends_word(text: [u8], end: Int) -> Bool {
       or text[end - 1].is_letter() and (text[end - 2].is_letter() or text[end - 2].is_space()))
 }
 
-// Returns the piece that starts at a position in a phrase, or else in a whole document.
-pub fn piece_at(text: Str, at: Size, is_document: Bool = false) -> Piece {
+// Returns the piece that starts at a position in a phrase.
+pub fn piece_at(text: Str, at: Size) -> Piece {
   require at < text.size and text.is_boundary(at)
   claim at < result.end <= text.size
   claim text.is_boundary(result.end)
@@ -56,8 +57,7 @@ pub fn piece_at(text: Str, at: Size, is_document: Bool = false) -> Piece {
   rest = text[at..]
   special = match rest[0] {
     // A backslash escapes a < in prose, but not in code, as in "<code>C:\</code>".
-    '<' if not is_escaped(text, at) or closes_code(text, at) =>
-      comment(rest) else tag_at(text, at, is_document)
+    '<' if not is_escaped(text, at) or closes_code(text, at) => comment(rest) else tag_at(text, at)
     '&' => reference(rest)
     0x1b => color_code(rest)
     else => none
@@ -65,6 +65,18 @@ pub fn piece_at(text: Str, at: Size, is_document: Bool = false) -> Piece {
 
   piece = special else plain_character(rest)
   Piece { kind: piece.kind, end: at + piece.end }
+}
+
+// The same for a "<" in a whole document. Unlike a phrase, that has a margin on its first line too,
+// and what follows a margin is no comparison.
+pub fn document_piece_at(text: Str, at: Size) -> Piece {
+  require text.get(at) == '<'
+
+  if lines.starts_line(text, at) and tags.parse(text[at..]) is some(written) {
+    return Piece { end: at + written.size, kind: :tag(take written.tag) }
+  }
+
+  piece_at(text, at)
 }
 
 // Whether a backslash comes just before this position, and isn't escaped itself.
@@ -147,11 +159,11 @@ fn reference(text: Str) -> Piece? {
 }
 
 // The tag that starts at this position, with its end counted from there.
-fn tag_at(text: Str, at: Size, is_document: Bool) -> Piece? {
+fn tag_at(text: Str, at: Size) -> Piece? {
   require text.is_boundary(at)
 
   written = try tags.parse(text[at..])
-  if is_comparison(text, written, at, is_document) { return none }
+  if is_comparison(text, written, at) { return none }
   Piece { end: written.size, kind: :tag(take written.tag) }
 }
 
