@@ -234,7 +234,7 @@ pub fn house_style(examples: [Example]) -> PrefixTable fails ExampleError {
 pub proof fn entries_answer_alike(table: PrefixTable, phrase: Str) {
   claim choose(phrase, PrefixTable(table.entries())) == choose(phrase, table)
 
-  if next_word(phrase, 0) returns some(next) {
+  if next_word(phrase) returns some(next) {
     prefix_table.entries_read_alike(table, next.word)
 
     // A broken word's other spellings are looked up too.

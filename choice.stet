@@ -20,7 +20,7 @@ pub Choice is Shown {
 }
 
 pub fn choose(phrase: Str, table: PrefixTable) -> Choice? {
-  choice_for(try next_word(phrase, 0), table)
+  choice_for(try next_word(phrase), table)
 }
 
 pub fn choice_for(next: NextWord, table: PrefixTable) -> Choice {

@@ -91,7 +91,7 @@ pub spec fn is_last_in_block(text: Str, end: Int) -> Bool {
   0 <= end and any start in end..text.size {
     text.is_boundary(start)
       and (start == end or not text[end].is_space())
-      and next_word(text[start..], 0) is some(next)
+      and next_word(text[start..]) is some(next)
       and any at in start..start + next.end { text.get(at) == '\n' and not is_wrap(text, at) }
   }
 }

@@ -28,7 +28,26 @@ spec fn has_same_numeral(word: [u8], text: [u8]) -> Bool {
   starts_with_numeral(word) and digits_of(word) == digits_of(text)
 }
 
-pub fn next_word(text: Str, from: Size) -> NextWord? {
+// A phrase's first word, which decides the article before it.
+pub fn next_word(phrase: Str) -> NextWord? {
+  claim if result is some(next) { phrase.is_boundary(next.end) }
+  claim if starts_with_numeral(after_spaces(phrase.bytes)) {
+    result is some(next) and has_same_numeral(next.word.bytes, after_spaces(phrase.bytes))
+  }
+
+  seek_word(phrase, 0, is_deciding: true)
+}
+
+// The word after the deciding one, which ends at this position. It's empty if there's none.
+pub fn following_word(text: Str, from: Size) -> Text {
+  require from > text.size or text.is_boundary(from)
+
+  seek_word(text, from, is_deciding: false)?.word else ""
+}
+
+// A tag that's alone in its backticks counts only as a deciding word. As the following one, "`<b>`"
+// would suggest a label.
+fn seek_word(text: Str, from: Size, is_deciding: Bool) -> NextWord? {
   require from > text.size or text.is_boundary(from)
   claim if result is some(next) { text.is_boundary(next.end) }
   claim if from == 0 and starts_with_numeral(after_spaces(text.bytes)) {
@@ -47,8 +66,7 @@ pub fn next_word(text: Str, from: Size) -> NextWord? {
     match piece.kind {
       :invisible => {}
       :tag(tag) => {
-        // Only a phrase's first word counts here. As a later one, "`<b>`" would suggest a label.
-        is_shown = from == 0 and is_alone_in_backticks(text[..at], text[end..])
+        is_shown = is_deciding and is_alone_in_backticks(text[..at], text[end..])
         if is_shown or tag.is_mentioned(text[end..]) {
           return NextWord { word: tag.name, end, is_quoted: true, is_clear: false }
         }

@@ -5,7 +5,7 @@ import ./candidates { Candidate, Findings }
 import ./formulas { Formulas }
 import ./indented { Blocks }
 import ./labels { is_label }
-import ./next_word { NextWord, markup_runs_past, next_word }
+import ./next_word { NextWord, following_word, markup_runs_past, next_word }
 import ./paragraphs
 
 pub type Walk { pub readonly found: Findings, math: Formulas, blocks: Blocks = Blocks() }
@@ -52,7 +52,7 @@ pub fn Site.next_word(self, text: Str) -> NextWord? {
 
   phrase = text[@candidate.gap_at..]
   if markup_runs_past(phrase, @horizon - @candidate.gap_at) { return none }
-  next_word(phrase, 0)
+  next_word(phrase)
 }
 
 pub type Role =
@@ -66,6 +66,6 @@ pub fn Site.role(self, text: Str, next: NextWord) -> Role {
 
   word_end = @candidate.gap_at + next.end
   if paragraphs.ends_block(text, @candidate.gap_at, word_end) { return :last_in_block }
-  following = next_word(text[..@horizon], word_end)?.word else ""
+  following = following_word(text[..@horizon], word_end)
   if is_label(text, @candidate, next, following) { :label } else { :article(following) }
 }

@@ -32,7 +32,7 @@ pub fn parse(text: Str) -> List<Example> fails ExampleError {
   examples
 }
 
-pub fn Example.word(self) -> Text? { next_word(@phrase, 0)?.word }
+pub fn Example.word(self) -> Text? { next_word(@phrase)?.word }
 
 // Returns the article of each example's first word.
 pub fn by_word(examples: [Example]) -> Map<Text, Article> fails ExampleError {

@@ -15,7 +15,7 @@ pub spec fn follows_style(
   phrase: Str,
   examples: [Example],
 ) -> Bool {
-  next = next_word(phrase, 0) else return styled == plain
+  next = next_word(phrase) else return styled == plain
   choice = styled else return false
   if is_covered(choice.word, examples) {
     is_styled(choice.word, choice.article, choice.reason, examples)
@@ -76,7 +76,7 @@ pub proof fn style_is_followed(
     follows_style(styled, plain, phrase, examples)
   }
 
-  if next_word(phrase, 0) returns some(next) and read_with(style, next.word) returns reading {
+  if next_word(phrase) returns some(next) and read_with(style, next.word) returns reading {
     spec word = next.word
     coverage.same_reach(entries, articles, word)
     prefix_table.fitted_reading(style, entries, articles, word)

@@ -27,7 +27,7 @@ pub fn find(parts: [Part]) -> List<Size> {
     site = walk.visit(text, index)
     if site.is_in_code { continue }
     next = site.next_word(text) else continue
-    other = next_word(other_text[site.candidate.gap_at..], 0) else continue
+    other = next_word(other_text[site.candidate.gap_at..]) else continue
     if not (starts_with(next.word, noun) and starts_with(other.word, other_noun)) { continue }
     if site.role(text, next) is :article(_) { unmarked.push(parts[part].at + at - starts[part]) }
   }
