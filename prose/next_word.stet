@@ -6,7 +6,7 @@ import ../speech/speech { is_letter_or_number }
 import ./broken
 import ./fences
 import ./lines
-import ./markup { is_emphasis, is_opening_mark, is_quote, piece_at }
+import ./markup { Kind, is_emphasis, is_opening_mark, is_quote, piece_at }
 import ./paragraphs { Run }
 
 pub data NextWord {
@@ -118,38 +118,47 @@ fn is_alone_in_backticks(before: Str, after: Str) -> Bool {
   size > 0 and after.trim_start_chars(" ").bytes.skip(0, "`") == size
 }
 
-// Whether tags and comments could carry the search for a phrase's first word past `limit`, which is
-// the end of some later word or of the phrase. It starts to read nothing beyond there.
-pub fn markup_runs_past(phrase: Str, limit: Int) -> Bool {
+// Whether tags and comments put the first space after a phrase's first word beyond `limit`, which
+// is the end of some later word or of the phrase.
+pub fn markup_puts_space_past(phrase: Str, limit: Int) -> Bool {
   claim if result { phrase.has('<') }
 
-  if limit >= phrase.size or not phrase.first_bytes(limit).has('<') { return false }
-  var at = 0, has_letters = false
-  while at <= limit {
-    piece = piece_at(phrase, at)
-    if piece.kind is :character(c) {
-      if has_letters and c.is_space() { return false }
-      if is_letter_or_number(c) { has_letters = true }
-    }
-
-    at = broken.next_part(phrase, at) else piece.end
-  }
-
-  true
+  limit < phrase.size
+    and phrase.first_bytes(limit).has('<')
+    and is_end_past(
+      phrase,
+      limit,
+      is_letter_or_number,
+      kind => kind is :character(c) and c.is_space(),
+    )
 }
 
-// Whether reading a phrase's first word could go past `limit`, through markup or the word itself.
-// It starts to read nothing beyond there.
-pub fn look_runs_past(phrase: Str, limit: Int) -> Bool {
-  if limit >= phrase.size { return false }
+// Whether a phrase's first word may end beyond `limit`, because of markup or of its own length.
+pub fn word_ends_past(phrase: Str, limit: Int) -> Bool {
+  limit < phrase.size and is_end_past(phrase, limit, is_in_word, kind => match kind {
+    :invisible => false
+    :tag(tag) => not tag.is_styling()
+    :character(c) => not (is_joiner(c) or c == '*')
+  })
+}
+
+// Whether the first piece that `is_end` accepts after a letter starts beyond `limit`. It starts to
+// read nothing beyond there.
+fn is_end_past(
+  phrase: Str,
+  limit: Int,
+  is_letter: fn(Char) -> Bool,
+  is_end: fn(Kind) -> Bool,
+) -> Bool {
+  require limit < phrase.size
+
   var at = 0, has_letters = false
   while at <= limit {
     piece = piece_at(phrase, at)
-    match piece.kind {
-      :invisible => {}
-      :tag(tag) => if has_letters and not tag.is_styling() { return false }
-      :character(c) if is_in_word(c) => has_letters = true
-      :character(c) => if has_letters and not (is_joiner(c) or c == '*') { return false }
+    if piece.kind is :character(c) and is_letter(c) {
+      has_letters = true
+    } else if has_letters and is_end(piece.kind) {
+      return false
     }
 
     at = broken.next_part(phrase, at) else piece.end

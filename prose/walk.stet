@@ -5,7 +5,7 @@ import ./candidates { Candidate, Findings }
 import ./formulas { Formulas }
 import ./indented { Blocks }
 import ./labels { is_label }
-import ./next_word { NextWord, following_word, markup_runs_past, next_word }
+import ./next_word { NextWord, following_word, markup_puts_space_past, next_word }
 import ./paragraphs
 
 pub type Walk { pub readonly found: Findings, math: Formulas, blocks: Blocks = Blocks() }
@@ -51,7 +51,7 @@ pub fn Site.next_word(self, text: Str) -> NextWord? {
   proved require @is_in(text)
 
   phrase = text[@candidate.gap_at..]
-  if markup_runs_past(phrase, @horizon - @candidate.gap_at) { return none }
+  if markup_puts_space_past(phrase, @horizon - @candidate.gap_at) { return none }
   next_word(phrase)
 }
 

@@ -1,7 +1,7 @@
 // Chooses the articles of a message's marks, from the last to the first.
 
 import ../choice { Choice, choose }
-import ../prose/next_word { look_runs_past }
+import ../prose/next_word { word_ends_past }
 import ../tables/prefix_table { PrefixTable }
 import ./closing { after_closing_markup }
 import ./message { is_heard }
@@ -37,12 +37,12 @@ pub fn Hearing.choose(edit self, after: Str, table: PrefixTable) -> Choice? {
 
   phrase = after_closing_markup(after)
   next_mark = replace(edit @latest, after.size)
-  if not look_runs_past(phrase, phrase.size - next_mark) { return choose(phrase, table) }
+  if not word_ends_past(phrase, phrase.size - next_mark) { return choose(phrase, table) }
 
   ahead = @overlapping.partition_point(place => place < phrase.size)
   horizon = @overlapping.get(ahead - max_overlaps)
   @overlapping.push(after.size)
-  if horizon is some(place) and look_runs_past(phrase, phrase.size - place) {
+  if horizon is some(place) and word_ends_past(phrase, phrase.size - place) {
     guess = try @guess(phrase, phrase.size - place, table)
     return Choice { ..guess, is_certain: false }
   }
@@ -58,7 +58,7 @@ fn Hearing.guess(edit self, phrase: Str, size: Int, table: PrefixTable) -> Choic
   }
 
   choice = match @distant {
-    some((place, shared)) if look_runs_past(phrase, phrase.size - place) => shared
+    some((place, shared)) if word_ends_past(phrase, phrase.size - place) => shared
     else => choose(phrase, table)
       .map(far => Choice { ..far, word: far.word.first_bytes(max_shared_size) })
   }
