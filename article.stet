@@ -90,7 +90,7 @@ pub fn correct(text: Str, table: PrefixTable = PrefixTable()) -> Correction {
   // So does the end of a word that's hyphenated across lines.
   claim every change in result.changes { not follows_plain_break(text.bytes, change.at) }
 
-  // So does indented code. With no indentation and no formula's mark, nothing is taken for code.
+  // So does indented code. With no indentation or formula's delimiter, nothing is taken for code.
   claim every change in result.changes { not is_plainly_indented(text.bytes, change.at) }
   claim every kept in result.kept {
     if kept.doubt is :code { may_have_block_or_formula(text.bytes) }

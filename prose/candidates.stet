@@ -6,7 +6,7 @@ import ./cells { Cells }
 import ./code
 import ./context { Brackets, Context }
 import ./fences
-import ./formulas { is_mark }
+import ./formulas { is_delimiter }
 import ./lines
 import ./markup { Piece, ends_word, is_emphasis, is_opening_mark, piece_at }
 import ./paragraphs
@@ -84,9 +84,9 @@ pub spec fn has_spaced_articles(found: [Candidate], text: [u8], end: Int) -> Boo
 // What a text has outside its code and tags.
 pub data Findings {
   candidates: List<Candidate>,
-  marks: List<Size>,      // Where each mark is that may open or close a formula.
-  fence_ends: Set<Size>,  // Where the line of each closing fence ends.
-  unclosed: Size?,        // Where code starts that hides the rest.
+  delimiters: List<Size>,  // Where each one is that may open or close a formula.
+  fence_ends: Set<Size>,   // Where the line of each closing fence ends.
+  unclosed: Size?,         // Where code starts that hides the rest.
 }
 
 pub fn find(text: Str) -> Findings {
@@ -99,8 +99,8 @@ pub fn find(text: Str) -> Findings {
     every j in 0..i { result.candidates[j].end() < result.candidates[i].at }
   }
 
-  claim every at in result.marks { is_mark(text.bytes, at) }
-  claim result.marks.is_sorted()
+  claim every at in result.delimiters { is_delimiter(text.bytes, at) }
+  claim result.delimiters.is_sorted()
   claim if result.unclosed is some(start) {
     text.get(start) is some('`' | '~' | '<')
       and every found in result.candidates { found.at < start }
@@ -109,18 +109,18 @@ pub fn find(text: Str) -> Findings {
   // `is_joined` says that a letter here would be part of something longer, as in "Q&A" or "f(a".
   var candidates = List<Candidate>(), before = Context(), at = 0, is_joined = false
   var spans = code.Spans(), elements = code.Elements(), comments = code.Comments()
-  var cells = Cells(), brackets = Brackets(), marks = List<Size>(), fence_ends = Set<Size>()
+  var cells = Cells(), brackets = Brackets(), delimiters = List<Size>(), fence_ends = Set<Size>()
   while at < text.size {
     invariant text.is_boundary(at) and before.is_within(text, at) and spans.is_ready(text, at)
     invariant before.is_current(text.bytes, at) and brackets.are_within(text, at)
     invariant every found in candidates { found.at < at }
-    invariant marks.is_sorted() and every mark in marks { mark < at }
+    invariant delimiters.is_sorted() and every delimiter in delimiters { delimiter < at }
     invariant if has_no_code(text.bytes) { has_spaced_articles(candidates, text.bytes, at) }
     invariant if has_no_code(text.bytes) and (at == 0 or text[at - 1].is_space()) { not is_joined }
 
     if (at == 0 or text[at - 1] == '\n') and fences.fenced_block(text, at) is some(block) {
       if block.hides_rest {
-        return Findings { candidates, marks, fence_ends, unclosed: block.start }
+        return Findings { candidates, delimiters, fence_ends, unclosed: block.start }
       }
 
       if block.is_closed { fence_ends.add(block.end) }
@@ -152,7 +152,7 @@ pub fn find(text: Str) -> Findings {
         if tag.name == "br" { before.widen(:lead_in) }
         if elements.end(text, at, piece) is some(code_end) {
           if code_end == text.size {
-            return Findings { candidates, marks, fence_ends, unclosed: at }
+            return Findings { candidates, delimiters, fence_ends, unclosed: at }
           }
 
           before.pass_code()
@@ -167,7 +167,7 @@ pub fn find(text: Str) -> Findings {
       :character(c) => {
         // Nothing starts inside a run of letters and digits, so it's passed in one step.
         if is_alphanumeric(text[at]) { end = text.bytes.skip(end, alphanumerics) }
-        if is_mark(text.bytes, at) { marks.push(at) }
+        if is_delimiter(text.bytes, at) { delimiters.push(at) }
         brackets.pass_character(edit before, text, c, at, end)
         if c.is_space() or c is '"' | '“' | '—' | '…' {
           is_joined = false
@@ -180,7 +180,7 @@ pub fn find(text: Str) -> Findings {
     at = end
   }
 
-  Findings { candidates, marks, fence_ends, unclosed: none }
+  Findings { candidates, delimiters, fence_ends, unclosed: none }
 }
 
 // In prose, a whole comment is one piece. A tag or a comment that would end in a fenced block is

@@ -6,10 +6,10 @@ import ./lines
 import ./markup { is_escaped }
 import ./paragraphs { Run }
 
-// The positions of each formula's first and last mark, in the order of the text.
+// The positions of each formula's first and last delimiter, in the order of the text.
 type Ends = List<(Size, Size)>
 
-// Each kind of mark is paired by itself, so a stray one of another kind can't open a formula up.
+// Each kind of delimiter is paired by itself, so a stray one can't open up another kind of formula.
 pub type Formulas { dollars: Ends, round: Ends, square: Ends }
 
 pub spec fn Formulas.is_empty(self) -> Bool {
@@ -27,20 +27,20 @@ fn is_between(ends: Ends, at: Size) -> Bool {
 }
 
 // Whether a "$" is here, or a backslash and a bracket.
-pub fn is_mark(text: [u8], at: Int) -> Bool {
+pub fn is_delimiter(text: [u8], at: Int) -> Bool {
   0 <= at < text.size
     and (text[at] == '$' or text[at] == '\\' and text.get(at + 1) is some('(' | ')' | '[' | ']'))
 }
 
-// `marks` has the position of each one that's outside spans, fences, elements and tags, in order.
-pub fn find(text: Str, marks: [Size], fence_ends: Set<Size>) -> Formulas {
-  proved require every at in marks { is_mark(text.bytes, at) }
-  proved require marks.is_sorted()
-  claim if marks.is_empty() { result.is_empty() }
+// `delimiters` has where each one is that's outside spans, fences, elements and tags, in order.
+pub fn find(text: Str, delimiters: [Size], fence_ends: Set<Size>) -> Formulas {
+  proved require every at in delimiters { is_delimiter(text.bytes, at) }
+  proved require delimiters.is_sorted()
+  claim if delimiters.is_empty() { result.is_empty() }
 
   var dollars = List<Size>(), brackets = List<Size>(), blocks = indented.Blocks()
-  for index, at in marks {
-    invariant if index < marks.size { blocks.is_ready(text.bytes, marks[index]) }
+  for index, at in delimiters {
+    invariant if index < delimiters.size { blocks.is_ready(text.bytes, delimiters[index]) }
 
     if is_escaped(text, at) or blocks.has(text, fence_ends, at) { continue }
     if text[at] == '$' { dollars.push(at) } else { brackets.push(at) }
@@ -53,7 +53,7 @@ pub fn find(text: Str, marks: [Size], fence_ends: Set<Size>) -> Formulas {
   }
 }
 
-// Knows where the latest paragraph ends, so that its marks don't each read the rest of it.
+// Knows where the latest paragraph ends, so that its delimiters don't each read the rest of it.
 type Reach { paragraph_end: Size = 0, display_end: Size = 0 }
 
 // Where a formula that opens here has to close by. Positions have to be asked about in order.

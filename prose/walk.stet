@@ -12,7 +12,7 @@ pub type Walk { pub readonly found: Findings, math: Formulas, blocks: Blocks = B
 
 pub fn Walk.new(text: Str) -> Walk {
   found = candidates.find(text)
-  Walk { math: formulas.find(text, found.marks, found.fence_ends), found }
+  Walk { math: formulas.find(text, found.delimiters, found.fence_ends), found }
 }
 
 // It can go on to the candidate at this index, if there is one.

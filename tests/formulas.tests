@@ -152,14 +152,14 @@ test "labels and guesses work in a formula as they do outside it" {
   expect doubts("$y + a = 1 + an herb$") == ["5 label", "13 pronunciation"]
 }
 
-table Marks | open: Str | close: Str | is_display: Bool {
-  dollar    | "$"       | "$"        | false
-  dollars   | "$$"      | "$$"       | true
-  round     | `\(`      | `\)`       | false
-  square    | `\[`      | `\]`       | true
+table Delimiters | open: Str | close: Str | is_display: Bool {
+  dollar         | "$"       | "$"        | false
+  dollars        | "$$"      | "$$"       | true
+  round          | `\(`      | `\)`       | false
+  square         | `\[`      | `\]`       | true
 }
 
-// Each holds a mark, which M stands for, where it doesn't count.
+// Each holds a delimiter, which M stands for, where it doesn't count.
 const covers = [`\M`, "`M`", "<code>M</code>", "<b id='M'>", "<!-- M -->"]
 
 const margins = ["", "  ", "> ", " >> "]
@@ -172,14 +172,19 @@ type NewLine = Int where 0 <= it < 7
 expect covers.size == 5 and margins.size == 4 and new_lines.size == 7
 
 // With no margin, it starts in mid-line.
-data Formula { marks: Marks, margin: Margin?, lines: List<NewLine> }
+data Formula { delimiters: Delimiters, margin: Margin?, lines: List<NewLine> }
 
 fn Formula.written(self) -> Text {
   start = if @margin is some(at) { "\n{margins[at]}" } else { " " }
   is_one_paragraph = @lines.all(at => new_lines[at] == "\n")
-  letter = if is_one_paragraph or @marks.is_display and @margin is not none { "%" } else { "@" }
+  letter = if is_one_paragraph or @delimiters.is_display and @margin is not none {
+    "%"
+  } else {
+    "@"
+  }
+
   inside = @lines.map(at => "{new_lines[at]}y + {letter} x^2").join("")
-  "It is @ egg,{start}{@marks.open}y + {letter} x^2{inside}{@marks.close} or @ owl.\n\n"
+  "It is @ egg,{start}{@delimiters.open}y + {letter} x^2{inside}{@delimiters.close} or @ owl.\n\n"
 }
 
 test "only a display formula that starts its line goes on through signs" (drawn: List<Formula>) {
@@ -187,29 +192,32 @@ test "only a display formula that starts its line goes on through signs" (drawn:
 }
 
 test "each kind of formula is tried with each margin and new line" {
-  (marks, line) = (each(Marks.all), each(0..7))
-  expect_formulas_kept(Formula { marks, margin: none, lines: [line] }.written())
+  (delimiters, line) = (each(Delimiters.all), each(0..7))
+  expect_formulas_kept(Formula { delimiters, margin: none, lines: [line] }.written())
   for margin in 0..4 {
-    expect_formulas_kept(Formula { marks, margin, lines: [line, 0] }.written())
+    expect_formulas_kept(Formula { delimiters, margin, lines: [line, 0] }.written())
   }
 }
 
 test "any other end of a paragraph ends every formula" {
-  (marks, end) = (each(Marks.all), breaks[each(0..11)])
+  (delimiters, end) = (each(Delimiters.all), breaks[each(0..11)])
   if end == "\n- " { return }
-  expect_formulas_kept("{marks.open}y + @ x^2{each("", "\n+ y")}{end}y + @ x{marks.close}")
+  expect_formulas_kept(
+    "{delimiters.open}y + @ x^2{each("", "\n+ y")}{end}y + @ x{delimiters.close}"
+  )
 }
 
 test "a bracket doesn't count where a dollar sign wouldn't" {
-  (marks, cover) = (each(Marks.round, Marks.square), each(0..5))
-  (open, close) = (covers[cover].replace("M", marks.open), covers[cover].replace("M", marks.close))
-  expect_formulas_kept("So {open} @ egg {marks.close}")
-  expect_formulas_kept("So {marks.open} @ egg {close}")
-  expect_formulas_kept("So {marks.open} {close} + % x {marks.close} @ egg")
-  expect_formulas_kept("    {marks.open}\nSo @ egg {marks.close}")
+  (delimiters, cover) = (each(Delimiters.round, Delimiters.square), each(0..5))
+  (open, close) =
+    (covers[cover].replace("M", delimiters.open), covers[cover].replace("M", delimiters.close))
+  expect_formulas_kept("So {open} @ egg {delimiters.close}")
+  expect_formulas_kept("So {delimiters.open} @ egg {close}")
+  expect_formulas_kept("So {delimiters.open} {close} + % x {delimiters.close} @ egg")
+  expect_formulas_kept("    {delimiters.open}\nSo @ egg {delimiters.close}")
 }
 
-test "a bracket is closed by the next one of its kind, whatever marks come between" {
+test "a bracket is closed by the next one of its kind, whatever delimiters come between" {
   expect_formulas_kept(
     each(
       `\(y + @ x\] so`,
@@ -224,7 +232,7 @@ test "a bracket is closed by the next one of its kind, whatever marks come betwe
   )
 }
 
-test "a line that starts with a closing mark opens nothing, and signs after it end the paragraph" {
+test "a closing delimiter that starts a line opens nothing, and signs after it end the paragraph" {
   expect_formulas_kept(each("So $$ y\n$$\n- @ egg, $$", "$$ y\n+ y $$ so $$\n- @ egg, $$"))
 }
 
