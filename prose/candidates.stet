@@ -4,11 +4,11 @@ import ../speech/reading { Article }
 import ./broken
 import ./cells { Cells }
 import ./code
-import ./context { Brackets, Context }
+import ./context { Context, Trail }
 import ./fences
 import ./formulas { is_delimiter }
 import ./lines
-import ./markup { Piece, ends_word, is_emphasis, is_opening_mark, piece_at }
+import ./markup { Piece, ends_word, piece_at }
 import ./paragraphs
 
 const alphanumerics = ascii_set_where(is_alphanumeric)
@@ -106,17 +106,17 @@ pub fn find(text: Str) -> Findings {
       and every found in result.candidates { found.at < start }
   }
 
-  // `is_joined` says that a letter here would be part of something longer, as in "Q&A" or "f(a".
-  var candidates = List<Candidate>(), before = Context(), at = 0, is_joined = false
+  var candidates = List<Candidate>(), trail = Trail(), at = 0
   var spans = code.Spans(), elements = code.Elements(), comments = code.Comments()
-  var cells = Cells(), brackets = Brackets(), delimiters = List<Size>(), fence_ends = Set<Size>()
+  var cells = Cells(), delimiters = List<Size>(), fence_ends = Set<Size>()
   while at < text.size {
-    invariant text.is_boundary(at) and before.is_within(text, at) and spans.is_ready(text, at)
-    invariant before.is_current(text.bytes, at) and brackets.are_within(text, at)
+    invariant text.is_boundary(at) and trail.is_current(text, at) and spans.is_ready(text, at)
     invariant every found in candidates { found.at < at }
     invariant delimiters.is_sorted() and every delimiter in delimiters { delimiter < at }
     invariant if has_no_code(text.bytes) { has_spaced_articles(candidates, text.bytes, at) }
-    invariant if has_no_code(text.bytes) and (at == 0 or text[at - 1].is_space()) { not is_joined }
+    invariant if has_no_code(text.bytes) and (at == 0 or text[at - 1].is_space()) {
+      not trail.is_joined
+    }
 
     if (at == 0 or text[at - 1] == '\n') and fences.fenced_block(text, at) is some(block) {
       if block.hides_rest {
@@ -124,22 +124,21 @@ pub fn find(text: Str) -> Findings {
       }
 
       if block.is_closed { fence_ends.add(block.end) }
-      before.widen(:paragraph)
+      trail.pass_fenced_block()
       at = block.end
       continue
     }
 
     if not cells.has_lone_run(text, at) and spans.end(text, at) is some(end) {
-      before.pass_code()
+      trail.pass_span()
       at = end
-      is_joined = true
       continue
     }
 
-    if not is_joined
+    if not trail.is_joined
         and spelling_at(text, at) is some(spelling)
         and gap_after(text, at, spelling, edit comments) is some(gap_at) {
-      candidates.push(Candidate { at, spelling, before, gap_at })
+      candidates.push(Candidate { at, spelling, before: trail.before, gap_at })
     }
 
     piece = prose_piece_at(text, at, edit comments)
@@ -147,33 +146,25 @@ pub fn find(text: Str) -> Findings {
     match piece.kind {
       :invisible => {}
       :tag(tag) => {
-        if not tag.is_styling() { is_joined = tag.name is "sub" | "sup" }
-        if tag.is_block() { before.widen(:paragraph) }
-        if tag.name == "br" { before.widen(:lead_in) }
+        trail.pass_tag(tag)
         if elements.end(text, at, piece) is some(code_end) {
           if code_end == text.size {
             return Findings { candidates, delimiters, fence_ends, unclosed: at }
           }
 
-          before.pass_code()
+          trail.pass_element()
           end = code_end
         }
       }
       :character('\n') if paragraphs.is_wrap(text, at) => {
         end = text.bytes.skip(end, lines.margin)
-        before.pass_character(' ', at, end)
-        is_joined = false
+        trail.pass_wrap(at, end)
       }
       :character(c) => {
         // Nothing starts inside a run of letters and digits, so it's passed in one step.
         if is_alphanumeric(text[at]) { end = text.bytes.skip(end, alphanumerics) }
         if is_delimiter(text.bytes, at) { delimiters.push(at) }
-        brackets.pass_character(edit before, text, c, at, end)
-        if c.is_space() or c is '"' | '“' | '—' | '…' {
-          is_joined = false
-        } else if not is_opening_mark(c) and not is_emphasis(c) {
-          is_joined = true
-        }
+        trail.pass_character(text, c, at, end)
       }
     }
 

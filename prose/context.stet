@@ -1,7 +1,8 @@
 // Tracks what comes before a place in a text, which helps to tell an article from a label.
 
 import ../speech/speech { is_letter_or_number }
-import ./markup { is_quote }
+import ./markup { is_emphasis, is_opening_mark, is_quote }
+import ./tags { Tag }
 
 // What separates a place from the word before it. A later case outranks an earlier one.
 pub type Gap =
@@ -66,7 +67,7 @@ pub fn Context.word(self, text: Str) -> Str {
   if @gap is :paragraph { text[..0] } else { text[@word_start..@word_end] }
 }
 
-pub fn Context.pass_character(edit self, c: Char, start: Size, end: Size) {
+fn Context.pass_character(edit self, c: Char, start: Size, end: Size) {
   if is_letter_or_number(c) {
     word_start = if @is_in_word { @word_start } else { start }
     self = Context {
@@ -90,11 +91,11 @@ pub fn Context.pass_character(edit self, c: Char, start: Size, end: Size) {
 }
 
 // Code stands in a sentence as a word does, but says nothing about what follows it.
-pub fn Context.pass_code(edit self) {
+fn Context.pass_code(edit self) {
   self = Context { gap: :space, unquoted_gap: :space, is_line_blank: false }
 }
 
-pub fn Context.widen(edit self, gap: Gap) {
+fn Context.widen(edit self, gap: Gap) {
   @is_in_word = false
   @gap = wider(@gap, gap)
   @unquoted_gap = wider(@unquoted_gap, gap)
@@ -113,34 +114,65 @@ fn gap_of(c: Char) -> Gap {
   }
 }
 
-// What came before each bracket that's open.
-pub type Brackets { outside: List<Context> = [] }
+// Follows a text from its start, and is told of each thing that's passed.
+pub type Trail {
+  pub readonly before: Context = Context(),
 
-pub fn Brackets.new() -> Brackets { Brackets {} }
-
-pub spec fn Brackets.are_within(self, text: Str, at: Int) -> Bool {
-  every earlier in @outside { earlier.is_within(text, at) }
+  // A letter here would be part of something longer, as in "Q&A" or "f(a".
+  pub readonly is_joined: Bool = false,
+  brackets: List<Context> = [],  // What came before each one that's open.
 }
 
-// Passes a character from `start` to `end`. A link's text is part of its sentence. After any other
-// brackets in mid-sentence, it goes on from where it was, as in "Patient[1] A".
-pub fn Brackets.pass_character(
-  edit self,
-  edit before: Context,
-  text: Str,
-  c: Char,
-  start: Size,
-  end: Size,
-) {
-  if c == '\n' { @outside.clear() }
-  if c is '(' | '[' { @outside.push(before) }
-  if c is ')' | ']' and @outside.pop() is some(earlier) {
-    if c == ']' and text.get(end) is some('(' | '[') { return before.widen(:space) }
+pub fn Trail.new() -> Trail { Trail {} }
+
+// It has followed this text as far as this position.
+pub spec fn Trail.is_current(self, text: Str, at: Int) -> Bool {
+  @before.is_within(text, at)
+    and @before.is_current(text.bytes, at)
+    and every earlier in @brackets { earlier.is_within(text, at) }
+}
+
+pub fn Trail.pass_fenced_block(edit self) { @before.widen(:paragraph) }
+
+pub fn Trail.pass_span(edit self) {
+  @before.pass_code()
+  @is_joined = true
+}
+
+pub fn Trail.pass_tag(edit self, tag: Tag) {
+  if not tag.is_styling() { @is_joined = tag.name is "sub" | "sup" }
+  if tag.is_block() { @before.widen(:paragraph) }
+  if tag.name == "br" { @before.widen(:lead_in) }
+}
+
+// Passes what's inside a code element, whose opening tag has been passed.
+pub fn Trail.pass_element(edit self) { @before.pass_code() }
+
+// Passes a line feed that stands for a space, and the margin after it.
+pub fn Trail.pass_wrap(edit self, start: Size, end: Size) {
+  @before.pass_character(' ', start, end)
+  @is_joined = false
+}
+
+// Passes a character from `start` to `end`, or a run of letters and digits that starts with it.
+pub fn Trail.pass_character(edit self, text: Str, c: Char, start: Size, end: Size) {
+  if c.is_space() or c is '"' | '“' | '—' | '…' {
+    @is_joined = false
+  } else if not is_opening_mark(c) and not is_emphasis(c) {
+    @is_joined = true
+  }
+
+  // A link's text is part of its sentence. After any other brackets in mid-sentence, it goes on
+  // from where it was, as in "Patient[1] A".
+  if c == '\n' { @brackets.clear() }
+  if c is '(' | '[' { @brackets.push(@before) }
+  if c is ')' | ']' and @brackets.pop() is some(earlier) {
+    if c == ']' and text.get(end) is some('(' | '[') { return @before.widen(:space) }
     if earlier.unquoted_gap is :space | :comma {
-      before = Context { ..earlier, is_in_word: false, is_line_blank: false }
+      @before = Context { ..earlier, is_in_word: false, is_line_blank: false }
       return
     }
   }
 
-  before.pass_character(c, start, end)
+  @before.pass_character(c, start, end)
 }
