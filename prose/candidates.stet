@@ -3,6 +3,7 @@
 import ../speech/reading { Article }
 import ./broken
 import ./cells { Cells }
+import ./characters { alphanumerics, has_alphanumeric_at, is_alphanumeric }
 import ./code
 import ./context { Context, Trail }
 import ./fences
@@ -10,8 +11,6 @@ import ./formulas { is_delimiter }
 import ./lines
 import ./markup { Piece, ends_word, piece_at }
 import ./paragraphs
-
-const alphanumerics = ascii_set_where(is_alphanumeric)
 
 pub table Spelling | written: Str | article: Article {
   a                | "a"          | :a
@@ -203,19 +202,16 @@ fn spelling_at(text: Str, at: Size) -> Spelling? {
     }
   }
 
-  if text[at] is not 'a' | 'A' or at > 0 and is_alphanumeric(text[at - 1]) { return none }
+  if text[at] is not 'a' | 'A' or has_alphanumeric_at(text, at - 1) { return none }
   for spelling in Spelling.all {
     end = at + spelling.written.size
-    if text.bytes[at..].starts_with(spelling.written)
-        and not (text.get(end) is some(next) and is_alphanumeric(next)) {
+    if text.bytes[at..].starts_with(spelling.written) and not has_alphanumeric_at(text, end) {
       return spelling
     }
   }
 
   none
 }
-
-fn is_alphanumeric(byte: u8) -> Bool { byte.is_letter() or byte.is_digit() }
 
 // An article is followed by a space, unlike the letters of "(a)", "A-list" and "A*". It may be in
 // bold, but a lone letter in italics is a variable.

@@ -1,5 +1,6 @@
 // Finds the backticks that are alone in a table's cell, and so start no span.
 
+import ./characters { has_alphanumeric_at }
 import ./lines
 import ./markup { is_escaped }
 
@@ -53,6 +54,6 @@ fn opens_span_with_bar(text: Str, start: Size, end: Size) -> Bool {
 
   if start == 0 or not text[start - 1].is_space() or text.get(end) != '|' { return false }
   next = end + (text.bytes[end..].find('`') else return false)
-  is_before_word = text.get(next + 1) is some(byte) and (byte.is_letter() or byte.is_digit())
+  is_before_word = has_alphanumeric_at(text, next + 1)
   not (text.bytes[end..next].has('\n') or text[next - 1].is_space() or is_before_word)
 }

@@ -4,6 +4,7 @@ import unicode
 import ../speech/numerals { digits_end, digits_of, digits_start, starts_with_numeral }
 import ../speech/speech { is_letter_or_number }
 import ./broken
+import ./characters { has_alphanumeric_at }
 import ./fences
 import ./lines
 import ./markup { Kind, is_emphasis, is_opening_mark, is_quote, piece_at }
@@ -189,7 +190,7 @@ fn is_closed(text: Str, word_start: Size, word_end: Size, mark: Ascii) -> Bool {
 
   from = if mark == '_' { word_end } else { word_start }  // An underscore can be part of a name.
   close = from + (text.bytes[from..].find(mark) else return false)
-  is_before_word = text.get(close + 1) is some(next) and (next.is_letter() or next.is_digit())
+  is_before_word = has_alphanumeric_at(text, close + 1)
   not text[close - 1].is_space()
     and not is_before_word
     and Run.paragraph.end(text[..close + 1], word_start) > close
