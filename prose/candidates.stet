@@ -1,16 +1,11 @@
-// Finds each "a" and "an" in a text that's a word of its own and is outside code and tags.
+// Recognizes a candidate, which is an "a" or an "an" that's a word of its own and has a space after
+// it. It may still be a label.
 
 import ../speech/reading { Article }
 import ./broken
-import ./cells { Cells }
-import ./characters { alphanumerics, has_alphanumeric_at, is_alphanumeric }
-import ./code
-import ./context { Context, Trail }
-import ./fences
-import ./formulas { is_delimiter }
-import ./lines
-import ./markup { Piece, ends_word, piece_at }
-import ./paragraphs
+import ./characters { has_alphanumeric_at }
+import ./code { Comments, prose_piece_at }
+import ./context { Context }
 
 pub table Spelling | written: Str | article: Article {
   a                | "a"          | :a
@@ -80,117 +75,12 @@ pub spec fn has_spaced_articles(found: [Candidate], text: [u8], end: Int) -> Boo
   }
 }
 
-// What a text has outside its code and tags.
-pub data Findings {
-  candidates: List<Candidate>,
-  delimiters: List<Size>,  // Where each one is that may open or close a formula.
-  fence_ends: Set<Size>,   // Where the line of each closing fence ends.
-  unclosed: Size?,         // Where code starts that hides the rest.
-}
+// The candidate that starts at this position, if one does.
+pub fn candidate_at(text: Str, at: Size, before: Context, edit comments: Comments) -> Candidate? {
+  require at < text.size
 
-pub fn find(text: Str) -> Findings {
-  claim if has_no_code(text.bytes) {
-    has_spaced_articles(result.candidates, text.bytes, text.size)
-  }
-
-  claim every found in result.candidates { found.is_in(text) }
-  claim every i in 0..result.candidates.size {
-    every j in 0..i { result.candidates[j].end() < result.candidates[i].at }
-  }
-
-  claim every at in result.delimiters { is_delimiter(text.bytes, at) }
-  claim result.delimiters.is_sorted()
-  claim if result.unclosed is some(start) {
-    text.get(start) is some('`' | '~' | '<')
-      and every found in result.candidates { found.at < start }
-  }
-
-  var candidates = List<Candidate>(), trail = Trail(), at = 0
-  var spans = code.Spans(), elements = code.Elements(), comments = code.Comments()
-  var cells = Cells(), delimiters = List<Size>(), fence_ends = Set<Size>()
-  while at < text.size {
-    invariant text.is_boundary(at) and trail.is_current(text, at) and spans.is_ready(text, at)
-    invariant every found in candidates { found.at < at }
-    invariant delimiters.is_sorted() and every delimiter in delimiters { delimiter < at }
-    invariant if has_no_code(text.bytes) { has_spaced_articles(candidates, text.bytes, at) }
-    invariant if has_no_code(text.bytes) and (at == 0 or text[at - 1].is_space()) {
-      not trail.is_joined
-    }
-
-    if (at == 0 or text[at - 1] == '\n') and fences.fenced_block(text, at) is some(block) {
-      if block.hides_rest {
-        return Findings { candidates, delimiters, fence_ends, unclosed: block.start }
-      }
-
-      if block.is_closed { fence_ends.add(block.end) }
-      trail.pass_fenced_block()
-      at = block.end
-      continue
-    }
-
-    if not cells.has_lone_run(text, at) and spans.end(text, at) is some(end) {
-      trail.pass_span()
-      at = end
-      continue
-    }
-
-    if not trail.is_joined
-        and spelling_at(text, at) is some(spelling)
-        and gap_after(text, at, spelling, edit comments) is some(gap_at) {
-      candidates.push(Candidate { at, spelling, before: trail.before, gap_at })
-    }
-
-    piece = prose_piece_at(text, at, edit comments)
-    var end = piece.end
-    match piece.kind {
-      :invisible => {}
-      :tag(tag) => {
-        trail.pass_tag(tag)
-        if elements.end(text, at, piece) is some(code_end) {
-          if code_end == text.size {
-            return Findings { candidates, delimiters, fence_ends, unclosed: at }
-          }
-
-          trail.pass_element()
-          end = code_end
-        }
-      }
-      :character('\n') if paragraphs.is_wrap(text, at) => {
-        end = text.bytes.skip(end, lines.margin)
-        trail.pass_wrap(at, end)
-      }
-      :character(c) => {
-        // Nothing starts inside a run of letters and digits, so it's passed in one step.
-        if is_alphanumeric(text[at]) { end = text.bytes.skip(end, alphanumerics) }
-        if is_delimiter(text.bytes, at) { delimiters.push(at) }
-        trail.pass_character(text, c, at, end)
-      }
-    }
-
-    at = end
-  }
-
-  Findings { candidates, delimiters, fence_ends, unclosed: none }
-}
-
-// In prose, a whole comment is one piece. A tag or a comment that would end in a fenced block is
-// only its characters.
-fn prose_piece_at(text: Str, at: Size, edit comments: code.Comments) -> Piece {
-  require at < text.size and text.is_boundary(at)
-  claim at < result.end <= text.size
-  claim text.is_boundary(result.end)
-  claim if text[at] != '<' { result == piece_at(text, at) }
-  claim result.end == at + 1 or not ends_word(text.bytes, result.end)
-
-  if text[at] != '<' { return piece_at(text, at) }
-
-  piece = markup.document_piece_at(text, at)
-  bracket = Piece { kind: :character('<'), end: at + 1 }
-  if piece.kind is :invisible {
-    return Piece { kind: :invisible, end: comments.end(text, at, piece) else return bracket }
-  }
-
-  if code.runs_into_fence(text, at, piece) { bracket } else { piece }
+  spelling = try spelling_at(text, at)
+  Candidate { at, spelling, before, gap_at: try gap_after(text, at, spelling, edit comments) }
 }
 
 fn spelling_at(text: Str, at: Size) -> Spelling? {
@@ -215,7 +105,7 @@ fn spelling_at(text: Str, at: Size) -> Spelling? {
 
 // An article is followed by a space, unlike the letters of "(a)", "A-list" and "A*". It may be in
 // bold, but a lone letter in italics is a variable.
-fn gap_after(text: Str, start: Size, spelling: Spelling, edit comments: code.Comments) -> Size? {
+fn gap_after(text: Str, start: Size, spelling: Spelling, edit comments: Comments) -> Size? {
   proved require appears_at(text.bytes, spelling.written.bytes, start)
   claim if result is some(gap_at) { is_gap(text, start + spelling.written.size, gap_at) }
   claim if text.get(start + spelling.written.size) is some(next) and next.is_space() {

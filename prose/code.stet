@@ -2,7 +2,7 @@
 
 import ./fences
 import ./lines { line_end }
-import ./markup { Piece, is_escaped }
+import ./markup { Piece, document_piece_at, ends_word, is_escaped, piece_at }
 import ./paragraphs { Run }
 import ./tags { Tag }
 
@@ -65,7 +65,7 @@ pub fn Comments.new() -> Comments { Comments {} }
 
 // Returns where the comment ends whose first piece this is, unless it's never closed or would end
 // in a fenced block. Inside such a comment, another counts only if it's all one piece.
-pub fn Comments.end(edit self, text: Str, at: Size, piece: Piece) -> Size? {
+fn Comments.end(edit self, text: Str, at: Size, piece: Piece) -> Size? {
   require at + 4 <= piece.end <= text.size and text.is_boundary(at)
   claim if result is some(end) { at < end <= text.size and text[end - 1] == '>' }
 
@@ -80,8 +80,28 @@ pub fn Comments.end(edit self, text: Str, at: Size, piece: Piece) -> Size? {
   none
 }
 
+// In prose, a whole comment is one piece. A tag or a comment that would end in a fenced block is
+// only its characters.
+pub fn prose_piece_at(text: Str, at: Size, edit comments: Comments) -> Piece {
+  require at < text.size and text.is_boundary(at)
+  claim at < result.end <= text.size
+  claim text.is_boundary(result.end)
+  claim if text[at] != '<' { result == piece_at(text, at) }
+  claim result.end == at + 1 or not ends_word(text.bytes, result.end)
+
+  if text[at] != '<' { return piece_at(text, at) }
+
+  piece = document_piece_at(text, at)
+  bracket = Piece { kind: :character('<'), end: at + 1 }
+  if piece.kind is :invisible {
+    return Piece { kind: :invisible, end: comments.end(text, at, piece) else return bracket }
+  }
+
+  if runs_into_fence(text, at, piece) { bracket } else { piece }
+}
+
 // Whether this piece, which starts at `at`, would end in a fenced block.
-pub fn runs_into_fence(text: Str, at: Size, piece: Piece) -> Bool {
+fn runs_into_fence(text: Str, at: Size, piece: Piece) -> Bool {
   require at < piece.end and text.is_boundary(at) and text.is_boundary(piece.end)
 
   interrupting_fence(text, at, piece.end) is not none

@@ -1,17 +1,18 @@
 // The walk through a text that correction and a template's list of unmarked articles share. It
 // finds each candidate, and then reads the words after one only when it's asked to.
 
-import ./candidates { Candidate, Findings }
+import ./candidates { Candidate }
 import ./formulas { Formulas }
 import ./indented { Blocks }
 import ./labels { is_label }
 import ./next_word { NextWord, following_word, markup_puts_space_past, next_word }
 import ./paragraphs
+import ./scan { Findings, scan }
 
 pub type Walk { pub readonly found: Findings, math: Formulas, blocks: Blocks = Blocks() }
 
 pub fn Walk.new(text: Str) -> Walk {
-  found = candidates.find(text)
+  found = scan(text)
   Walk { math: formulas.find(text, found.delimiters, found.fence_ends), found }
 }
 
