@@ -4,8 +4,8 @@ import ./choice { choice_for }
 import ./prose/broken { follows_plain_break }
 import ./prose/candidates { Candidate, Spelling, has_no_code }
 import ./prose/indented { is_plainly_indented }
-import ./prose/labels { is_plain_label, is_shouted }
-import ./prose/sentences { Sentences }
+import ./prose/labels { is_plain_label }
+import ./prose/shouting { Sentences, is_shouted }
 import ./prose/walk { Site, Walk }
 import ./report {
   Change, Correction, Kept, are_apart, are_in_order, has_cause, is_choice_after, is_kept_article,

@@ -8,3 +8,7 @@ pub fn is_alphanumeric(byte: u8) -> Bool { byte.is_letter() or byte.is_digit() }
 pub fn has_alphanumeric_at(text: Str, at: Int) -> Bool {
   text.get(at) is some(byte) and is_alphanumeric(byte)
 }
+
+pub fn starts_with_capital(word: Str) -> Bool { word.get(0) is some('A'..='Z') }
+
+pub fn is_capitals(word: Str) -> Bool { starts_with_capital(word) and word == word.upper_ascii() }

@@ -2,12 +2,12 @@
 // does less harm than "vitamin An", so a doubtful one counts as a label.
 
 import ../speech/reading { word_set }
-import ../speech/speech { is_letter_or_number, read_aloud }
+import ../speech/speech { is_letter_or_number }
 import ./broken { follows_break, follows_plain_break }
 import ./candidates { Candidate }
+import ./characters { is_capitals, starts_with_capital }
 import ./context { is_word }
 import ./next_word { NextWord }
-import ./sentences { Sentences }
 
 // An article doesn't come before these, but a label often does, as in "a and b".
 const words_after_labels = word_set("""
@@ -179,30 +179,3 @@ fn is_paired(next: NextWord, following: Str) -> Bool {
 
 // An "a" doesn't count, since correcting it would then change the verdict on its neighbor.
 fn is_one_letter(word: Str) -> Bool { word.bytes is ['b'..='z' | 'B'..='Z'] }
-
-fn starts_with_capital(word: Str) -> Bool { word.get(0) is some('A'..='Z') }
-
-fn is_capitals(word: Str) -> Bool { starts_with_capital(word) and word == word.upper_ascii() }
-
-// Whether a capital A is in a sentence that's all in capitals, and so should become "AN".
-// An acronym doesn't show that, as in "A FBI agent". Only the built-in rules say what one is.
-pub fn is_shouted(
-  text: Str,
-  candidate: Candidate,
-  next: NextWord,
-  following: Str,
-  edit sentences: Sentences,
-) -> Bool {
-  proved require candidate.is_in(text)
-
-  if next.word != next.word.upper_ascii() { return false }
-  if candidate.before.gap is :space { return is_capitals(candidate.before.word(text)) }
-
-  starts_loudly = if following.bytes.any(byte => byte.is_letter()) {
-    is_capitals(following)
-  } else {
-    is_capitals(next.word) and read_aloud(next.word).reason is not :letter(_)
-  }
-
-  starts_loudly and not sentences.has_small_letter(text, candidate.gap_at)
-}

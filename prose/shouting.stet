@@ -1,10 +1,36 @@
-// Reads on to the end of a sentence, to tell one that's shouted from one that starts with acronyms.
+// Tells a sentence that's shouted from one that only starts with acronyms.
 
 import unicode
-import ../speech/speech { is_letter_or_number }
+import ../speech/speech { is_letter_or_number, read_aloud }
+import ./candidates { Candidate }
 import ./cells { Cells }
+import ./characters { is_capitals }
 import ./markup { is_emphasis, is_escaped, is_quote, link_end_size, piece_at }
+import ./next_word { NextWord }
 import ./paragraphs
+
+// Whether a capital A is in a sentence that's all in capitals, and so should become "AN".
+// An acronym doesn't show that, as in "A FBI agent". Only the built-in rules say what one is.
+pub fn is_shouted(
+  text: Str,
+  candidate: Candidate,
+  next: NextWord,
+  following: Str,
+  edit sentences: Sentences,
+) -> Bool {
+  proved require candidate.is_in(text)
+
+  if next.word != next.word.upper_ascii() { return false }
+  if candidate.before.gap is :space { return is_capitals(candidate.before.word(text)) }
+
+  starts_loudly = if following.bytes.any(byte => byte.is_letter()) {
+    is_capitals(following)
+  } else {
+    is_capitals(next.word) and read_aloud(next.word).reason is not :letter(_)
+  }
+
+  starts_loudly and not sentences.has_small_letter(text, candidate.gap_at)
+}
 
 // Knows how far the latest sentence was read, so that its articles don't each read the rest of it.
 pub type Sentences { read_until: Size = 0, has_small: Bool = false, cells: Cells = Cells() }
@@ -13,7 +39,7 @@ pub fn Sentences.new() -> Sentences { Sentences {} }
 
 // Whether a word from this position to the end of its sentence has a small letter. Positions have
 // to be asked about in order.
-pub fn Sentences.has_small_letter(edit self, text: Str, at: Size) -> Bool {
+fn Sentences.has_small_letter(edit self, text: Str, at: Size) -> Bool {
   require text.is_boundary(at)
 
   if at >= @read_until {
