@@ -1,8 +1,8 @@
 // Tells an article from a label, a name or a variable that's spelled like one. A missed correction
 // does less harm than "vitamin An", so a doubtful one counts as a label.
 
-import ../speech/reading { word_set }
 import ../speech/speech { is_letter_or_number }
+import ../word_sets { word_set }
 import ./broken { follows_break, follows_plain_break }
 import ./candidates { Candidate }
 import ./characters { is_capitals, starts_with_capital }

@@ -1,7 +1,7 @@
 // Says where a paragraph ends, which tells a sentence that's wrapped from a new block.
 
 import unicode
-import ../speech/reading { word_set }
+import ../word_sets { word_set }
 import ./fences { opens_fence }
 import ./lines { after_list_marker, is_row, line_around, line_end, stands_alone, without_margin }
 import ./tags

@@ -1,7 +1,7 @@
 // Reads an HTML tag, and says what kind it is. It goes by the tag alone, and comparisons.stet says
 // whether what stands around it makes it something else.
 
-import ../speech/reading { word_set }
+import ../word_sets { word_set }
 
 pub data Tag {
   name: Text,  // In lower case.

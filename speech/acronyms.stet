@@ -1,6 +1,7 @@
 // Decides whether letters are spelled out, as in "FBI", or read as a word, as in "NASA".
 
-import ./reading { Reading, word_set }
+import ../word_sets { word_set }
+import ./reading { Reading }
 import ./words { is_vowel, is_vowel_or_y, read_word }
 
 const letter_names: List<Text> = [

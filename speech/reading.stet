@@ -44,10 +44,3 @@ pub fn Reading.uncertain(take self) -> Reading { Reading { ..self, is_certain: f
 pub fn Reading.is_surely(self, article: Article) -> Bool { @is_certain and @article == article }
 
 pub fn unknown() -> Reading { Reading { article: :a, reason: :unknown, is_certain: false } }
-
-// Makes a set from a list of words that are separated by whitespace.
-pub fn word_set(words: Str) -> Set<Text> {
-  var set = Set<Text>()
-  for word in words.words() { set.add(word) }
-  set
-}
