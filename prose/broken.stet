@@ -3,8 +3,8 @@
 import unicode
 import ./lines
 
-const hard_hyphens = ["-", "\u{2010}", "\u{2011}"]
-const hyphens = ["-", "\u{2010}", "\u{2011}", "\u{ad}", "&shy;"]
+const hard_hyphens: [Char; 3] = ['-', '\u{2010}', '\u{2011}']
+const hyphens: List<Text> = hard_hyphens.map(c => "{c}") + ["\u{ad}", "&shy;"]
 const first_bytes = hyphens.map(hyphen => hyphen[0])  // They rule most places out at once.
 
 // An ASCII letter, a "-" and one line break come before this position, past any margin.
@@ -58,14 +58,8 @@ pub fn next_part(text: Str, at: Size) -> Size? {
   none
 }
 
-// The hyphen that a text starts with, unless that's a soft one, which is never part of a spelling.
-pub fn hard_hyphen(text: Str) -> Str {
-  for hyphen in hard_hyphens {
-    if text.starts_with(hyphen) { return hyphen }
-  }
-
-  ""
-}
+// A soft hyphen is never part of a spelling, but a hard one may be.
+pub fn is_hard_hyphen(c: Char) -> Bool { hard_hyphens.has(c) }
 
 // Any accents on the letter are looked past.
 fn ends_with_letter(text: Str) -> Bool {

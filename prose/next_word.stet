@@ -256,7 +256,11 @@ fn read_whole_word(text: Str, word: Str, end: Size) -> WholeWord? {
   while broken.next_part(text, at) is some(start) {
     (part, part_end) = read_word(text, start)
     whole.joined.add(part)
-    whole.hyphenated.add("{broken.hard_hyphen(text[at..])}{part}")
+    if text.bytes.decode_char(at) is some((hyphen, _)) and broken.is_hard_hyphen(hyphen) {
+      whole.hyphenated.push_char(hyphen)
+    }
+
+    whole.hyphenated.add(part)
     at = part_end
   }
 
@@ -268,7 +272,7 @@ fn is_in_word(c: Char) -> Bool {
 }
 
 fn is_joiner(c: Char) -> Bool {
-  c is '-' | '‐' | '‑' | '.' | ',' | '\'' | '’' | '/' | '\u{2044}' | ':' | '_' | '&'
+  broken.is_hard_hyphen(c) or c is '.' | ',' | '\'' | '’' | '/' | '\u{2044}' | ':' | '_' | '&'
 }
 
 // Whether what was read is only a part or a name of what's spoken, as in "[h]ouse", "(s)he" and
