@@ -8,13 +8,11 @@ import ./tags { Tag, WrittenTag }
 // Whether what looks like a tag, and starts here, does what no tag in mid-line would.
 // The text is a phrase that follows an article, so spaces at its start are no margin.
 pub fn is_comparison(text: Str, written: WrittenTag, start: Size) -> Bool {
-  require start + written.size <= text.size and text.is_boundary(start)
-  proved require every feed in written.line_feeds { feed < written.size }
+  require written.size > 0 and text.is_boundary(start) and text.is_boundary(start + written.size)
 
   if start == 0 { return false }
   is_joined = not text[start - 1].is_space() and text[start - 1] != '>'
-  is_unlike_tag = written.has_backtick
-    or written.line_feeds.any(feed => stops_at(text, start + feed, start + written.size, is_joined))
+  is_unlike_tag = runs_on(text, start, start + written.size, is_joined)
     or is_joined and names_variable(text, written.tag, start)
 
   is_unlike_tag
@@ -28,6 +26,17 @@ fn names_variable(text: Str, tag: Tag, start: Size) -> Bool {
     and text.get(start + 1 + tag.name.size) is some(next)
     and not (next.is_space() or next is '/' | '>')
     and tag.is_code()
+}
+
+// Whether a backtick or the end of a paragraph comes outside the attributes' values.
+fn runs_on(text: Str, start: Size, end: Size, is_joined: Bool) -> Bool {
+  require start < end and text.is_boundary(end)
+
+  stop = tags.find_outside_values(text[..end], start + 1, at => {
+    text[at] == '`' or text[at] == '\n' and stops_at(text, at, end, is_joined)
+  })
+
+  stop is not none
 }
 
 // Whether a tag that ends at `end` can't go on past this line feed. None goes past a blank line. A

@@ -31,52 +31,43 @@ pub fn Tag.is_block(self) -> Bool { block_tags.has(@name) }
 
 pub fn Tag.is_code(self) -> Bool { code_tags.has(@name) }
 
-// A tag as a text has it. What's inside its quoted values is left out.
-pub data WrittenTag {
-  tag: Tag,
-  size: Size,
-  has_backtick: Bool,
-  line_feeds: List<Size>,  // Their positions count from its "<".
-}
+// A tag, and how many bytes it takes.
+pub data WrittenTag { tag: Tag, size: Size }
 
-// Reads the tag that starts at a text's first byte, which is a "<". Giving up at a second one or at
-// a stray quote keeps "x <y" from hiding the text after it, and keeps a text full of unclosed tags
-// from being read over and over.
+// Reads the tag that starts at a text's first byte, which is a "<".
 pub fn parse(text: Str) -> WrittenTag? {
   claim if result is some(written) {
-    1 < written.size <= text.size
-      and text[written.size - 1] == '>'
-      and every feed in written.line_feeds { feed < written.size }
+    1 < written.size <= text.size and text[written.size - 1] == '>'
   }
 
   is_closing = text.get(1) == '/'
   name_start = if is_closing { 2 } else { 1 }
   if not (try text.get(name_start)).is_letter() { return none }
   name_end = text.bytes.skip(name_start, name_bytes)
+  last = try find_outside_values(text, name_end, at => text[at] == '>')
+  name = text[name_start..name_end].lower_ascii()
+  tag = Tag { name, is_closing, is_bare: not is_closing and last == name_end }
+  WrittenTag { tag, size: last + 1 }
+}
 
-  var quote: u8? = none, previous: u8 = ' ', has_backtick = false, line_feeds = List<Size>()
-  for at in name_end..text.size {
-    invariant every feed in line_feeds { feed < at }
+// Goes through a tag from `from`, and finds the first position that's wanted and isn't in a quoted
+// value. Giving up at a second < or a stray quote keeps "x <y" from hiding the text after it, and
+// keeps a text full of unclosed tags from being read over and over.
+pub inline fn find_outside_values(text: Str, from: Size, is_wanted: fn(Size) -> Bool) -> Size? {
+  var at = from
+  while at < text.size {
+    if is_wanted(at) { return at }
 
     byte = text[at]
-    if quote is some(open) {
-      if byte == open { quote = none }
-    } else {
-      match byte {
-        '>' => {
-          name = text[name_start..name_end].lower_ascii()
-          tag = Tag { name, is_closing, is_bare: not is_closing and at == name_end }
-          return WrittenTag { tag, size: at + 1, has_backtick, line_feeds }
-        }
-        '"' | '\'' if previous == '=' => quote = byte
-        '<' | '"' | '\'' => return none
-        '`' => has_backtick = true
-        '\n' => line_feeds.push(at)
-        else => {}
+    if byte is '<' | '"' | '\'' {
+      if byte == '<' or text.bytes[from..at].last_where(earlier => not earlier.is_space()) != '=' {
+        return none
       }
+
+      at += 1 + try text.bytes[at + 1..].find(byte)
     }
 
-    if not byte.is_space() { previous = byte }
+    at += 1
   }
 
   none
