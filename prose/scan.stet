@@ -69,8 +69,10 @@ spec fn Scanner.is_at(self, text: Str, at: Int) -> Bool {
 }
 
 fn Scanner.pass_fenced_block(edit self, text: Str, at: Size) -> Size? {
-  proved require at < text.size and @is_at(text, at)
-  claim if result is some(end) { at < end and @is_at(text, end) } else { @is_at(text, at) }
+  require at < text.size and text.is_boundary(at)
+  proved require @is_at(text, at)
+  claim if result is some(end) { at < end }
+  claim @is_at(text, result else at)
 
   if at > 0 and text[at - 1] != '\n' { return none }
   block = try fenced_block(text, at)
@@ -81,8 +83,10 @@ fn Scanner.pass_fenced_block(edit self, text: Str, at: Size) -> Size? {
 }
 
 fn Scanner.pass_span(edit self, text: Str, at: Size) -> Size? {
-  proved require at < text.size and @is_at(text, at)
-  claim if result is some(end) { at < end and @is_at(text, end) } else { @is_at(text, at) }
+  require at < text.size and text.is_boundary(at)
+  proved require @is_at(text, at)
+  claim if result is some(end) { at < end }
+  claim @is_at(text, result else at)
 
   if @cells.has_lone_run(text, at) { return none }
   end = try @spans.end(text, at)
@@ -91,8 +95,10 @@ fn Scanner.pass_span(edit self, text: Str, at: Size) -> Size? {
 }
 
 fn Scanner.pass_prose(edit self, text: Str, at: Size) -> Size {
-  proved require at < text.size and @is_at(text, at)
-  claim at < result and @is_at(text, result)
+  require at < text.size and text.is_boundary(at)
+  proved require @is_at(text, at)
+  claim at < result
+  claim @is_at(text, result)
 
   if not @trail.is_joined
       and candidate_at(text, at, @trail.before, edit @comments) is some(candidate) {
@@ -113,6 +119,7 @@ fn Scanner.pass_prose(edit self, text: Str, at: Size) -> Size {
 // `piece` is the tag that starts here, which may open a code element.
 fn Scanner.pass_element(edit self, text: Str, at: Size, piece: Piece) -> Size? {
   require at < piece.end and text.is_boundary(at) and text.is_boundary(piece.end)
+  claim if result is some(end) { at < end }
 
   end = try @elements.end(text, at, piece)
   if end == text.size { return @pass_unclosed(text, at) }
@@ -124,6 +131,7 @@ fn Scanner.pass_element(edit self, text: Str, at: Size, piece: Piece) -> Size? {
 // or a digit the rest of its run, since nothing starts inside one.
 fn Scanner.pass_character(edit self, text: Str, at: Size, c: Char, after: Size) -> Size {
   require at < after <= text.size
+  claim after <= result
 
   if c == '\n' and is_wrap(text, at) {
     end = text.bytes.skip(after, lines.margin)
@@ -139,6 +147,8 @@ fn Scanner.pass_character(edit self, text: Str, at: Size, c: Char, after: Size) 
 
 // Code that's never closed runs to the end of the text.
 fn Scanner.pass_unclosed(edit self, text: Str, start: Size) -> Size {
+  claim result == text.size
+
   @found.unclosed = start
   text.size
 }
