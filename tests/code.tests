@@ -1,5 +1,5 @@
 import article
-import ./helpers { corrected }
+import ./helpers { corrected, expect_corrected }
 
 // Whether correction leaves this text alone, and still corrects a sentence after it.
 fn is_stepped_over(text: Str) -> Bool { corrected("{text}It is a egg.") == "{text}It is an egg." }
@@ -124,7 +124,7 @@ test "fenced blocks stay, and the prose between them is corrected" (
 ) {
   page = blocks.map(block => "{block.closed()}It is @ egg.\n\n").join("")
   text = if is_crlf { page.replace("\n", "\r\n") } else { page }
-  expect corrected(text.replace("@", "a")) == text.replace("@", "an")
+  expect_corrected(text)
 }
 
 test "nothing that's left open above a block is closed inside it" {
@@ -203,7 +203,7 @@ test "an example of a fence, indented or quoted, doesn't close the block that ho
 
 test "a fence ends with the quotation that it's in" {
   page = "> ```\n> echo a egg\n\nIt is @ egg.\n\n```\necho a egg\n```\n"
-  expect corrected(page.replace("@", "a")) == page.replace("@", "an")
+  expect_corrected(page)
 }
 
 test "an escaped backtick opens no span" {

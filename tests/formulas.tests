@@ -3,8 +3,7 @@ import ./helpers { corrected, doubts, expect_corrected }
 test "a formula stays, and is reported" {
   (page, at) = each(("Then $y = a x^2$ is @ equation.", 10), ("$$\ny = a x^2\n$$\nIt is @ egg.", 7))
 
-  expect corrected(page.replace("@", "a")) == page.replace("@", "an")
-  expect doubts(page.replace("@", "a")) == ["{at} code"]
+  expect_corrected(page, kept: ["{at} code"])
 }
 
 test "so does one in backslashed brackets, or with a line that starts with a sign" {
@@ -14,8 +13,7 @@ test "so does one in backslashed brackets, or with a line that starts with a sig
     ("\\[\ny = b\n+ a x^2\n\\]\nIt is @ egg.", 11),
   )
 
-  expect corrected(page.replace("@", "a")) == page.replace("@", "an")
-  expect doubts(page.replace("@", "a")) == ["{at} code"]
+  expect_corrected(page, kept: ["{at} code"])
 }
 
 test "a lone bracket and the prices of a list make no formula" {
@@ -24,20 +22,17 @@ test "a lone bracket and the prices of a list make no formula" {
 
 test "prices and variables make no formula" {
   page = each("Pay $5 for @ egg or @ $8 fee.", "Set $HOME to @ empty path and $PATH too.")
-  expect corrected(page.replace("@", "a")) == page.replace("@", "an")
-  expect doubts(page.replace("@", "a")) == []
+  expect_corrected(page)
 }
 
 // Whether each @ of this page is corrected, and each % is kept as code.
 fn expect_formulas_kept(page: Str) {
-  text = page.replace("@", "a").replace("%", "a")
   var kept = List<Text>()
   for at, byte in page.bytes {
     if byte == '%' { kept.push("{at} code") }
   }
 
-  expect corrected(text) == page.replace("@", "an").replace("%", "a")
-  expect doubts(text) == kept
+  expect_corrected(page.replace("%", "a"), kept)
 }
 
 // What can stand in a formula without ending it.

@@ -1,4 +1,4 @@
-import article { Article }
+import article { Article, Correction, PrefixTable }
 
 // Returns those of the words that don't get the article, so that a failure lists them all.
 pub fn not_given(expected: Article, words: Str) -> List<Text> {
@@ -20,16 +20,24 @@ pub fn explain(phrase: Str) -> Text {
 
 pub fn corrected(text: Str) -> Text { article.correct(text).text }
 
-// Each @ of this page is an "a" that should become "an". Nothing else is changed or kept.
-pub fn expect_corrected(page: Str) {
-  correction = article.correct(page.replace("@", "a"))
+// Each @ of this page is an "a" that should become "an", and nothing else should change. Returns
+// the correction, for what else it reports.
+pub fn correct_page(page: Str, table: PrefixTable = PrefixTable()) -> Correction {
+  correction = article.correct(page.replace("@", "a"), table)
   expect correction.text == page.replace("@", "an")
-  expect correction.kept == []
+  correction
 }
 
+// The same, where no article should be kept but these.
+pub fn expect_corrected(page: Str, kept: [Text] = []) {
+  expect doubts_of(correct_page(page)) == kept
+}
+
+pub fn doubts(text: Str) -> List<Text> { doubts_of(article.correct(text)) }
+
 // Where each kept article is, and why it was kept, as in "8 label".
-pub fn doubts(text: Str) -> List<Text> {
-  article.correct(text).kept.map(kept => "{kept.at} {kept.doubt.name}")
+fn doubts_of(correction: Correction) -> List<Text> {
+  correction.kept.map(kept => "{kept.at} {kept.doubt.name}")
 }
 
 // Returns what correction makes of those lines that it changes.

@@ -2,6 +2,7 @@
 // a tag's attributes. code.tests does the same for fenced blocks.
 
 import article { choose, correct }
+import ./helpers { expect_corrected }
 
 // Wrong articles, and marks that might seem to open or close something.
 const fillers = [
@@ -64,9 +65,7 @@ fn Cover.around(self, drawn: [Filler]) -> Text {
 // Nothing under a cover is changed or reported, and the prose on each side of it is corrected.
 fn expect_hidden(parts: [(Cover, List<Filler>)]) {
   page = parts.map(((cover, drawn)) => "It is @ egg, {cover.around(drawn)} ").join("") + "or @ owl"
-  correction = correct(page.replace("@", "a"))
-  expect correction.text == page.replace("@", "an")
-  expect correction.kept == []
+  expect_corrected(page)
 }
 
 test "spans, elements, comments and attributes stay, and the prose between is corrected" (
@@ -103,7 +102,7 @@ test "no spent mark before a cover opens it up" {
   mark = spent_marks[each(0..spent_marks.size)]
   for cover in covers() {
     page = "It is @ egg, {mark}{cover.around([])} or @ owl"
-    expect correct(page.replace("@", "a")).text == page.replace("@", "an")
+    expect_corrected(page)
   }
 }
 
@@ -175,7 +174,7 @@ test "nested elements can't end inside a fenced block" {
     "Use <code><code>x</code> so:\n```\n</code> a egg\n```\nIt is @ egg.",
   )
 
-  expect correct(page.replace("@", "a")).text == page.replace("@", "an")
+  expect_corrected(page)
 }
 
 const comment_parts = ["<!--", "\\<!--", "<!", "-", ">", " a egg ", "\n", "\\", "<b>"]
@@ -191,8 +190,7 @@ fn expect_comment_hidden(drawn: [CommentPart]) {
   expect choose("{comment}h{comment}our") == choose("hour")
 
   page = "So @{comment} egg, {comment} or @ owl <!-- is @ egg <!-- too"
-  expect correct(page.replace("@", "a")).text == page.replace("@", "an")
-  expect correct(page.replace("@", "a")).kept == []
+  expect_corrected(page)
 }
 
 test "a comment is hidden and looked past, whatever marks it holds" (drawn: List<CommentPart>) {
@@ -218,7 +216,7 @@ test "marks that nothing closes, or only a fenced block does, hide nothing" {
     "So <!-- @ egg\n<!-- a egg\n```\n--> @ egg",
   )
 
-  expect correct(page.replace("@", "a")).text == page.replace("@", "an")
+  expect_corrected(page)
 }
 
 // What a cell can hold. Each @ is prose.
@@ -259,7 +257,7 @@ fn expect_cells_apart(rows: [(Row, List<Cell>)]) {
   }
 
   page.add("So `x a egg` is @ egg.")
-  expect correct(page.replace("@", "a")).text == page.replace("@", "an")
+  expect_corrected(page)
 }
 
 test "no backtick in one cell opens up another" (rows: List<(Row, List<Cell>)>) {
@@ -278,7 +276,7 @@ test "a span that starts with a bar is still code at the start of a cell" {
 
 test "a backtick is alone in its cell however that's padded" {
   row = "|{each("", " ")}`{each("", " ")}|{each("", " ", "Starts ", "(")}`f(x, a int)` | @ egg |"
-  expect correct(row.replace("@", "a")).text == row.replace("@", "an")
+  expect_corrected(row)
 }
 
 test "outside a table, a span may start between bars" {

@@ -1,4 +1,3 @@
-import article { correct }
 import ./helpers { corrected, doubts, expect_corrected }
 
 test "indented code stays, and is reported" {
@@ -8,14 +7,12 @@ test "indented code stays, and is reported" {
     ("> Run:\n>\n>     f(x, a int)\n\nIt is @ egg.", 20),
   )
 
-  expect corrected(page.replace("@", "a")) == page.replace("@", "an")
-  expect doubts(page.replace("@", "a")) == ["{at} code"]
+  expect_corrected(page, kept: ["{at} code"])
 }
 
 test "a line that's only wrapped, or is three columns in, is prose" {
   page = each("It is\n    @ egg.", "1. Step\n\n   Take @ egg.")
-  expect corrected(page.replace("@", "a")) == page.replace("@", "an")
-  expect correct(page.replace("@", "a")).kept == []
+  expect_corrected(page)
 }
 
 test "indented prose stays too" {
@@ -67,17 +64,18 @@ fn ends_in_block(page: [Line]) -> Bool {
 }
 
 fn expect_blocks_kept(page: [Line], ending: Str) {
-  var text = "", expected = "", kept = List<Text>()
+  var text = "", kept = List<Text>()
   for index, line in page {
     written = "{line.quotation.marks}{line.indentation.written}{line.body.written}{ending}"
-    is_code = ends_in_block(page[..index + 1])
-    if is_code and written.bytes.find('@') is some(at) { kept.push("{text.size + at} code") }
-    text.add(written.replace("@", "a"))
-    expected.add(written.replace("@", if is_code { "a" } else { "an" }))
+    if ends_in_block(page[..index + 1]) and written.bytes.find('@') is some(at) {
+      kept.push("{text.size + at} code")
+      text.add("{written[..at]}a{written[at + 1..]}")
+    } else {
+      text.add(written)
+    }
   }
 
-  expect corrected(text) == expected
-  expect doubts(text) == kept
+  expect_corrected(text, kept)
 }
 
 test "indented blocks stay, and every other line is corrected" (page: List<Line>, is_crlf: Bool) {
@@ -138,13 +136,12 @@ test "any rule or closing fence will do" {
   )
 
   text = "{before}f(x, a int)\nIt is @ egg."
-  expect corrected(text.replace("@", "a")) == text.replace("@", "an")
-  expect doubts(text.replace("@", "a")) == ["{before.size + 5} code"]
+  expect_corrected(text, kept: ["{before.size + 5} code"])
 }
 
 test "a dollar sign in such a block opens no formula" {
   text = "{each("***", "~~~\n~~~")}\n    echo $x\nIt is @ egg for 5$."
-  expect corrected(text.replace("@", "a")) == text.replace("@", "an")
+  expect_corrected(text)
 }
 
 test "no other line starts a block" {

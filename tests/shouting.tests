@@ -1,9 +1,15 @@
 import article { correct }
 import ./helpers { corrected }
 
+// Each @ of this page is an "A" that should become "An", and each % one that should become "AN".
+fn expect_capitals_corrected(page: Str) {
+  expect corrected(page.replace("@", "A").replace("%", "A"))
+    == page.replace("@", "An").replace("%", "AN")
+}
+
 test "an ordinary sentence that starts with acronyms gets An" {
   page = each("@ HTTP GET request is sent.", "@ 8 GB disk is enough.", "Note: @ XML API is here.")
-  expect corrected(page.replace("@", "A")) == page.replace("@", "An")
+  expect_capitals_corrected(page)
 }
 
 test "a house style doesn't make it shout" {
@@ -13,8 +19,8 @@ test "a house style doesn't make it shout" {
 }
 
 test "a sentence in capitals gets AN" {
-  page = each("@ EGG IS HERE. Eat it.", "@ <b>EGG</b> IS HERE.", "THIS IS @ EGG, he said.")
-  expect corrected(page.replace("@", "A")) == page.replace("@", "AN")
+  page = each("% EGG IS HERE. Eat it.", "% <b>EGG</b> IS HERE.", "THIS IS % EGG, he said.")
+  expect_capitals_corrected(page)
 }
 
 // What can come before a sentence.
@@ -117,8 +123,8 @@ test "each sentence of a paragraph, and each cell of a row, has its own capitals
     "% EGG IS HERE. @ XML API is here. % OWL IS HERE.",
     "| % EGG IS | @ XML API is | % OWL IS |",
   )
-  expect corrected(page.replace("@", "A").replace("%", "A"))
-    == page.replace("@", "An").replace("%", "AN")
+
+  expect_capitals_corrected(page)
 }
 
 test "no table alters the choice between An and AN" {

@@ -1,4 +1,5 @@
 import article { correct }
+import ./helpers { correct_page }
 
 test "code that hides the rest of the text is reported" {
   (page, at) = each(
@@ -6,9 +7,7 @@ test "code that hides the rest of the text is reported" {
     ("It is @ egg.\n\nTitle\n~~~~~\n\nIt is a egg.", 20),
   )
 
-  correction = correct(page.replace("@", "a"))
-  expect correction.text == page.replace("@", "an")
-  expect correction.unclosed == at
+  expect correct_page(page).unclosed == at
 }
 
 test "code that ends isn't reported" {
@@ -19,9 +18,7 @@ test "code that ends isn't reported" {
     `<script src="x.js"/> It is @ egg.`,
   )
 
-  correction = correct(page.replace("@", "a"))
-  expect correction.text == page.replace("@", "an")
-  expect correction.unclosed is none
+  expect correct_page(page).unclosed is none
 }
 
 const marks = [
