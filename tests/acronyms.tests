@@ -80,10 +80,8 @@ const two_way_starts = "F H L M N R S X".words()
 
 const alphabet = "ABCDEFGHIJKLMNOPQRSTUVWXYZ".char_list()
 
-type Start = Int where 0 <= it < 54
-type Letter = Int where 0 <= it < 26
-
-expect two_way_starts.size == 54
+type Start = Int where 0 <= it < two_way_starts.size
+type Letter = Int where 0 <= it < alphabet.size
 
 test "four capitals that could go either way are certain only if they're known" {
   var terms = ""

@@ -34,11 +34,9 @@ const words = """
   """.words()
   .map(word => "{word}")
 
-type Word = Int where 0 <= it < 27
-type Hyphen = Int where 0 <= it < 5
-type LineBreak = Int where 0 <= it < 7
-
-expect words.size == 27 and hyphens.size == 5 and line_breaks.size == 7
+type Word = Int where 0 <= it < words.size
+type Hyphen = Int where 0 <= it < hyphens.size
+type LineBreak = Int where 0 <= it < line_breaks.size
 
 // It comes after this many letters of a word.
 data Break { after: Int where 1 <= it <= 9, hyphen: Hyphen, line_break: LineBreak }
@@ -70,10 +68,12 @@ test "a right text stays right, however its words are broken" (word: Word, break
 }
 
 test "no one break harms a word or its article" {
-  word = words[each(0..27)]
+  word = each(words)
   for after in 1..10 {
-    for hyphen in 0..5 {
-      for line_break in 0..7 { expect_unharmed(word, [Break { after, hyphen, line_break }]) }
+    for hyphen in 0..hyphens.size {
+      for line_break in 0..line_breaks.size {
+        expect_unharmed(word, [Break { after, hyphen, line_break }])
+      }
     }
   }
 }
@@ -104,7 +104,7 @@ test "each hard hyphen is part of a word's spelling" {
 }
 
 test "a broken word takes its first part's article, surely only if the whole word does" {
-  (word, after) = (words[each(0..27)], each(1..3))
+  (word, after) = (each(words), each(1..3))
   first = choose(word.first_chars(after)) else panic("it's a word")
   is_certain = first.is_certain and choose(word)?.article == first.article
   phrase = broken(word, [Break { after, hyphen: 0, line_break: 0 }])

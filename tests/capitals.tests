@@ -126,8 +126,10 @@ test "condensed tables and saved prefixes cover no other form" {
   }
 }
 
+const word_count = 24
+
 // These start one another and differ in case, in length and in what the built-in rules say.
-const words: [Text; 24] = [
+const words: [Text; word_count] = [
   "h", "H", "he", "He", "HE", "her", "Her", "HER", "herb", "Herb", "HERB", "hERB", "herbs", "Herbs",
   "h-e", "he-r", "he-rb", "He-r", "her8", "é", "ét", "été", "étés", "8",
 ]
@@ -151,7 +153,9 @@ fn reach(example: Str, word: Str) -> Int? {
   forms.first_where(form => word == form or word.starts_with(form + ending))?.size
 }
 
-test "a style and its saved entries answer as a plain model does" (articles: [Article?; 24]) {
+test "a style and its saved entries answer as a plain model does" (
+  articles: [Article?; word_count],
+) {
   var examples = List<Example>()
   for at, drawn in articles {
     if drawn is some(given) { examples.push(Example { article: given, phrase: words[at] }) }

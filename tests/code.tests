@@ -82,10 +82,8 @@ const contents = [
   "<code>", "</code> a egg", "<!--", "--> a egg", "'> a egg", "x > a egg", "<b", "\\",
 ]
 
-type LeadIn = Int where 0 <= it < 17
-type Content = Int where 0 <= it < 19
-
-expect lead_ins.size == 17 and contents.size == 19
+type LeadIn = Int where 0 <= it < lead_ins.size
+type Content = Int where 0 <= it < contents.size
 
 data Block {
   lead_in: LeadIn,
@@ -129,8 +127,8 @@ test "fenced blocks stay, and the prose between them is corrected" (
 
 test "nothing that's left open above a block is closed inside it" {
   (place, mark) = (each(Place.all), each(Mark.all))
-  for lead_in in 0..17 {
-    for content in 0..19 {
+  for lead_in in 0..lead_ins.size {
+    for content in 0..contents.size {
       expect is_stepped_over(Block { lead_in, contents: [content], place, mark }.closed())
     }
   }

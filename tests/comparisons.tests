@@ -37,14 +37,13 @@ const later_signs = ["i>n", "x -> y", "<b>x</b>", "\n> so"]
 const blank_lines = ["\n\n", "\r\n\r\n", "\n \t\n", "\n\u{a0}\n"]
 const other_breaks = ["\n- ", "\n1. ", "\n• ", "\n# ", "\n# Title\n", "\n---\n", "\n~~~\n~~~\n"]
 
-type Comparison = Int where 0 <= it < 8
-type Four = Int where 0 <= it < 4
-type OtherBreak = Int where 0 <= it < 7
+type Comparison = Int where 0 <= it < comparisons.size
+type Span = Int where 0 <= it < spans.size
+type LaterSign = Int where 0 <= it < later_signs.size
+type BlankLine = Int where 0 <= it < blank_lines.size
+type OtherBreak = Int where 0 <= it < other_breaks.size
 
-expect comparisons.size == 8 and other_breaks.size == 7
-expect spans.size == 4 and later_signs.size == 4 and blank_lines.size == 4
-
-type Sequel = span(Four) | blank_line(Four, Four) | other_break(OtherBreak, Four)
+type Sequel = span(Span) | blank_line(BlankLine, LaterSign) | other_break(OtherBreak, LaterSign)
 
 fn expect_comparisons(drawn: [(Comparison, Sequel)]) {
   var page = ""
@@ -68,10 +67,10 @@ test "after any comparison, spans stay and prose is corrected" (drawn: List<(Com
 }
 
 test "no comparison reaches a sign in a span or a later paragraph" {
-  (at, sign) = (each(0..8), each(0..4))
-  expect_comparisons([(at, :span(sign))])
-  for gap in 0..4 { expect_comparisons([(at, :blank_line(gap, sign))]) }
-  for gap in 0..7 { expect_comparisons([(at, :other_break(gap, sign))]) }
+  (at, sign) = (each(0..comparisons.size), each(0..later_signs.size))
+  for span in 0..spans.size { expect_comparisons([(at, :span(span))]) }
+  for gap in 0..blank_lines.size { expect_comparisons([(at, :blank_line(gap, sign))]) }
+  for gap in 0..other_breaks.size { expect_comparisons([(at, :other_break(gap, sign))]) }
 }
 
 test "a comparison doesn't reach out of its heading, row or numbered item" {

@@ -220,9 +220,7 @@ const texts = [
   `{a}`,
 ]
 
-type Sample = Int where 0 <= it < 32
-
-expect texts.size == 32
+type Sample = Int where 0 <= it < texts.size
 
 table Mark | written: Str | before_consonant: Str | before_vowel: Str {
   a        | `{a}`        | "a"                   | "an"

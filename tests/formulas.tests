@@ -76,11 +76,9 @@ const breaks = [
   "\n\n    $$ $x\n",
 ]
 
-type Filler = Int where 0 <= it < 15
-type Bystander = Int where 0 <= it < 16
-type Break = Int where 0 <= it < 11
-
-expect fillers.size == 15 and bystanders.size == 16 and breaks.size == 11
+type Filler = Int where 0 <= it < fillers.size
+type Bystander = Int where 0 <= it < bystanders.size
+type Break = Int where 0 <= it < breaks.size
 
 type Part =
   | inline_formula(List<Filler>)
@@ -109,13 +107,13 @@ test "formulas stay, and the prose between them is corrected" (parts: List<Part>
 }
 
 test "no filler ends a formula, and no bystander or earlier paragraph opens one" {
-  filler = each(0..15)
+  filler = each(0..fillers.size)
   for formula in [Part.inline_formula([filler]), Part.display_formula([filler])] {
-    for at in 0..16 {
+    for at in 0..bystanders.size {
       expect_formulas_kept("So {bystanders[at]} @ egg, {formula.written()} @ owl {bystanders[at]}")
     }
 
-    for at in 0..11 { expect_parts([:broken(at), formula]) }
+    for at in 0..breaks.size { expect_parts([:broken(at), formula]) }
   }
 }
 
@@ -160,11 +158,9 @@ const covers = [`\M`, "`M`", "<code>M</code>", "<b id='M'>", "<!-- M -->"]
 const margins = ["", "  ", "> ", " >> "]
 const new_lines = ["\n", "\n+ ", "\n- ", "\r\n  + ", "\n> - ", "\n+ \n", "\n- + "]
 
-type Cover = Int where 0 <= it < 5
-type Margin = Int where 0 <= it < 4
-type NewLine = Int where 0 <= it < 7
-
-expect covers.size == 5 and margins.size == 4 and new_lines.size == 7
+type Cover = Int where 0 <= it < covers.size
+type Margin = Int where 0 <= it < margins.size
+type NewLine = Int where 0 <= it < new_lines.size
 
 // With no margin, it starts in mid-line.
 data Formula { delimiters: Delimiters, margin: Margin?, lines: List<NewLine> }
@@ -187,15 +183,15 @@ test "only a display formula that starts its line goes on through signs" (drawn:
 }
 
 test "each kind of formula is tried with each margin and new line" {
-  (delimiters, line) = (each(Delimiters.all), each(0..7))
+  (delimiters, line) = (each(Delimiters.all), each(0..new_lines.size))
   expect_formulas_kept(Formula { delimiters, margin: none, lines: [line] }.written())
-  for margin in 0..4 {
+  for margin in 0..margins.size {
     expect_formulas_kept(Formula { delimiters, margin, lines: [line, 0] }.written())
   }
 }
 
 test "any other end of a paragraph ends every formula" {
-  (delimiters, end) = (each(Delimiters.all), breaks[each(0..11)])
+  (delimiters, end) = (each(Delimiters.all), each(breaks))
   if end == "\n- " { return }
   expect_formulas_kept(
     "{delimiters.open}y + @ x^2{each("", "\n+ y")}{end}y + @ x{delimiters.close}"
@@ -203,7 +199,7 @@ test "any other end of a paragraph ends every formula" {
 }
 
 test "a bracket doesn't count where a dollar sign wouldn't" {
-  (delimiters, cover) = (each(Delimiters.round, Delimiters.square), each(0..5))
+  (delimiters, cover) = (each(Delimiters.round, Delimiters.square), each(0..covers.size))
   (open, close) =
     (covers[cover].replace("M", delimiters.open), covers[cover].replace("M", delimiters.close))
   expect_formulas_kept("So {open} @ egg {delimiters.close}")

@@ -48,6 +48,4 @@ pub fn changed_among(lines: Str) -> List<Text> {
 // A space, and the ways to wrap a line in its place.
 pub const separators = [" ", "\n", "\r\n", "  \n", "\n  ", "\r\n\t", "\n> ", "\n>", "\r\n > > "]
 
-pub type Separator = Int where 0 <= it < 9
-
-expect separators.size == 9
+pub type Separator = Int where 0 <= it < separators.size

@@ -11,9 +11,7 @@ const fillers = [
   "</prefix>", "</variable>", "</stylesheet>", "x\n\ny", "x\n- y", "é",
 ]
 
-type Filler = Int where 0 <= it < 31
-
-expect fillers.size == 31
+type Filler = Int where 0 <= it < fillers.size
 
 type Element = code | kbd | math | pre | samp | script | style | tt | var_
 type Ticks = Int where 1 <= it <= 4
@@ -86,8 +84,8 @@ fn covers() -> List<Cover> {
 
 test "no mark under one cover ends it, or reaches the next" {
   all = covers()
-  cover = all[each(0..all.size)]
-  for filler in 0..31 {
+  cover = each(all)
+  for filler in 0..fillers.size {
     for next in all { expect_hidden([(cover, [filler]), (next, [filler])]) }
   }
 }
@@ -99,7 +97,7 @@ const spent_marks = [
 ]
 
 test "no spent mark before a cover opens it up" {
-  mark = spent_marks[each(0..spent_marks.size)]
+  mark = each(spent_marks)
   for cover in covers() {
     page = "It is @ egg, {mark}{cover.around([])} or @ owl"
     expect_corrected(page)
@@ -179,9 +177,7 @@ test "nested elements can't end inside a fenced block" {
 
 const comment_parts = ["<!--", "\\<!--", "<!", "-", ">", " a egg ", "\n", "\\", "<b>"]
 
-type CommentPart = Int where 0 <= it < 9
-
-expect comment_parts.size == 9
+type CommentPart = Int where 0 <= it < comment_parts.size
 
 // A comment runs from its first mark to the first "-->" after that, and is as good as not there.
 fn expect_comment_hidden(drawn: [CommentPart]) {
@@ -198,9 +194,9 @@ test "a comment is hidden and looked past, whatever marks it holds" (drawn: List
 }
 
 test "no three marks in a comment open it up" {
-  first = each(0..9)
-  for second in 0..9 {
-    for third in 0..9 { expect_comment_hidden([5, first, second, third]) }
+  first = each(0..comment_parts.size)
+  for second in 0..comment_parts.size {
+    for third in 0..comment_parts.size { expect_comment_hidden([5, first, second, third]) }
   }
 }
 
@@ -239,9 +235,7 @@ const cells = [
   "x `|` is @ egg.",
 ]
 
-type Cell = Int where 0 <= it < 16
-
-expect cells.size == 16
+type Cell = Int where 0 <= it < cells.size
 
 table Row  | start: Str | bar: Str | end: Str {
   spaced   | "| "       | " | "    | " |\n"
@@ -265,8 +259,8 @@ test "no backtick in one cell opens up another" (rows: List<(Row, List<Cell>)>) 
 }
 
 test "any two cells can be side by side" {
-  (row, first) = (each(Row.all), each(0..16))
-  for second in 0..16 { expect_cells_apart([(row, [first, second, 8, 6])]) }
+  (row, first) = (each(Row.all), each(0..cells.size))
+  for second in 0..cells.size { expect_cells_apart([(row, [first, second, 8, 6])]) }
 }
 
 test "a span that starts with a bar is still code at the start of a cell" {

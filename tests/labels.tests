@@ -72,9 +72,7 @@ const tags = "<b>|</b>|<p>|<code>|<!--|-->|&amp;"
 const other_words = "é|\u{301}|egg |pear |EGG |FAQ |IS |is |vitamin |With |opened |owes |b |x |8"
 const fragments = "{articles_and_marks}|{tags}|{other_words}".split('|').map(part => "{part}")
 
-type Fragment = Int where 0 <= it < 43
-
-expect fragments.size == 43
+type Fragment = Int where 0 <= it < fragments.size
 
 fn text_of(drawn: [Fragment]) -> Text { drawn.map(at => fragments[at]).join("") }
 

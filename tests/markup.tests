@@ -95,7 +95,7 @@ const tag_forms = ["<N>", "</N>", "<N/>", `<N id="x y">`]
 const backticks = [("`", "`"), ("``", "``"), ("`` ", " ``"), ("**`", "`**"), ("[`", "`](x)")]
 
 test "a tag that's alone in its backticks goes by its name, whatever follows" {
-  name = tag_names[each(0..tag_names.size)]
+  name = each(tag_names)
   by_name = article.choose(name) else panic("it's a word")
   for form in tag_forms {
     for (open, close) in backticks {

@@ -87,8 +87,8 @@ test "a sentence keeps its labels and loses its wrong articles" (sentence: List<
 test "each phrase gets its verdict, with any wrap on either side" {
   phrase = each(Phrase.all)
   for casing in Casing.all {
-    for second in 0..9 {
-      for third in 0..9 {
+    for second in 0..separators.size {
+      for third in 0..separators.size {
         expect_verdicts([
           Use { phrase, letters: [], casing, is_bold: false, separators: [0, second, third] },
         ])
@@ -125,7 +125,7 @@ const dressings = [
 ]
 
 test "marks on the word before a letter don't change its verdict" {
-  dressing = dressings[each(0..dressings.size)]
+  dressing = each(dressings)
   sentences = [
     ("Company", "A immediately"),
     ("drug,", "A even"),

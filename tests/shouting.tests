@@ -78,13 +78,10 @@ const endings = [
   "\n```\nso\n```",
 ]
 
-type LeadIn = Int where 0 <= it < 9
-type LoudPart = Int where 0 <= it < 18
-type SmallWord = Int where 0 <= it < 7
-type Ending = Int where 0 <= it < 14
-
-expect lead_ins.size == 9 and loud_parts.size == 18
-expect small_words.size == 7 and endings.size == 14
+type LeadIn = Int where 0 <= it < lead_ins.size
+type LoudPart = Int where 0 <= it < loud_parts.size
+type SmallWord = Int where 0 <= it < small_words.size
+type Ending = Int where 0 <= it < endings.size
 
 data Sentence { lead_in: LeadIn, parts: List<LoudPart>, small: SmallWord?, ending: Ending }
 
@@ -108,13 +105,15 @@ test "a sentence is shouted only if no word of it has a small letter" (sentences
 }
 
 test "no part hides a small word, and no ending lets a later one in" {
-  part = each(0..18)
-  for small in 0..7 {
+  part = each(0..loud_parts.size)
+  for small in 0..small_words.size {
     expect_capitals([Sentence { lead_in: 0, parts: [part], small, ending: 0 }])
   }
 
-  for ending in 0..14 {
-    expect_capitals([Sentence { lead_in: part % 9, parts: [part], small: none, ending }])
+  for ending in 0..endings.size {
+    expect_capitals([
+      Sentence { lead_in: part % lead_ins.size, parts: [part], small: none, ending },
+    ])
   }
 }
 

@@ -90,8 +90,13 @@ fn fewest_entries(examples: [Example], prefix: Str, inherited: Article?) -> Int 
   costs.min() else panic("there are three choices")
 }
 
-test "no smaller table has an entry for every example" (articles: [Article?; 14]) {
-  words = "b é bb bé éb éé bbb bbé béb béé ébb ébé ééb ééé".words().list()
+const word_count = 14
+
+const words: [Text; word_count] = [
+  "b", "é", "bb", "bé", "éb", "éé", "bbb", "bbé", "béb", "béé", "ébb", "ébé", "ééb", "ééé",
+]
+
+test "no smaller table has an entry for every example" (articles: [Article?; word_count]) {
   var examples = List<Example>()
   for at, drawn in articles {
     if drawn is some(given) { examples.push(Example { article: given, phrase: words[at] }) }

@@ -49,9 +49,7 @@ const marks = [
   "\u{feff}",
 ]
 
-type Mark = Int where 0 <= it < 25
-
-expect marks.size == 25
+type Mark = Int where 0 <= it < marks.size
 
 test "the last sentence is corrected, or else I'm told what hides it" (drawn: List<Mark>) {
   text = "{drawn.map(at => marks[at]).join("")}\n\nIt is a egg."

@@ -98,9 +98,7 @@ const pieces = [
   " so",
 ]
 
-type Piece = Int where 0 <= it < 23
-
-expect pieces.size == 23
+type Piece = Int where 0 <= it < pieces.size
 
 // With "owl" in each slot, correction has to judge each "a" before one.
 test "an article is listed just where correction would change it" (drawn: List<Piece>) {

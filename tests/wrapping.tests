@@ -71,9 +71,7 @@ const words = """
   """.words()
   .map(word => "{word}")
 
-type Word = Int where 0 <= it < 45
-
-expect words.size == 45
+type Word = Int where 0 <= it < words.size
 
 // Whether each article is changed or kept just as it would be with spaces between the words.
 fn is_judged_as_one_line(sentence: [(Word, Separator)]) -> Bool {
@@ -92,9 +90,9 @@ test "wrapping a sentence changes no verdict" (sentence: List<(Word, Separator)>
 }
 
 test "a wrap between any two words changes no verdict" {
-  separator = each(0..9)
-  for first in 0..45 {
-    for second in 0..45 {
+  separator = each(0..separators.size)
+  for first in 0..words.size {
+    for second in 0..words.size {
       expect is_judged_as_one_line([(first, separator), (second, 0)])
     }
   }
@@ -124,7 +122,7 @@ const block_breaks = [
 ]
 
 test "no article is changed for a word in the next block" {
-  shape = block_breaks[each(0..block_breaks.size)]
+  shape = each(block_breaks)
   for written in ["a", "A", "an", "An", "AN"] {
     for word in ["egg", "Apple", "pear", "Pear", "8", "1"] {
       for ending in ["\n", "\r\n", "  \n", " <a id=\"x\"></a>\n", " <!-- x -->\n"] {
