@@ -45,6 +45,13 @@ pub fn changed_among(lines: Str) -> List<Text> {
   lines.lines().filter(line => corrected(line) != line).map(line => corrected(line))
 }
 
+// A table's entries, as in "a h-, an hour", where a hyphen shows a prefix.
+pub fn listing(table: PrefixTable) -> Text {
+  table.entries()
+    .map(entry => "{entry.article.name} {entry.start}{if entry.is_whole_word { "" } else { "-" }}")
+    .join(", ")
+}
+
 // A space, and the ways to wrap a line in its place.
 pub const separators = [" ", "\n", "\r\n", "  \n", "\n  ", "\r\n\t", "\n> ", "\n>", "\r\n > > "]
 

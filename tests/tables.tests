@@ -2,12 +2,7 @@ import article {
   Article, Entry, Example, ExampleError, PrefixTable, choose, condense, house_style, parse_examples,
 }
 import json
-
-fn listing(table: PrefixTable) -> Text {
-  table.entries()
-    .map(entry => "{entry.article.name} {entry.start}{if entry.is_whole_word { "" } else { "-" }}")
-    .join(", ")
-}
+import ./helpers { listing }
 
 fn examples_of(list: Str) -> List<Example> { parse_examples(list.replace(", ", "\n")) }
 
@@ -125,27 +120,3 @@ test "of two entries that cover the same words, the later one wins" {
     and choice.is_certain
     and "{choice.reason}" == reason
 }
-
-test "a house style reaches its own words and their endings, and no others" {
-  table = house_style(examples_of("an herbal, an herb, a herbivore, a SQL, an historic"))
-  expect listing(table)
-    == "an HERB-, a HERBIVORE-, an HISTORIC-, an Herb-, a Herbivore-, an Historic-, a SQL-, "
-      + "an herb-, a herbivore-, an historic-"
-  expect choose(each("herbs", "historical", "SMS", "hour"), table)?.article == :an
-  expect choose(each("house", "history", "herbivores", "SQL-based"), table)?.article == :a
-}
-
-test "in a house style, a numeral or a short word reaches only its compounds" {
-  table = house_style(examples_of("a 1800, a MS"))
-  expect choose(each("1800", "1800-page", "MS", "MS-DOS"), table)?.article == :a
-  expect choose(each("18000", "MSc"), table)?.article == :an
-}
-
-test "an example settles a word that the built-in rules are unsure of" {
-  expect choose("1800", house_style(examples_of("an 1800")))?.is_certain == true
-}
-
-expect json.encode(house_style(examples_of("an herb")).entries())
-  == `[{"start":"HERB","article":"an","is_whole_word":false},`
-    + `{"start":"Herb","article":"an","is_whole_word":false},`
-    + `{"start":"herb","article":"an","is_whole_word":false}]`

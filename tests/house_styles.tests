@@ -3,6 +3,7 @@ import article {
   parse_examples, parse_template,
 }
 import json
+import ./helpers { listing }
 
 fn style_of(list: Str) -> PrefixTable { house_style(parse_examples(list.replace(", ", "\n"))) }
 
@@ -18,6 +19,30 @@ fn answer(phrase: Str, table: PrefixTable) -> Text {
   if choice.reason is :table_prefix(_) | :table_word { return given }
   if choice == choose(phrase) { "{given} by rule" } else { "{choice}" }
 }
+
+test "a house style reaches its own words and their endings, and no others" {
+  table = style_of("an herbal, an herb, a herbivore, a SQL, an historic")
+  expect listing(table)
+    == "an HERB-, a HERBIVORE-, an HISTORIC-, an Herb-, a Herbivore-, an Historic-, a SQL-, "
+      + "an herb-, a herbivore-, an historic-"
+  expect choose(each("herbs", "historical", "SMS", "hour"), table)?.article == :an
+  expect choose(each("house", "history", "herbivores", "SQL-based"), table)?.article == :a
+}
+
+test "in a house style, a numeral or a short word reaches only its compounds" {
+  table = style_of("a 1800, a MS")
+  expect choose(each("1800", "1800-page", "MS", "MS-DOS"), table)?.article == :a
+  expect choose(each("18000", "MSc"), table)?.article == :an
+}
+
+test "an example settles a word that the built-in rules are unsure of" {
+  expect choose("1800", style_of("an 1800"))?.is_certain == true
+}
+
+expect json.encode(style_of("an herb").entries())
+  == `[{"start":"HERB","article":"an","is_whole_word":false},`
+    + `{"start":"Herb","article":"an","is_whole_word":false},`
+    + `{"start":"herb","article":"an","is_whole_word":false}]`
 
 test "a small word covers itself with a capital first" {
   style = style_of("an herb")
@@ -140,7 +165,7 @@ fn titled(word: Str) -> Text {
   shouted(word.first_chars(1)) + word.trim_prefix(word.first_chars(1))
 }
 
-// A plain model, from the ticket's words. It gives the size of the example's form that covers a
+// A plain model, from the rules in NOTES.md. It gives the size of the example's form that covers a
 // word, if one does.
 fn reach(example: Str, word: Str) -> Int? {
   var forms: List<Text> = [example]
