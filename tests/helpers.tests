@@ -33,6 +33,11 @@ pub fn expect_corrected(page: Str, kept: [Text] = []) {
   expect doubts_of(correct_page(page)) == kept
 }
 
+// Whether correction leaves this text alone, and still corrects a sentence after it.
+pub fn is_stepped_over(text: Str) -> Bool {
+  corrected("{text}It is a egg.") == "{text}It is an egg."
+}
+
 pub fn doubts(text: Str) -> List<Text> { doubts_of(article.correct(text)) }
 
 // Where each kept article is, and why it was kept, as in "8 label".

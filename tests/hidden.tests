@@ -1,8 +1,8 @@
-// Draws text that's hidden from correction within a line: code spans, code elements, comments and
-// a tag's attributes. code.tests does the same for fenced blocks.
+// Tries text that's hidden from correction within a line: code spans, code elements, comments and
+// a tag's attributes. fences.tests does the same for fenced blocks.
 
 import article { choose, correct }
-import ./helpers { expect_corrected }
+import ./helpers { corrected, expect_corrected, is_stepped_over }
 
 // Wrong articles, and marks that might seem to open or close something.
 const fillers = [
@@ -104,13 +104,68 @@ test "no spent mark before a cover opens it up" {
   }
 }
 
+test "an escaped tag hides nothing" {
+  expect is_stepped_over("- allow \\<code> in header elements\n\n")
+}
+
+test "no markup starts after a backslash" {
+  start = each("code>", "PRE>", "script src=x>", "var>", "b", "b id='", "/code", "!--")
+  end = each("", "</code>", "</pre>", ">", "'>", "-->")
+  expect corrected("Use \\<{start} for a egg {end}") == "Use \\<{start} for an egg {end}"
+  expect choose("\\<{start} egg {end}")?.word.starts_with("\\<") == true
+}
+
+test "a backslash at the end of a code element escapes nothing" {
+  expect is_stepped_over(each(`<code>a egg C:\</code> `, `<pre><b>a egg</b>\</PRE>`))
+  expect corrected(`an <code>\</code> character`) == `a <code>\</code> character`
+}
+
+test "an escaped backslash doesn't escape the tag after it" {
+  expect is_stepped_over(`Type \\<code>echo a egg</code> now. `)
+}
+
+test "an escaped backtick opens no span" {
+  expect is_stepped_over("Type \\` and run `echo a egg` now. ")
+}
+
 test "a backslash escapes only the first of several backticks, and none that closes a span" {
   span = each("\\``x a egg`", "\\```x a egg``", "`x a egg\\`", "\\\\`x a egg`")
   expect correct("So {span} or a owl `x`").text == "So {span} or an owl `x`"
 }
 
+test "a span is closed by a run of its own length, in its own paragraph" {
+  expect is_stepped_over(
+    each("So ````a egg ``` a egg\na egg```` ", "> `a egg\n> a egg` ", "`f(1,\n2) a egg` ")
+  )
+
+  gap = each("\n\n", "\n>\n> ", "\n# ", "\n- ", "\n1. ", "\n<p>", "\n~~~\n~~~\n")
+  expect corrected("``` x ` a egg{gap}`a egg` a egg") == "``` x ` an egg{gap}`a egg` an egg"
+}
+
+test "backticks that nothing closes hide nothing" {
+  expect corrected("So ```a egg`` or a owl`") == "So ```an egg`` or an owl`"
+}
+
+test "a stray backtick doesn't reach into the next item of a numbered list" {
+  item = each("1. one `", "1. one\n   more `")
+  expect is_stepped_over("{item}\n2. `a egg` ")
+}
+
 test "a span can go on to a line that starts with a bar" {
   expect correct("Run `ls\n| grep a egg` or a owl").text == "Run `ls\n| grep a egg` or an owl"
+}
+
+test "a tag with a longer name doesn't close a code element" {
+  expect is_stepped_over("<pre><prefix>x</prefix> a egg</pre>")
+}
+
+test "a math element may start with a space" {
+  expect is_stepped_over("<math> <mtext>a egg</mtext></math> ")
+}
+
+test "the inner closing tag of nested elements doesn't end the outer one" {
+  expect corrected("<kbd><kbd>git</kbd> add a index</kbd> is a egg.")
+    == "<kbd><kbd>git</kbd> add a index</kbd> is an egg."
 }
 
 // Tags in and around elements of one name, which NAME stands for.
@@ -175,6 +230,11 @@ test "nested elements can't end inside a fenced block" {
   expect_corrected(page)
 }
 
+test "a comment starts at its first mark" {
+  expect corrected("<!-- old: a apple <!-- note --> It is a egg.")
+    == "<!-- old: a apple <!-- note --> It is an egg."
+}
+
 const comment_parts = ["<!--", "\\<!--", "<!", "-", ">", " a egg ", "\n", "\\", "<b>"]
 
 type CommentPart = Int where 0 <= it < comment_parts.size
@@ -213,6 +273,15 @@ test "marks that nothing closes, or only a fenced block does, hide nothing" {
   )
 
   expect_corrected(page)
+}
+
+test "a stray backtick doesn't reach into the next row of a table" {
+  expect is_stepped_over("| ` | a backtick |\n| `echo a egg` | a command |\n\n")
+}
+
+test "a backtick that's alone in its cell starts no span" {
+  expect corrected("| ` | Starts `f(x, a int)` here | a egg |")
+    == "| ` | Starts `f(x, a int)` here | an egg |"
 }
 
 // What a cell can hold. Each @ is prose.

@@ -1,8 +1,5 @@
 import article
-import ./helpers { corrected, expect_corrected }
-
-// Whether correction leaves this text alone, and still corrects a sentence after it.
-fn is_stepped_over(text: Str) -> Bool { corrected("{text}It is a egg.") == "{text}It is an egg." }
+import ./helpers { corrected, expect_corrected, is_stepped_over }
 
 test "backticks inside a fenced block don't close it" {
   expect is_stepped_over("```\ns = \"```\"\nprint(\"a egg\")\n```\n")
@@ -13,22 +10,18 @@ test "backticks in a sentence open no fence" {
   expect corrected("Run ```a egg``` for a hour.") == "Run ```a egg``` for an hour."
 }
 
-test "a span is closed by a run of its own length, in its own paragraph" {
+test "an example of a fence, indented or quoted, doesn't close the block that holds it" {
   expect is_stepped_over(
-    each("So ````a egg ``` a egg\na egg```` ", "> `a egg\n> a egg` ", "`f(1,\n2) a egg` ")
+    each(
+      "```python\ndef f():\n    '''\n    ```\n    echo a egg\n    ```\n    '''\n```\n",
+      "```md\n> ```\n> echo a egg\n> ```\n```\n",
+    )
   )
-
-  gap = each("\n\n", "\n>\n> ", "\n# ", "\n- ", "\n1. ", "\n<p>", "\n~~~\n~~~\n")
-  expect corrected("``` x ` a egg{gap}`a egg` a egg") == "``` x ` an egg{gap}`a egg` an egg"
 }
 
-test "a stray backtick doesn't reach into the next item of a numbered list" {
-  item = each("1. one `", "1. one\n   more `")
-  expect is_stepped_over("{item}\n2. `a egg` ")
-}
-
-test "backticks that nothing closes hide nothing" {
-  expect corrected("So ```a egg`` or a owl`") == "So ```an egg`` or an owl`"
+test "a fence ends with the quotation that it's in" {
+  page = "> ```\n> echo a egg\n\nIt is @ egg.\n\n```\necho a egg\n```\n"
+  expect_corrected(page)
 }
 
 test "a fence's marks in a block of HTML open nothing" {
@@ -46,15 +39,6 @@ test "a fence's marks in a block of HTML open nothing" {
 test "a code element can't end inside a fenced block" {
   tag = each("code", "pre")
   expect is_stepped_over("Use <{tag}> so:\n```\n<{tag}>x</{tag}> a egg\n```\n")
-}
-
-test "an escaped tag hides nothing" {
-  expect is_stepped_over("- allow \\<code> in header elements\n\n")
-}
-
-test "a backslash at the end of a code element escapes nothing" {
-  expect is_stepped_over(each(`<code>a egg C:\</code> `, `<pre><b>a egg</b>\</PRE>`))
-  expect corrected(`an <code>\</code> character`) == `a <code>\</code> character`
 }
 
 // Where a fenced block stands: what comes before its first line, and before each later one.
@@ -165,13 +149,6 @@ test "a closing fence may be three columns further in than the one that it close
   expect is_stepped_over("{place.first}```\n{place.later}a egg\n{margin}```\n")
 }
 
-test "no markup starts after a backslash" {
-  start = each("code>", "PRE>", "script src=x>", "var>", "b", "b id='", "/code", "!--")
-  end = each("", "</code>", "</pre>", ">", "'>", "-->")
-  expect corrected("Use \\<{start} for a egg {end}") == "Use \\<{start} for an egg {end}"
-  expect article.choose("\\<{start} egg {end}")?.word.starts_with("\\<") == true
-}
-
 test "a fence's language isn't the next word of the sentence above it" {
   text = "Make an\n{each(Place.all).first}{each("```", "~~~")}python\nobject"
   expect corrected(text) == text
@@ -180,53 +157,4 @@ test "a fence's language isn't the next word of the sentence above it" {
 test "markup right after an article can't be closed inside a fenced block" {
   text = "It is a{each("<!--", "</b ")}\n```\n--> egg\n```\n"
   expect corrected(text) == text
-}
-
-test "a tag with a longer name doesn't close a code element" {
-  expect is_stepped_over("<pre><prefix>x</prefix> a egg</pre>")
-}
-
-test "a math element may start with a space" {
-  expect is_stepped_over("<math> <mtext>a egg</mtext></math> ")
-}
-
-test "an example of a fence, indented or quoted, doesn't close the block that holds it" {
-  expect is_stepped_over(
-    each(
-      "```python\ndef f():\n    '''\n    ```\n    echo a egg\n    ```\n    '''\n```\n",
-      "```md\n> ```\n> echo a egg\n> ```\n```\n",
-    )
-  )
-}
-
-test "a fence ends with the quotation that it's in" {
-  page = "> ```\n> echo a egg\n\nIt is @ egg.\n\n```\necho a egg\n```\n"
-  expect_corrected(page)
-}
-
-test "an escaped backtick opens no span" {
-  expect is_stepped_over("Type \\` and run `echo a egg` now. ")
-}
-
-test "an escaped backslash doesn't escape the tag after it" {
-  expect is_stepped_over(`Type \\<code>echo a egg</code> now. `)
-}
-
-test "a stray backtick doesn't reach into the next row of a table" {
-  expect is_stepped_over("| ` | a backtick |\n| `echo a egg` | a command |\n\n")
-}
-
-test "the inner closing tag of nested elements doesn't end the outer one" {
-  expect corrected("<kbd><kbd>git</kbd> add a index</kbd> is a egg.")
-    == "<kbd><kbd>git</kbd> add a index</kbd> is an egg."
-}
-
-test "a comment starts at its first mark" {
-  expect corrected("<!-- old: a apple <!-- note --> It is a egg.")
-    == "<!-- old: a apple <!-- note --> It is an egg."
-}
-
-test "a backtick that's alone in its cell starts no span" {
-  expect corrected("| ` | Starts `f(x, a int)` here | a egg |")
-    == "| ` | Starts `f(x, a int)` here | an egg |"
 }
