@@ -34,12 +34,9 @@ fn review(text: Str, table: PrefixTable) -> (List<Change>, List<Kept>, Size?) {
 
   var walk = Walk(text), changes = List<Change>(), kept = List<Kept>(), sentences = Sentences()
   spec found = walk.found.candidates
-  prove if not walk.found.delimiters.is_empty() { may_have_block_or_formula(text.bytes) } by {
-    report.delimiter_allows_formula(text.bytes, walk.found.delimiters[0])
-  }
+  prove if not walk.found.delimiters.is_empty() { may_have_block_or_formula(text.bytes) }
 
   for index in 0..walk.found.candidates.size {
-    invariant walk.is_ready(text, index)
     invariant if index < found.size {
       (every change in changes { change.at + change.from.size < found[index].at })
         and every one in kept { one.at + one.written.size < found[index].at }

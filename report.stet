@@ -3,8 +3,7 @@
 import ./choice { Choice, choose }
 import ./prose/broken { follows_break }
 import ./prose/candidates { has_word_at, is_spaced_article }
-import ./prose/formulas { is_delimiter }
-import ./prose/indented
+import ./prose/indented { has_indent }
 import ./prose/labels { suggests_label }
 import ./prose/next_word { next_word }
 import ./prose/paragraphs { is_wrap }
@@ -79,14 +78,9 @@ pub spec fn has_cause(text: Str, kept: Kept) -> Bool {
 
 // The text has something that could start an indented block or a formula.
 pub spec fn may_have_block_or_formula(text: [u8]) -> Bool {
-  indented.has_indent(text)
+  has_indent(text)
     or text.has('$')
     or any at in 1..text.size { text[at - 1] == '\\' and text[at] is '(' | ')' | '[' | ']' }
-}
-
-pub proof fn delimiter_allows_formula(text: [u8], at: Int) {
-  require is_delimiter(text, at)
-  claim may_have_block_or_formula(text)
 }
 
 // Between the article that ends here and the end of the next word, a line breaks that isn't

@@ -40,6 +40,7 @@ pub fn scan(text: Str) -> Findings {
 
   var scanner = Scanner {}, at: Size = 0
   while at < text.size {
+    // Each step keeps the findings, the trail and the spans up to date.
     invariant scanner.is_at(text, at)
 
     at = scanner.pass_fenced_block(text, at)

@@ -18,8 +18,6 @@ pub fn find(parts: [Part]) -> List<Size> {
   (text, other_text, starts) = samples(parts)
   var walk = Walk(text), unmarked = List<Size>()
   for index in 0..walk.found.candidates.size {
-    invariant walk.is_ready(text, index)
-
     at = walk.found.candidates[index].at
     part = starts.partition_point(start => start <= at) - 1
     if parts[part].kind is not :plain(_) { continue }
